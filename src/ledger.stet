@@ -1,0 +1,67 @@
+// The machine's clock, and the record of where each of its cycles went.
+import ./process { ProcessId, max_processes }
+
+pub const cycles_per_second = 10_000_000
+
+// Everything that a process can be charged for. A crossing is a cost that would disappear if the
+// drivers were plain functions in one program.
+pub table Cost | cycles: Size | is_crossing: Bool | meaning: Str {
+  instruction  | 1            | false             | "running one instruction"
+  device       | 20           | false             | "waiting for a device's register"
+  trap         | 60           | true              | "entering the kernel and leaving it"
+  call         | 30           | true              | "passing a message and making a reply object"
+  send         | 20           | true              | "passing a message that needs no answer"
+  receive      | 10           | true              | "looking at an endpoint's queue"
+  reply        | 20           | true              | "using up a reply object"
+  handoff      | 20           | true              | "going straight to a waiting receiver"
+  schedule     | 130          | true              | "going through the ready queue"
+  space_switch | 70           | true              | "changing to another process's grants"
+  timer        | 80           | true              | "taking a timer interrupt"
+  teardown     | 500          | true              | "ending a process and waking its callers"
+  restart      | 20_000       | true              | "starting a dead process again"
+}
+
+const cost_count = Cost.all.size
+
+// Time passes only through `charge` and `idle_until`.
+pub type Ledger {
+  pub readonly clock: Int = 0,
+  pub readonly idle: Int = 0,
+  accounts: [Int; max_processes * cost_count] = [0; max_processes * cost_count],
+}
+  // The cycles charged add up exactly to the clock.
+  claim @clock == @idle + @accounts.sum()
+
+pub fn Ledger.new() -> Ledger { Ledger {} }
+
+fn account(process: ProcessId, cost: Cost) -> Int { process * cost_count + Int(cost) }
+
+pub fn Ledger.cycles(self, process: ProcessId, cost: Cost) -> Int {
+  @accounts[account(process, cost)]
+}
+
+pub fn Ledger.times(self, process: ProcessId, cost: Cost) -> Int {
+  @cycles(process, cost) / cost.cycles
+}
+
+pub inline fn Ledger.charge(edit self, process: ProcessId, cost: Cost, times: Size = 1) {
+  claim @clock == old @clock + times * cost.cycles
+
+  // The cycles go to that process and that kind of cost, and to no other.
+  claim every other: ProcessId, kind: Cost {
+    @cycles(other, kind) - (old self).cycles(other, kind)
+      == if other == process and kind == cost { times * cost.cycles } else { 0 }
+  }
+
+  cycles = times * cost.cycles
+  @accounts[account(process, cost)] += cycles
+  @clock += cycles
+}
+
+pub fn Ledger.idle_until(edit self, time: Int) {
+  require time >= @clock
+  claim @clock == time and @accounts == old @accounts
+
+  @idle += time - @clock
+  @clock = time
+}
