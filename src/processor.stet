@@ -1,0 +1,126 @@
+// Runs one process's instructions until it needs the kernel or its time is up.
+import ./grants { Endpoint, Grants, Word }
+import ./instructions { Instruction, Operand, Register, Syscall, register_count }
+import ./ledger { Cost, Ledger }
+import ./memory { Memory, is_device, stays_within }
+import ./process { ProcessId }
+
+pub data Context {
+  registers: [Word; register_count] = [0; register_count],
+  next_instruction: Int = 0,
+}
+
+pub inline fn Context.get(self, register: Register) -> Word { @registers[register.number] }
+
+pub inline fn Context.set(edit self, register: Register, word: Word) {
+  @registers[register.number] = word
+}
+
+inline fn Context.value(self, operand: Operand) -> Word {
+  match operand {
+    :register(register) => @get(register)
+    :constant(word) => word
+  }
+}
+
+// The reasons for which a process is killed.
+pub type Fault =
+  | bad_read(address: Word)
+  | bad_write(address: Word)
+  | bad_endpoint(Endpoint)
+  | divide_by_zero
+  | past_the_end
+  | hung
+
+pub type Stop = deadline | trap(Syscall) | fault(Fault)
+
+// An instruction that starts before the deadline always finishes. One that faults is charged for,
+// and changes nothing.
+pub inline fn run(
+  process: ProcessId,
+  program: [Instruction],
+  grants: Grants,
+  edit context: Context,
+  edit memory: Memory,
+  edit ledger: Ledger,
+  deadline: Int,
+) -> Stop {
+  // Whatever the program is, it changes only what it was granted.
+  claim stays_within(grants, old memory, memory)
+
+  // The ledger is written once, at the end, so that the loop's counters stay in registers.
+  var executed: Size = 0, device_accesses: Size = 0, stop = Stop.deadline
+  var now = ledger.clock, position = context.next_instruction
+  while now < deadline {
+    executed += 1
+    now += Cost.instruction.cycles
+    instruction = program.get(position) else {
+      stop = :fault(:past_the_end)
+      break
+    }
+
+    position += 1
+
+    match instruction {
+      :move(to, operand) => context.set(to, context.value(operand))
+      :add(to, operand) => context.set(to, context.get(to) +% context.value(operand))
+      :subtract(to, operand) => context.set(to, context.get(to) -% context.value(operand))
+      :multiply(to, operand) => context.set(to, context.get(to) *% context.value(operand))
+      :divide(to, operand) => {
+        divisor = context.value(operand)
+        if divisor == 0 {
+          stop = :fault(:divide_by_zero)
+          break
+        }
+
+        context.set(to, wrapping_divide(context.get(to), divisor))
+      }
+      :load(to, operand) => {
+        address = context.value(operand)
+        word = memory.load(grants, address) else {
+          stop = :fault(:bad_read(address))
+          break
+        }
+
+        context.set(to, word)
+        if is_device(address) {
+          device_accesses += 1
+          now += Cost.device.cycles
+        }
+      }
+      :store(operand, from) => {
+        address = context.value(operand)
+        if not memory.store(grants, address, context.value(from)) {
+          stop = :fault(:bad_write(address))
+          break
+        }
+
+        if is_device(address) {
+          device_accesses += 1
+          now += Cost.device.cycles
+        }
+      }
+      :read_clock(to) => context.set(to, now)
+      :jump(target) => position = target
+      :jump_unless(left, comparison, right, target) => {
+        if not comparison.holds(context.get(left), context.value(right)) { position = target }
+      }
+      :trap(syscall) => {
+        stop = :trap(syscall)
+        break
+      }
+    }
+  }
+
+  context.next_instruction = position
+  ledger.charge(process, :instruction, executed)
+  ledger.charge(process, :device, device_accesses)
+  stop
+}
+
+// Dividing the lowest word by -1 is the one division that overflows.
+fn wrapping_divide(dividend: Word, divisor: Word) -> Word {
+  require divisor != 0
+
+  if divisor == -1 { 0 -% dividend } else { dividend / divisor }
+}
