@@ -4,3 +4,6 @@
 pub const max_processes = 16
 
 pub type ProcessId = Int where 0 <= it < max_processes
+
+// A higher priority is more urgent.
+pub type Priority = u8

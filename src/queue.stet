@@ -1,0 +1,39 @@
+// A queue of processes, lowest rank first, and in order of arrival within a rank. The ready queue,
+// the endpoints and the timer all use it.
+import ./process { Priority, ProcessId, max_processes }
+
+pub data Entry { process: ProcessId = 0, rank: Int = 0 }
+
+// The front is at the end of the array, so looking at it and taking it both take constant time.
+pub type Queue {
+  pub readonly entries: [Entry; max_processes] = [Entry {}; max_processes],
+  pub readonly size: Size = 0,
+} where size <= max_processes
+
+pub fn Queue.new() -> Queue { Queue {} }
+
+// The rank that puts more urgent processes first.
+pub fn by_urgency(priority: Priority) -> Int { -Int(priority) }
+
+pub fn Queue.first(self) -> Entry? {
+  if @size == 0 { none } else { @entries[@size - 1] }
+}
+
+pub fn Queue.add(edit self, process: ProcessId, rank: Int) {
+  require @size < max_processes
+
+  var at = @size
+  while at > 0 and @entries[at - 1].rank <= rank {
+    @entries[at] = @entries[at - 1]
+    at -= 1
+  }
+
+  @entries[at] = Entry { process, rank }
+  @size += 1
+}
+
+pub fn Queue.pop(edit self) -> ProcessId? {
+  front = try @first()
+  @size -= 1
+  front.process
+}

@@ -1,0 +1,71 @@
+// Decides who has the processor: the most urgent ready process, and equals in turn. The process
+// that gets the processor pays for getting it.
+import ./ledger { Cost, Ledger, cycles_per_second }
+import ./process { Priority, ProcessId, max_processes }
+import ./queue { Queue, by_urgency }
+
+pub const time_slice = cycles_per_second / 200
+
+pub type Scheduler {
+  priorities: [Priority; max_processes],
+  allows_handoff: Bool,
+  pub readonly running: ProcessId? = none,
+  pub readonly slice_ends: Int = 0,
+  ready: Queue = Queue.new(),
+
+  // The process whose grants the processor is enforcing. Being idle doesn't change it.
+  loaded: ProcessId? = none,
+}
+
+pub fn Scheduler.new(priorities: [Priority; max_processes], allows_handoff: Bool) -> Scheduler {
+  Scheduler { priorities, allows_handoff }
+}
+
+// The running process can't go on.
+pub fn Scheduler.block(edit self) { @running = none }
+
+// Makes a process ready. If it's more urgent than the running one, that one loses the processor.
+pub fn Scheduler.wake(edit self, process: ProcessId) {
+  if @running is some(current) and @rank(process) < @rank(current) { @preempt() }
+  @ready.add(process, @rank(process))
+}
+
+// Wakes a process that has just been given a message. Unless someone more urgent could run, it
+// skips the ready queue, and runs on what's left of the sender's time slice.
+pub inline fn Scheduler.wake_receiver(edit self, receiver: ProcessId, edit ledger: Ledger) {
+  rank = @rank(receiver)
+  is_outranked = (@running is some(current) and @rank(current) < rank)
+    or (@ready.first() is some(first) and first.rank < rank)
+
+  if is_outranked or not @allows_handoff {
+    @wake(receiver)
+    return
+  }
+
+  @preempt()
+  @switch_to(receiver, :handoff, edit ledger)
+}
+
+// If the processor is free, gives it to the front of the ready queue.
+pub inline fn Scheduler.dispatch(edit self, edit ledger: Ledger) {
+  if @running is not none { return }
+  next = @ready.pop() else return
+  @switch_to(next, :schedule, edit ledger)
+  @slice_ends = ledger.clock + time_slice
+}
+
+// Sends the running process to the back of those with its priority.
+pub inline fn Scheduler.preempt(edit self) {
+  current = @running else return
+  @running = none
+  @ready.add(current, @rank(current))
+}
+
+inline fn Scheduler.switch_to(edit self, process: ProcessId, way: Cost, edit ledger: Ledger) {
+  ledger.charge(process, way)
+  if @loaded != process { ledger.charge(process, :space_switch) }
+  @loaded = process
+  @running = process
+}
+
+fn Scheduler.rank(self, process: ProcessId) -> Int { by_urgency(@priorities[process]) }

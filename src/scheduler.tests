@@ -1,0 +1,63 @@
+const low = 0
+const middle = 1
+const also_middle = 2
+const high = 3
+
+// Returns a scheduler in which `middle` is running.
+fn started(edit ledger: Ledger, allows_handoff: Bool = true) -> Scheduler {
+  var priorities = [Priority(0); max_processes]
+  priorities[..4].copy_from([1, 2, 2, 3])
+  var scheduler = Scheduler.new(priorities, allows_handoff)
+  scheduler.wake(middle)
+  scheduler.dispatch(edit ledger)
+  scheduler
+}
+
+test "only a more urgent process takes the processor by waking" {
+  var ledger = Ledger.new()
+  var scheduler = started(edit ledger)
+  scheduler.wake(low)
+  scheduler.wake(also_middle)
+  expect scheduler.running == middle
+
+  scheduler.wake(high)
+  for next in [high, also_middle, middle, low] {
+    scheduler.dispatch(edit ledger)
+    expect scheduler.running == next
+    scheduler.block()
+  }
+}
+
+test "a receiver that's as urgent as anyone gets the rest of the slice" {
+  var ledger = Ledger.new()
+  var scheduler = started(edit ledger)
+  receiver = each(also_middle, high)
+  scheduler.wake_receiver(receiver, edit ledger)
+  expect scheduler.running == receiver and scheduler.slice_ends == 200 + time_slice
+  expect ledger.times(receiver, :handoff) == 1 and ledger.times(receiver, :schedule) == 0
+}
+
+test "a receiver doesn't get ahead of a more urgent sender, or of one that's ready" {
+  var ledger = Ledger.new()
+  var scheduler = started(edit ledger)
+  if each(false, true) { scheduler.preempt() }
+  scheduler.wake_receiver(low, edit ledger)
+  scheduler.dispatch(edit ledger)
+  expect scheduler.running == middle and ledger.times(low, :handoff) == 0
+}
+
+test "without handoffs, a receiver goes through the ready queue" {
+  var ledger = Ledger.new()
+  var scheduler = started(edit ledger, allows_handoff: false)
+  scheduler.wake_receiver(high, edit ledger)
+  scheduler.dispatch(edit ledger)
+  expect scheduler.running == high and ledger.times(high, :schedule) == 1
+}
+
+test "running the same process again needs no change of grants" {
+  var ledger = Ledger.new()
+  var scheduler = started(edit ledger)
+  scheduler.preempt()
+  scheduler.dispatch(edit ledger)
+  expect ledger.times(middle, :schedule) == 2 and ledger.times(middle, :space_switch) == 1
+}
