@@ -1,0 +1,162 @@
+// Synchronous messages: endpoints, reply objects, and who is waiting for whom.
+//
+// Nothing is buffered. A message stays in its sender's registers until it's copied to the
+// receiver's. A caller has one call open at most, so its reply object is just its own state here,
+// and the word that names the object is made of the caller's id and the number of the call.
+import ./grants { Endpoint, Word, endpoint_count }
+import ./instructions { Status, message_size, no_reply, reply_object, status }
+import ./process { Priority, ProcessId, max_processes }
+import ./processor { Context }
+import ./queue { Queue, by_urgency }
+
+pub type Contexts = [Context; max_processes]
+
+pub type State =
+  | active                       // It's running, ready or asleep.
+  | sending(server: ProcessId)   // It's queued, and will be active once it has been received.
+  | calling(server: ProcessId)   // It's queued, and will then be awaiting.
+  | awaiting(server: ProcessId)  // The server holds its reply object.
+  | receiving(Endpoint)
+  | dead
+
+pub type Exchange {
+  priorities: [Priority; max_processes],
+  servers: [ProcessId?; endpoint_count],
+  senders: [Queue; endpoint_count] = [Queue.new(); endpoint_count],
+  pub readonly states: [State; max_processes] = [State.dead; max_processes],
+
+  // A restart doesn't reset this, so no reply object's name is ever used again.
+  calls_made: [Size; max_processes] = [0; max_processes],
+}
+
+// Every process is dead until it's started.
+pub fn Exchange.new(
+  priorities: [Priority; max_processes],
+  servers: [ProcessId?; endpoint_count],
+) -> Exchange {
+  Exchange { priorities, servers }
+}
+
+pub fn Exchange.start(edit self, process: ProcessId) {
+  require @states[process] is :dead
+
+  @states[process] = :active
+}
+
+pub type Sent = delivered(receiver: ProcessId) | queued | driver_dead
+
+pub inline fn Exchange.send(
+  edit self,
+  sender: ProcessId,
+  endpoint: Endpoint,
+  wants_reply: Bool,
+  edit contexts: Contexts,
+) -> Sent {
+  require @states[sender] is :active
+
+  server = @live_server(endpoint) else {
+    contexts[sender].set(status, Status.driver_dead.code)
+    return :driver_dead
+  }
+
+  if wants_reply { @calls_made[sender] += 1 }
+  if @states[server] == :receiving(endpoint) {
+    @states[server] = :active
+    @deliver(sender, server, wants_reply, edit contexts)
+    return :delivered(server)
+  }
+
+  @states[sender] = if wants_reply { :calling(server) } else { :sending(server) }
+  @senders[endpoint].add(sender, by_urgency(@priorities[sender]))
+  :queued
+}
+
+pub type Received = nothing | call | message(sender: ProcessId)
+
+// Takes the most urgent sender's message. If there's none, the server waits.
+pub inline fn Exchange.receive(
+  edit self,
+  server: ProcessId,
+  endpoint: Endpoint,
+  edit contexts: Contexts,
+) -> Received {
+  require @states[server] is :active, @servers[endpoint] == server
+
+  sender = @senders[endpoint].pop() else {
+    @states[server] = :receiving(endpoint)
+    return :nothing
+  }
+
+  is_call = @states[sender] == :calling(server)
+  if not is_call and @states[sender] != :sending(server) { panic("a queued sender isn't waiting") }
+  @deliver(sender, server, is_call, edit contexts)
+  if is_call { :call } else { :message(sender) }
+}
+
+// Answers the call that the server's `reply_object` names, and returns the caller. A program can
+// put any word there, so this returns none unless that call is open and this server received it.
+pub inline fn Exchange.reply(edit self, server: ProcessId, edit contexts: Contexts) -> ProcessId? {
+  name = contexts[server].get(reply_object)
+  caller = name.floor_mod(max_processes)
+  if @states[caller] != :awaiting(server) or name != @latest_reply_object(caller) {
+    contexts[server].set(status, Status.bad_reply.code)
+    return none
+  }
+
+  @states[caller] = :active
+  copy_message(server, caller, edit contexts)
+  caller
+}
+
+// Ends a process, and fails every call and send that was waiting for it. Returns whom that woke.
+pub fn Exchange.kill(
+  edit self,
+  process: ProcessId,
+  edit contexts: Contexts,
+) -> [Bool; max_processes] {
+  require @states[process] is :active
+
+  var is_woken = [false; max_processes]
+  for other in 0..max_processes {
+    if @states[other] is :sending(server) | :calling(server) | :awaiting(server)
+        and server == process {
+      @states[other] = :active
+      contexts[other].set(status, Status.driver_dead.code)
+      is_woken[other] = true
+    }
+  }
+
+  for endpoint in 0..endpoint_count {
+    if @servers[endpoint] == process { @senders[endpoint] = Queue.new() }
+  }
+
+  @states[process] = :dead
+  is_woken
+}
+
+fn Exchange.live_server(self, endpoint: Endpoint) -> ProcessId? {
+  server = try @servers[endpoint]
+  if @states[server] is :dead { none } else { server }
+}
+
+fn Exchange.latest_reply_object(self, caller: ProcessId) -> Word {
+  @calls_made[caller] * max_processes + caller
+}
+
+inline fn Exchange.deliver(
+  edit self,
+  sender: ProcessId,
+  server: ProcessId,
+  is_call: Bool,
+  edit contexts: Contexts,
+) {
+  copy_message(sender, server, edit contexts)
+  contexts[server].set(reply_object, if is_call { @latest_reply_object(sender) } else { no_reply })
+  @states[sender] = if is_call { :awaiting(server) } else { :active }
+}
+
+inline fn copy_message(from: ProcessId, to: ProcessId, edit contexts: Contexts) {
+  for i in 0..message_size { contexts[to].registers[i] = contexts[from].registers[i] }
+  contexts[from].set(status, Status.ok.code)
+  contexts[to].set(status, Status.ok.code)
+}
