@@ -1,0 +1,202 @@
+// The microkernel. It runs processes, handles their traps and faults, and charges for all of it.
+// It can't be interrupted, so each of its steps is atomic.
+import ./grants { Endpoint, Grants, Word, endpoint_count }
+import ./instructions { Instruction, Syscall, no_reply, reply_object }
+import ./ipc { Contexts, Exchange }
+import ./ledger { Ledger }
+import ./memory { DeviceAddress, Memory }
+import ./process { Priority, ProcessId, max_processes }
+import ./processor { Context, Fault }
+import ./scheduler { Scheduler }
+
+// All that's needed to start a process. Its position in the list at boot is its id.
+pub data Image { name: Text, priority: Priority, grants: Grants, program: List<Instruction> }
+
+pub type BootError = too_many_processes | two_servers(Endpoint)
+
+// Something unusual that the kernel stops to tell of, in place of keeping a log.
+pub type Event =
+  | exited(ProcessId)
+  | killed(ProcessId, Fault, callers_woken: Int)
+  | reply_refused(ProcessId)
+
+pub type Kernel {
+  pub readonly images: List<Image>,
+  pub readonly contexts: Contexts = [Context {}; max_processes],
+  pub readonly memory: Memory = Memory.new(),
+  pub readonly ledger: Ledger = Ledger.new(),
+  pub readonly round_trips: Int = 0,
+  exchange: Exchange,
+  scheduler: Scheduler,
+}
+
+pub fn Kernel.boot(take images: List<Image>, allows_handoff: Bool = true) -> Kernel {
+  if images.size > max_processes { fail BootError.too_many_processes }
+
+  var priorities = [Priority(0); max_processes]
+  var servers: [ProcessId?; endpoint_count] = [none; endpoint_count]
+  for process, image in images {
+    priorities[process] = image.priority
+    for endpoint, role in image.grants.endpoints {
+      if role is not :server { continue }
+      if servers[endpoint] is not none { fail BootError.two_servers(endpoint) }
+      servers[endpoint] = process
+    }
+  }
+
+  var kernel = Kernel {
+    images,
+    exchange: Exchange.new(priorities, servers),
+    scheduler: Scheduler.new(priorities, allows_handoff),
+  }
+
+  for process in 0..kernel.images.size { kernel.start(process) }
+  kernel
+}
+
+pub fn Kernel.set_device_register(edit self, address: DeviceAddress, word: Word) {
+  @memory.set_device_register(address, word)
+}
+
+// Runs until there's an event, or else until the clock reaches the deadline. The last step may take
+// it a little further.
+pub fn Kernel.run_until(edit self, deadline: Int) -> Event? {
+  // Nothing that happens after boot uses the heap.
+  claim never allocates
+  claim never frees
+
+  while @ledger.clock < deadline {
+    if @step(deadline) is some(event) { return event }
+  }
+
+  none
+}
+
+inline fn Kernel.step(edit self, deadline: Int) -> Event? {
+  process = @scheduler.running else {
+    @scheduler.dispatch(edit @ledger)
+    if @scheduler.running is none { @ledger.idle_until(deadline) }
+    return none
+  }
+
+  if @ledger.clock >= @scheduler.slice_ends {
+    @ledger.charge(process, :timer)
+    @scheduler.preempt()
+    return none
+  }
+
+  @execute(process, min(deadline, @scheduler.slice_ends))
+}
+
+inline fn Kernel.execute(edit self, process: ProcessId, deadline: Int) -> Event? {
+  image = @images[process]
+  stop = processor.run(
+    process,
+    image.program,
+    image.grants,
+    edit @contexts[process],
+    edit @memory,
+    edit @ledger,
+    deadline,
+  )
+
+  match stop {
+    :deadline => none
+    :trap(syscall) => {
+      @ledger.charge(process, :trap)
+      @handle(process, syscall)
+    }
+    :fault(fault) => {
+      @ledger.charge(process, :trap)
+      @kill(process, fault)
+    }
+  }
+}
+
+inline fn Kernel.handle(edit self, process: ProcessId, syscall: Syscall) -> Event? {
+  if ungranted_endpoint(@images[process].grants, syscall) is some(endpoint) {
+    return @kill(process, :bad_endpoint(endpoint))
+  }
+
+  match syscall {
+    :call(endpoint) => @send(process, endpoint, wants_reply: true)
+    :send(endpoint) => @send(process, endpoint, wants_reply: false)
+    :receive(endpoint) => @receive(process, endpoint)
+    :reply => return @reply(process, then_receive: none)
+    :reply_and_receive(endpoint) => {
+      if @contexts[process].get(reply_object) != no_reply { return @reply(process, endpoint) }
+      @receive(process, endpoint)
+    }
+    :sleep_until(_) => panic("there's no timer yet")
+    :exit => {
+      _ = @tear_down(process)
+      return :exited(process)
+    }
+  }
+
+  none
+}
+
+inline fn ungranted_endpoint(grants: Grants, syscall: Syscall) -> Endpoint? {
+  match syscall {
+    :call(endpoint) | :send(endpoint) if grants.endpoints[endpoint] is not :client => endpoint
+    :receive(endpoint) | :reply_and_receive(endpoint)
+      if grants.endpoints[endpoint] is not :server => endpoint
+    else => none
+  }
+}
+
+inline fn Kernel.send(edit self, sender: ProcessId, endpoint: Endpoint, wants_reply: Bool) {
+  @ledger.charge(sender, if wants_reply { :call } else { :send })
+  match @exchange.send(sender, endpoint, wants_reply, edit @contexts) {
+    :delivered(receiver) => {
+      if wants_reply { @scheduler.block() }
+      @scheduler.wake_receiver(receiver, edit @ledger)
+    }
+    :queued => @scheduler.block()
+    :driver_dead => {}
+  }
+}
+
+inline fn Kernel.receive(edit self, server: ProcessId, endpoint: Endpoint) {
+  @ledger.charge(server, :receive)
+  match @exchange.receive(server, endpoint, edit @contexts) {
+    :nothing => @scheduler.block()
+    :call => {}
+    :message(sender) => @scheduler.wake(sender)
+  }
+}
+
+// The caller is woken last, since whether it may have the processor depends on whether the server
+// has found more work.
+inline fn Kernel.reply(edit self, server: ProcessId, then_receive: Endpoint?) -> Event? {
+  @ledger.charge(server, :reply)
+  answered = @exchange.reply(server, edit @contexts)
+  if then_receive is some(endpoint) { @receive(server, endpoint) }
+
+  caller = answered else return :reply_refused(server)
+  @round_trips += 1
+  @scheduler.wake_receiver(caller, edit @ledger)
+  none
+}
+
+fn Kernel.start(edit self, process: ProcessId) {
+  @exchange.start(process)
+  @scheduler.wake(process)
+}
+
+fn Kernel.kill(edit self, process: ProcessId, fault: Fault) -> Event {
+  :killed(process, fault, @tear_down(process))
+}
+
+// Ends the running process, and returns how many were waiting for it.
+fn Kernel.tear_down(edit self, process: ProcessId) -> Int {
+  @ledger.charge(process, :teardown)
+  @scheduler.block()
+  is_woken = @exchange.kill(process, edit @contexts)
+  for other in 0..max_processes {
+    if is_woken[other] { @scheduler.wake(other) }
+  }
+
+  is_woken.count(woken => woken)
+}

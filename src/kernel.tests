@@ -1,0 +1,100 @@
+import ./assembler { Assembler, assemble }
+import ./instructions { Status, r, r0, status }
+
+// In these tests process 0 serves endpoint 0, and the others are its clients.
+fn server(priority: Priority, body: fn(edit Assembler)) -> Image {
+  Image {
+    name: "server",
+    priority,
+    grants: Grants(writes: [0], serves: [0]),
+    program: assemble(body),
+  }
+}
+
+fn client(priority: Priority, body: fn(edit Assembler)) -> Image {
+  Image {
+    name: "client",
+    priority,
+    grants: Grants(writes: [1], calls: [0]),
+    program: assemble(body),
+  }
+}
+
+fn adder(priority: Priority) -> Image {
+  server(priority, (edit code) => code.serve(0, (edit request) => request.add(r0, 1)))
+}
+
+fn caller(priority: Priority) -> Image { client(priority, (edit code) => code.call(0)) }
+
+fn Kernel.events_until(edit self, deadline: Int) -> List<Event> {
+  var events = List<Event>()
+  while @run_until(deadline) is some(event) { events.push(event) }
+  events
+}
+
+test "one round trip, costed by hand" {
+  var kernel = Kernel.boot([adder(2), caller(1)])
+  expect kernel.run_until(10_000) == :exited(1)
+  expect kernel.contexts[1].get(r0) == 1 and kernel.round_trips == 1
+
+  server_waits = 130 + 70 + 1 + 60 + 10
+  client_calls = 130 + 70 + 1 + 60 + 30
+  server_answers = 20 + 70 + 2 + 60 + 20 + 10
+  client_exits = 20 + 70 + 1 + 60 + 500
+  expect kernel.ledger.clock == server_waits + client_calls + server_answers + client_exits
+  expect kernel.ledger.times(0, :handoff) == 1 and kernel.ledger.times(1, :handoff) == 1
+}
+
+test "a call doesn't hand off to a server that's less urgent than a ready process" {
+  // The first call waits for the server to start. By the second, the server has woken the sender.
+  twice = client(3, (edit code) => {
+    code.call(0)
+    code.call(0)
+  })
+
+  var kernel = Kernel.boot([adder(1), twice, client(2, (edit code) => code.send(0))])
+  expect kernel.events_until(10_000) == [:exited(2), :exited(1)]
+  expect kernel.ledger.times(0, :handoff) == 0
+}
+
+test "a second answer is refused, and the caller keeps the first" {
+  stutterer = server(2, (edit code) => {
+    code.receive(0)
+    for answer in [7, 8] {
+      code.move(r0, answer)
+      code.reply()
+    }
+  })
+
+  var kernel = Kernel.boot([stutterer, caller(1)])
+  expect kernel.events_until(10_000) == [:reply_refused(0), :exited(0), :exited(1)]
+  expect kernel.contexts[1].get(r0) == 7 and kernel.contexts[1].get(status) == Status.ok.code
+}
+
+test "a server that writes its client's memory is killed, and both callers get an error" {
+  vandal = server(1, (edit code) => code.serve(0, (edit request) => request.store(64, 9)))
+  var kernel = Kernel.boot([vandal, caller(2), caller(2)])
+  expect kernel.events_until(10_000) == [:killed(0, :bad_write(64), 2), :exited(1), :exited(2)]
+  expect kernel.memory.words[64] == 0
+  expect kernel.contexts[each(1, 2)].get(status) == Status.driver_dead.code
+}
+
+test "an endpoint can only be used in the role that was granted" {
+  syscall = each(Syscall.receive(0), :reply_and_receive(0), :call(1), :send(1))
+  var kernel = Kernel.boot([adder(2), Image { ..caller(1), program: [:trap(syscall)] }])
+  expect kernel.run_until(10_000) is some(:killed(1, :bad_endpoint(_), 0))
+}
+
+test "a pair that hand off to each other still share the processor with an equal" {
+  pinger = client(1, (edit code) => code.forever((edit again) => again.call(0)))
+  counter = client(1, (edit code) => code.forever((edit again) => again.add(r(4), 1)))
+  var kernel = Kernel.boot([adder(1), pinger, counter])
+  expect kernel.run_until(6 * scheduler.time_slice) is none
+  expect kernel.round_trips > 100 and kernel.contexts[2].get(r(4)) > scheduler.time_slice
+}
+
+test "a boot needs room for every process, and one server at most for each endpoint" {
+  expect Kernel.boot(List.filled(16, caller(1))).images.size == 16
+  expect Kernel.boot(List.filled(17, caller(1))) fails :too_many_processes
+  expect Kernel.boot([adder(1), adder(2)]) fails :two_servers(0)
+}
