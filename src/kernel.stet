@@ -3,11 +3,18 @@
 import ./grants { Endpoint, Grants, Word, endpoint_count }
 import ./instructions { Instruction, Syscall, no_reply, reply_object }
 import ./ipc { Contexts, Exchange }
-import ./ledger { Ledger }
+import ./ledger { Ledger, cycles_per_second }
 import ./memory { DeviceAddress, Memory }
 import ./process { Priority, ProcessId, max_processes }
 import ./processor { Context, Fault }
+import ./queue { Queue }
 import ./scheduler { Scheduler }
+
+// A process that uses this many cycles of its own without a trap is taken to be hung.
+pub const watchdog_limit = cycles_per_second / 50
+
+// How long a process that was killed stays dead.
+pub const restart_delay = cycles_per_second / 4
 
 // All that's needed to start a process. Its position in the list at boot is its id.
 pub data Image { name: Text, priority: Priority, grants: Grants, program: List<Instruction> }
@@ -18,6 +25,7 @@ pub type BootError = too_many_processes | two_servers(Endpoint)
 pub type Event =
   | exited(ProcessId)
   | killed(ProcessId, Fault, callers_woken: Int)
+  | restarted(ProcessId)
   | reply_refused(ProcessId)
 
 pub type Kernel {
@@ -28,6 +36,10 @@ pub type Kernel {
   pub readonly round_trips: Int = 0,
   exchange: Exchange,
   scheduler: Scheduler,
+
+  // Those that are asleep or due to be restarted, ranked by the time.
+  alarms: Queue = Queue.new(),
+  cycles_since_trap: [Int; max_processes] = [0; max_processes],
 }
 
 pub fn Kernel.boot(take images: List<Image>, allows_handoff: Bool = true) -> Kernel {
@@ -72,23 +84,54 @@ pub fn Kernel.run_until(edit self, deadline: Int) -> Event? {
   none
 }
 
+// Does the one most pressing thing. Which that is never depends on the deadline, so a run goes the
+// same way however it's cut into pieces.
 inline fn Kernel.step(edit self, deadline: Int) -> Event? {
+  now = @ledger.clock
+  var until = deadline
+  if @alarms.first() is some(alarm) {
+    if alarm.rank <= now { return @ring_alarm() }
+    until = min(until, alarm.rank)
+  }
+
   process = @scheduler.running else {
     @scheduler.dispatch(edit @ledger)
-    if @scheduler.running is none { @ledger.idle_until(deadline) }
+    if @scheduler.running is none { @ledger.idle_until(until) }
     return none
   }
 
-  if @ledger.clock >= @scheduler.slice_ends {
+  patience = watchdog_limit - @cycles_since_trap[process]
+  if patience <= 0 {
+    @ledger.charge(process, :timer)
+    return @kill(process, :hung)
+  }
+
+  if now >= @scheduler.slice_ends {
     @ledger.charge(process, :timer)
     @scheduler.preempt()
     return none
   }
 
-  @execute(process, min(deadline, @scheduler.slice_ends))
+  @execute(process, min(until, min(@scheduler.slice_ends, now + patience)))
+}
+
+// Wakes the first sleeper, or restarts it if it's dead. Its memory and its devices are as it left
+// them, so a pump keeps turning while its driver is down.
+fn Kernel.ring_alarm(edit self) -> Event? {
+  process = @alarms.pop() else panic("an alarm is due")
+  @ledger.charge(process, :timer)
+  if @exchange.states[process] is not :dead {
+    @scheduler.wake(process)
+    return none
+  }
+
+  @ledger.charge(process, :restart)
+  @start(process)
+  :restarted(process)
 }
 
 inline fn Kernel.execute(edit self, process: ProcessId, deadline: Int) -> Event? {
+  started = @ledger.clock
   image = @images[process]
   stop = processor.run(
     process,
@@ -101,8 +144,12 @@ inline fn Kernel.execute(edit self, process: ProcessId, deadline: Int) -> Event?
   )
 
   match stop {
-    :deadline => none
+    :deadline => {
+      @cycles_since_trap[process] += @ledger.clock - started
+      none
+    }
     :trap(syscall) => {
+      @cycles_since_trap[process] = 0
       @ledger.charge(process, :trap)
       @handle(process, syscall)
     }
@@ -127,7 +174,7 @@ inline fn Kernel.handle(edit self, process: ProcessId, syscall: Syscall) -> Even
       if @contexts[process].get(reply_object) != no_reply { return @reply(process, endpoint) }
       @receive(process, endpoint)
     }
-    :sleep_until(_) => panic("there's no timer yet")
+    :sleep_until(time) => @sleep_until(process, @contexts[process].get(time))
     :exit => {
       _ = @tear_down(process)
       return :exited(process)
@@ -180,13 +227,23 @@ inline fn Kernel.reply(edit self, server: ProcessId, then_receive: Endpoint?) ->
   none
 }
 
+fn Kernel.sleep_until(edit self, process: ProcessId, time: Int) {
+  if time <= @ledger.clock { return }
+  @scheduler.block()
+  @alarms.add(process, time)
+}
+
 fn Kernel.start(edit self, process: ProcessId) {
+  @contexts[process] = Context {}
+  @cycles_since_trap[process] = 0
   @exchange.start(process)
   @scheduler.wake(process)
 }
 
 fn Kernel.kill(edit self, process: ProcessId, fault: Fault) -> Event {
-  :killed(process, fault, @tear_down(process))
+  callers_woken = @tear_down(process)
+  @alarms.add(process, @ledger.clock + restart_delay)
+  :killed(process, fault, callers_woken)
 }
 
 // Ends the running process, and returns how many were waiting for it.

@@ -98,3 +98,58 @@ test "a boot needs room for every process, and one server at most for each endpo
   expect Kernel.boot(List.filled(17, caller(1))) fails :too_many_processes
   expect Kernel.boot([adder(1), adder(2)]) fails :two_servers(0)
 }
+
+test "a sleeper wakes on time, and the wait is idle" {
+  sleeper = client(1, (edit code) => {
+    code.move(r0, 5000)
+    code.sleep_until(r0)
+    code.sleep_until(r0)  // That time has passed, so this doesn't wait.
+    code.read_clock(r0)
+  })
+
+  var kernel = Kernel.boot([sleeper])
+  expect kernel.run_until(10_000) == :exited(0)
+  expect kernel.ledger.idle == 5000 - (130 + 70 + 2 + 60)
+  expect kernel.contexts[0].get(r0) == 5000 + 80 + 130 + 1 + 60 + 1
+}
+
+test "the watchdog kills a server that spins, and wakes its caller" {
+  spinner = server(2, (edit code) => {
+    code.serve(0, (edit request) => request.forever((edit spin) => spin.add(r0, 1)))
+  })
+
+  var kernel = Kernel.boot([spinner, caller(1)])
+  expect kernel.events_until(restart_delay) == [:killed(0, :hung, 1), :exited(1)]
+  expect kernel.ledger.times(0, :instruction) == 1 + watchdog_limit
+  expect kernel.contexts[1].get(status) == Status.driver_dead.code
+}
+
+test "a killed server starts again with clean registers and its old memory" {
+  // It answers with how often it has started, and faults if that's once.
+  flaky = server(2, (edit code) => {
+    code.load(r(5), 0)
+    code.add(r(4), r(5))
+    code.add(r(4), 1)
+    code.store(0, r(4))
+    code.serve(0, (edit request) => {
+      request.move(r0, r(4))
+      request.divide(r0, r(5))
+    })
+  })
+
+  persistent = client(1, (edit code) => {
+    code.repeat_while(r0, :equal, 0, (edit again) => again.call(0))
+  })
+
+  var kernel = Kernel.boot([flaky, persistent])
+  expect kernel.run_until(10_000) == :killed(0, :divide_by_zero, 1)
+  expect kernel.run_until(kernel.ledger.clock + restart_delay) is none
+  expect kernel.events_until(2 * restart_delay) == [:restarted(0), :exited(1)]
+  expect kernel.contexts[1].get(r0) == 2
+}
+
+test "a process that exits isn't restarted" {
+  var kernel = Kernel.boot([server(2, (edit code) => code.receive(0)), caller(1)])
+  expect kernel.events_until(3 * restart_delay) == [:exited(0), :exited(1)]
+  expect kernel.contexts[1].get(status) == Status.driver_dead.code
+}
