@@ -3,18 +3,13 @@
 import ./grants { Endpoint, Grants, Word, endpoint_count }
 import ./instructions { Instruction, Syscall, no_reply, reply_object }
 import ./ipc { Contexts, Exchange }
-import ./ledger { Ledger, cycles_per_second }
+import ./ledger { Ledger }
 import ./memory { DeviceAddress, Memory }
+import ./policy { Policy }
 import ./process { Priority, ProcessId, max_processes }
 import ./processor { Context, Fault }
 import ./queue { Queue }
 import ./scheduler { Scheduler }
-
-// A process that uses this many cycles of its own without a trap is taken to be hung.
-pub const watchdog_limit = cycles_per_second / 50
-
-// How long a process that was killed stays dead.
-pub const restart_delay = cycles_per_second / 4
 
 // All that's needed to start a process. Its position in the list at boot is its id.
 pub data Image { name: Text, priority: Priority, grants: Grants, program: List<Instruction> }
@@ -34,6 +29,7 @@ pub type Kernel {
   pub readonly memory: Memory = Memory.new(),
   pub readonly ledger: Ledger = Ledger.new(),
   pub readonly round_trips: Int = 0,
+  policy: Policy,
   exchange: Exchange,
   scheduler: Scheduler,
 
@@ -42,7 +38,7 @@ pub type Kernel {
   cycles_since_trap: [Int; max_processes] = [0; max_processes],
 }
 
-pub fn Kernel.boot(take images: List<Image>, allows_handoff: Bool = true) -> Kernel {
+pub fn Kernel.boot(take images: List<Image>, policy: Policy = Policy {}) -> Kernel {
   if images.size > max_processes { fail BootError.too_many_processes }
 
   var priorities = [Priority(0); max_processes]
@@ -58,8 +54,9 @@ pub fn Kernel.boot(take images: List<Image>, allows_handoff: Bool = true) -> Ker
 
   var kernel = Kernel {
     images,
+    policy,
     exchange: Exchange.new(priorities, servers),
-    scheduler: Scheduler.new(priorities, allows_handoff),
+    scheduler: Scheduler.new(priorities, policy),
   }
 
   for process in 0..kernel.images.size { kernel.start(process) }
@@ -100,7 +97,7 @@ inline fn Kernel.step(edit self, deadline: Int) -> Event? {
     return none
   }
 
-  patience = watchdog_limit - @cycles_since_trap[process]
+  patience = @policy.watchdog_limit - @cycles_since_trap[process]
   if patience <= 0 {
     @ledger.charge(process, :timer)
     return @kill(process, :hung)
@@ -242,7 +239,7 @@ fn Kernel.start(edit self, process: ProcessId) {
 
 fn Kernel.kill(edit self, process: ProcessId, fault: Fault) -> Event {
   callers_woken = @tear_down(process)
-  @alarms.add(process, @ledger.clock + restart_delay)
+  @alarms.add(process, @ledger.clock + @policy.restart_delay)
   :killed(process, fault, callers_woken)
 }
 

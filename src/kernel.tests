@@ -1,6 +1,8 @@
 import ./assembler { Assembler, assemble }
 import ./instructions { Status, r, r0, status }
 
+const defaults = Policy {}
+
 // In these tests process 0 serves endpoint 0, and the others are its clients.
 fn server(priority: Priority, body: fn(edit Assembler)) -> Image {
   Image {
@@ -89,8 +91,8 @@ test "a pair that hand off to each other still share the processor with an equal
   pinger = client(1, (edit code) => code.forever((edit again) => again.call(0)))
   counter = client(1, (edit code) => code.forever((edit again) => again.add(r(4), 1)))
   var kernel = Kernel.boot([adder(1), pinger, counter])
-  expect kernel.run_until(6 * scheduler.time_slice) is none
-  expect kernel.round_trips > 100 and kernel.contexts[2].get(r(4)) > scheduler.time_slice
+  expect kernel.run_until(6 * defaults.time_slice) is none
+  expect kernel.round_trips > 100 and kernel.contexts[2].get(r(4)) > defaults.time_slice
 }
 
 test "a boot needs room for every process, and one server at most for each endpoint" {
@@ -119,8 +121,8 @@ test "the watchdog kills a server that spins, and wakes its caller" {
   })
 
   var kernel = Kernel.boot([spinner, caller(1)])
-  expect kernel.events_until(restart_delay) == [:killed(0, :hung, 1), :exited(1)]
-  expect kernel.ledger.times(0, :instruction) == 1 + watchdog_limit
+  expect kernel.events_until(defaults.restart_delay) == [:killed(0, :hung, 1), :exited(1)]
+  expect kernel.ledger.times(0, :instruction) == 1 + defaults.watchdog_limit
   expect kernel.contexts[1].get(status) == Status.driver_dead.code
 }
 
@@ -143,13 +145,13 @@ test "a killed server starts again with clean registers and its old memory" {
 
   var kernel = Kernel.boot([flaky, persistent])
   expect kernel.run_until(10_000) == :killed(0, :divide_by_zero, 1)
-  expect kernel.run_until(kernel.ledger.clock + restart_delay) is none
-  expect kernel.events_until(2 * restart_delay) == [:restarted(0), :exited(1)]
+  expect kernel.run_until(kernel.ledger.clock + defaults.restart_delay) is none
+  expect kernel.events_until(2 * defaults.restart_delay) == [:restarted(0), :exited(1)]
   expect kernel.contexts[1].get(r0) == 2
 }
 
 test "a process that exits isn't restarted" {
   var kernel = Kernel.boot([server(2, (edit code) => code.receive(0)), caller(1)])
-  expect kernel.events_until(3 * restart_delay) == [:exited(0), :exited(1)]
+  expect kernel.events_until(3 * defaults.restart_delay) == [:exited(0), :exited(1)]
   expect kernel.contexts[1].get(status) == Status.driver_dead.code
 }

@@ -1,14 +1,13 @@
 // Decides who has the processor: the most urgent ready process, and equals in turn. The process
 // that gets the processor pays for getting it.
-import ./ledger { Cost, Ledger, cycles_per_second }
+import ./ledger { Cost, Ledger }
+import ./policy { Policy }
 import ./process { Priority, ProcessId, max_processes }
 import ./queue { Queue, by_urgency }
 
-pub const time_slice = cycles_per_second / 200
-
 pub type Scheduler {
   priorities: [Priority; max_processes],
-  allows_handoff: Bool,
+  policy: Policy,
   pub readonly running: ProcessId? = none,
   pub readonly slice_ends: Int = 0,
   ready: Queue = Queue.new(),
@@ -17,8 +16,8 @@ pub type Scheduler {
   loaded: ProcessId? = none,
 }
 
-pub fn Scheduler.new(priorities: [Priority; max_processes], allows_handoff: Bool) -> Scheduler {
-  Scheduler { priorities, allows_handoff }
+pub fn Scheduler.new(priorities: [Priority; max_processes], policy: Policy) -> Scheduler {
+  Scheduler { priorities, policy }
 }
 
 // The running process can't go on.
@@ -37,7 +36,7 @@ pub inline fn Scheduler.wake_receiver(edit self, receiver: ProcessId, edit ledge
   is_outranked = (@running is some(current) and @rank(current) < rank)
     or (@ready.first() is some(first) and first.rank < rank)
 
-  if is_outranked or not @allows_handoff {
+  if is_outranked or not @policy.allows_handoff {
     @wake(receiver)
     return
   }
@@ -51,7 +50,7 @@ pub inline fn Scheduler.dispatch(edit self, edit ledger: Ledger) {
   if @running is not none { return }
   next = @ready.pop() else return
   @switch_to(next, :schedule, edit ledger)
-  @slice_ends = ledger.clock + time_slice
+  @slice_ends = ledger.clock + @policy.time_slice
 }
 
 // Sends the running process to the back of those with its priority.

@@ -7,7 +7,7 @@ const high = 3
 fn started(edit ledger: Ledger, allows_handoff: Bool = true) -> Scheduler {
   var priorities = [Priority(0); max_processes]
   priorities[..4].copy_from([1, 2, 2, 3])
-  var scheduler = Scheduler.new(priorities, allows_handoff)
+  var scheduler = Scheduler.new(priorities, Policy { allows_handoff, time_slice: 1000 })
   scheduler.wake(middle)
   scheduler.dispatch(edit ledger)
   scheduler
@@ -33,7 +33,7 @@ test "a receiver that's as urgent as anyone gets the rest of the slice" {
   var scheduler = started(edit ledger)
   receiver = each(also_middle, high)
   scheduler.wake_receiver(receiver, edit ledger)
-  expect scheduler.running == receiver and scheduler.slice_ends == 200 + time_slice
+  expect scheduler.running == receiver and scheduler.slice_ends == 1200
   expect ledger.times(receiver, :handoff) == 1 and ledger.times(receiver, :schedule) == 0
 }
 
