@@ -1,0 +1,15 @@
+test "a round trip costs 366 cycles, or 586 without handoffs" {
+  (allows_handoff, cycles) = each((true, 366), (false, 586))
+  policy = Policy { allows_handoff }
+  expect run(11, policy).ledger.clock - run(10, policy).ledger.clock == cycles
+}
+
+test "it makes as many round trips as were asked for" (count: u8) {
+  expect run(Int(count) + 1, Policy {}).round_trips == Int(count) + 1
+}
+
+test "the client can count to the largest number of round trips" {
+  var kernel = Kernel.boot([server(), client(999_999_999_999_999)])
+  expect kernel.run_until(1000) is none
+  expect kernel.contexts[client_id].get(r(4)) == 999_999_999_999_999
+}
