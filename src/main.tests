@@ -46,3 +46,14 @@ test "a number that's out of range is refused" with scenarios {
     }
   })
 }
+
+test "a run tells its story, and its table adds up to the clock" with scenarios {
+  with_tool(() => {
+    output = run_command("run --rate 5").stdout
+    expect output.starts_with("00:00.00  The engine arrives") and output.contains("The fire is out")
+
+    [.., charged] = numbers(output, "all") else panic("the row has a total")
+    expect numbers(output, "all").sum() == 2 * charged
+    expect charged + numbers(output, "idle").sum() == numbers(output, "clock").sum()
+  })
+}

@@ -1,0 +1,75 @@
+// Plays out a fire. The machine runs for a tenth of a second, the water and the fire catch up, and
+// so on until the fire is over.
+import ./drivers { Rate }
+import ./engine { Conditions, Controls, Engine, line_count, ticks_per_second }
+import ./fire { Fire, Outcome }
+import ./kernel { Kernel }
+import ./ledger { cycles_per_second }
+import ./policy { Policy }
+import ./story { Story }
+import ./devices
+
+const cycles_per_tick = cycles_per_second / ticks_per_second
+const hydrant_tick = 60 * ticks_per_second
+const ticks_between_gauges = 20 * ticks_per_second
+
+pub type Incident {
+  pub readonly kernel: Kernel,
+  pub readonly fire: Fire = Fire.new(),
+  pub readonly story: Story = Story.new(),
+  engine: Engine = Engine.new(),
+  controls: Controls = Controls {},
+  conditions: Conditions = Conditions {},
+  ticks: Int = 0,
+}
+
+pub fn play(rate: Rate, policy: Policy) -> Incident {
+  kernel = Kernel.boot(drivers.images(rate), policy) catch _ {
+    panic("the drivers fit, and each serves its own endpoint")
+  }
+
+  var incident = Incident { kernel }
+  incident.tell("The engine arrives at a house fire, with a full tank.")
+  loop {
+    incident.tick()
+    if incident.fire.outcome() is some(outcome) {
+      incident.finish(outcome)
+      return incident
+    }
+  }
+}
+
+fn Incident.tell(edit self, news: Str) { @story.tell(@kernel, news) }
+
+fn Incident.tick(edit self) {
+  devices.update_sensors(edit @kernel, @engine)
+  @ticks += 1
+  while @kernel.run_until(@ticks * cycles_per_tick) is some(event) {
+    @story.tell_event(@kernel, event)
+  }
+
+  @take_controls()
+  @fire.advance(@engine.advance(@controls, @conditions))
+  if @ticks % ticks_between_gauges == 0 { @story.show_gauges(@kernel, @fire) }
+  if @ticks == hydrant_tick {
+    @conditions.has_hydrant = true
+    @tell("The crew connects a hydrant.")
+  }
+}
+
+fn Incident.take_controls(edit self) {
+  before = replace(edit @controls, devices.read_controls(@kernel))
+  for line in 0..line_count {
+    is_open = @controls.is_line_open[line]
+    if is_open != before.is_line_open[line] {
+      @tell("Line {line + 1} {if is_open { "opens" } else { "shuts" }}.")
+    }
+  }
+}
+
+fn Incident.finish(edit self, outcome: Outcome) {
+  @tell(match outcome {
+    :put_out => "The fire is out, with {100 - @fire.percent_burned()}% of the house saved."
+    :building_lost => "The house is lost."
+  })
+}
