@@ -22,6 +22,7 @@ pub const valves_busy = fill_open + 1
 // The tank. Its sensor's reading has to be divided by the scale to give liters.
 pub const level = start_of(Device.tank.page())
 pub const level_scale = level + 1
+pub const level_repeated = level + 2  // This is set if the sensor reports twice.
 
 // The gauges on the panel.
 pub const liters_gauge = start_of(Device.panel.page())

@@ -7,6 +7,8 @@
 //
 // A driver is more urgent than its callers, so each call and each answer can be a handoff. The
 // panel is the least urgent, so its messages go through the ready queue.
+//
+// Wherever a driver "trusts" its device, it has a deliberate bug, which an emergency sets off.
 import ./assembler { Assembler, assemble }
 import ./devices { Device }
 import ./engine { full_throttle, line_count }
@@ -98,13 +100,20 @@ fn valves() -> Image {
 
 // Answers with the liters in the tank, in r0.
 fn tank() -> Image {
-  scale = r(4)
+  (scale, is_repeated) = (r(4), r(5))
   program = assemble((edit start) => {
     start.store(devices.level_scale, 1000)
     start.serve(endpoint(:tank), (edit code) => {
       code.load(r0, devices.level)
       code.load(scale, devices.level_scale)
       code.divide(r0, scale)  // It trusts that the scale is still set.
+
+      // It answers once for each report, and trusts that there's one report for each call.
+      code.load(is_repeated, devices.level_repeated)
+      code.when(is_repeated, :not_equal, 0, (edit extra) => {
+        extra.store(devices.level_repeated, 0)
+        extra.reply()
+      })
     })
   })
 

@@ -1,6 +1,7 @@
 // Plays out a fire. The machine runs for a tenth of a second, the water and the fire catch up, and
 // so on until the fire is over.
 import ./drivers { Rate }
+import ./emergencies { Emergency, Happening, Planned }
 import ./engine { Conditions, Controls, Engine, line_count, ticks_per_second }
 import ./fire { Fire, Outcome }
 import ./kernel { Kernel }
@@ -10,7 +11,7 @@ import ./story { Story }
 import ./devices
 
 const cycles_per_tick = cycles_per_second / ticks_per_second
-const hydrant_tick = 60 * ticks_per_second
+const wild_offset = 65_000  // With this, the pump driver's bucket is in the valves' page.
 const ticks_between_gauges = 20 * ticks_per_second
 
 pub type Incident {
@@ -23,7 +24,7 @@ pub type Incident {
   ticks: Int = 0,
 }
 
-pub fn play(rate: Rate, policy: Policy) -> Incident {
+pub fn play(rate: Rate, policy: Policy, plan: [Planned]) -> Incident {
   kernel = Kernel.boot(drivers.images(rate), policy) catch _ {
     panic("the drivers fit, and each serves its own endpoint")
   }
@@ -32,6 +33,10 @@ pub fn play(rate: Rate, policy: Policy) -> Incident {
   incident.tell("The engine arrives at a house fire, with a full tank.")
   loop {
     incident.tick()
+    for planned in plan {
+      if planned.tick == incident.ticks { incident.undergo(planned.happening) }
+    }
+
     if incident.fire.outcome() is some(outcome) {
       incident.finish(outcome)
       return incident
@@ -51,9 +56,36 @@ fn Incident.tick(edit self) {
   @take_controls()
   @fire.advance(@engine.advance(@controls, @conditions))
   if @ticks % ticks_between_gauges == 0 { @story.show_gauges(@kernel, @fire) }
-  if @ticks == hydrant_tick {
-    @conditions.has_hydrant = true
-    @tell("The crew connects a hydrant.")
+}
+
+fn Incident.undergo(edit self, happening: Happening) {
+  match happening {
+    :emergency(emergency) => @suffer(emergency)
+    :hydrant_connected => {
+      @conditions.has_hydrant = true
+      @tell("The crew connects a hydrant.")
+    }
+    :main_repaired => {
+      @conditions.has_hydrant = true
+      @tell("The hydrant has water again.")
+    }
+    :hose_replaced => {
+      @conditions.is_burst[1] = false
+      @tell("The crew replaces the burst hose.")
+    }
+  }
+}
+
+fn Incident.suffer(edit self, emergency: Emergency) {
+  @tell("Emergency: {emergency.news}")
+  match emergency {
+    :hose_burst => @conditions.is_burst[1] = true
+    :hydrant_fails => @conditions.has_hydrant = false
+    :flare_up => @fire.flare_up()
+    :pump_sensor => @kernel.set_device_register(devices.pressure_offset, wild_offset)
+    :valve_jam => @kernel.set_device_register(devices.valves_busy, 1)
+    :tank_sensor => @kernel.set_device_register(devices.level_scale, 0)
+    :tank_echo => @kernel.set_device_register(devices.level_repeated, 1)
   }
 }
 

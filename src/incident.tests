@@ -1,5 +1,9 @@
+fn play_with(chosen: [Emergency], seed: u64 = 1) -> Incident {
+  play(10, Policy {}, emergencies.plan(chosen, seed))
+}
+
 test "the drivers put out a fire" {
-  incident = play(10, Policy {})
+  incident = play_with([])
   expect incident.fire.outcome() == :put_out
   expect incident.story.text.contains("00:00.10  Line 2 opens.\n")
   expect incident.story.text.contains("01:00.00  The crew connects a hydrant.\n")
@@ -8,4 +12,47 @@ test "the drivers put out a fire" {
   // Each pass makes four round trips, and there's one pass to a tick.
   expect incident.kernel.round_trips == 4 * incident.ticks
   expect incident.kernel.ledger.clock == incident.ticks * cycles_per_tick
+}
+
+table kernel_news(emergency: Emergency) -> List<Text> {
+  :pump_sensor                               => [
+    "killed pump, which tried to read a register of the valves, and woke 1 caller with an error.",
+    "restarted pump.",
+  ]
+  :valve_jam                                 => ["killed valves, which had hung, and woke 1 caller with an error.", "restarted valves."]
+  :tank_sensor                               => [
+    "killed tank, which divided by zero, and woke 1 caller with an error.",
+    "restarted tank.",
+  ]
+  :tank_echo                                 => ["refused an answer from tank, whose reply object was no good."]
+  :hose_burst or :hydrant_fails or :flare_up => []
+}
+
+test "the engine survives each emergency, and the kernel does just what it should" {
+  emergency = each(Emergency.all)
+  incident = play_with([emergency], seed: each(u64(1), 2, 3))
+  news = incident.story.text.lines().filter_map(line => line.cut_text("Kernel: ").1)
+  expect incident.story.text.count("Emergency: ") == 1
+  expect news.join("\n") == kernel_news(emergency).join("\n")
+  expect incident.fire.outcome() == :put_out
+
+  // The control loop hears of each death, and the panel shows it.
+  has_died = news.any(line => line.starts_with("killed"))
+  expect (incident.kernel.memory.words[devices.errors_gauge] > 0) == has_died
+}
+
+// One pass sees the flow, the next shuts the line, and the story notices at the end of that tick.
+test "a burst line is shut, and opened again once it has been replaced" {
+  expect play_with([:hose_burst]).story.text.lines().filter(line => line.contains("Line 2")) == [
+    "00:00.10  Line 2 opens.",
+    "01:32.90  Emergency: Line 2 bursts.",
+    "01:33.20  Line 2 shuts.",
+    "01:53.20  Line 2 opens.",
+  ]
+}
+
+test "whenever they come, all the emergencies happen, and the fire ends" (seed: u64) {
+  story = play_with(Emergency.all, seed).story.text
+  expect story.count("Emergency: ") == 7 and story.count("killed") == 3
+  expect story.count("restarted") == 3
 }

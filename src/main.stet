@@ -3,6 +3,7 @@ import cli
 import io
 import ./bench { RoundTrips }
 import ./drivers { Rate }
+import ./emergencies { Emergency }
 import ./incident
 import ./policy { Policy }
 import ./report
@@ -13,9 +14,12 @@ type Command =
   | bench(Bench)  // pass messages between one client and one server
 
 data Run {
-  rate: Rate = 1000,  // passes of the control loop in a second
-  no_handoff: Bool,   // always go through the ready queue
-}
+  seed: u64 = 1,          // decides when the emergencies happen
+  only: List<Emergency>,  // have this emergency, and not all of them
+  calm: Bool,             // have no emergencies
+  rate: Rate = 1000,      // passes of the control loop in a second
+  no_handoff: Bool,       // always go through the ready queue
+} where not calm or only.is_empty(), "--calm can't be used with --only"
 
 data Bench {
   round_trips: RoundTrips = 1_000_000,  // how many calls to make
@@ -23,13 +27,19 @@ data Bench {
 }
 
 Command is cli.Cli
-Run is cli.Cli { rate as "--rate HZ" }
+Run is cli.Cli { only as "--only", rate as "--rate HZ" }
 Bench is cli.Cli { round_trips as "-n --round-trips N" }
+
+fn Run.chosen_emergencies(self) -> [Emergency] {
+  if @calm or not @only.is_empty() { @only } else { Emergency.all }
+}
 
 fn output(command: Command) -> Text {
   match command {
     :run(options) => {
-      played = incident.play(options.rate, Policy { allows_handoff: not options.no_handoff })
+      policy = Policy { allows_handoff: not options.no_handoff }
+      plan = emergencies.plan(options.chosen_emergencies(), options.seed)
+      played = incident.play(options.rate, policy, plan)
       "{played.story.text}\n{report.costs(played.kernel)}"
     }
     :bench(options) => {

@@ -57,3 +57,17 @@ test "a run tells its story, and its table adds up to the clock" with scenarios 
     expect charged + numbers(output, "idle").sum() == numbers(output, "clock").sum()
   })
 }
+
+test "choosing the emergencies" with scenarios {
+  with_tool(() => {
+    expect run_command("run --rate 5").stdout.count("Emergency: ") == 7
+    expect run_command("run --rate 5 --calm").stdout.count("Emergency: ") == 0
+    expect run_command("run --rate 5 --only valve-jam --only flare-up").stdout.count("Emergency: ")
+      == 2
+    expect run_command("run --rate 5 --seed 2") != run_command("run --rate 5")
+    expect run_command("run --calm --only valve-jam") == CommandResult {
+      exit_code: 2,
+      stderr: "fire-engine: --calm can't be used with --only (see --help)\n",
+    }
+  })
+}

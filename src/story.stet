@@ -59,8 +59,8 @@ fn describe(fault: Fault) -> Text {
 
 fn place(address: Word) -> Text {
   device = Device.all.first_where(device => device.page() == address.floor_div(page_size))
-  if device is some(found) { "the {found.name}" } else { "address {address}" }
+  if device is some(found) { "a register of the {found.name}" } else { "address {address}" }
 }
 
-expect describe(:bad_write(devices.fill_open)) == "tried to write to the valves"
+expect describe(:bad_write(devices.fill_open)) == "tried to write to a register of the valves"
 expect describe(:bad_read(-1)) == "tried to read address -1"

@@ -9,3 +9,14 @@ expect_text() {
 # This takes under a second. The limit leaves room for a slow machine.
 timeout 30 "$PROGRAM" bench --round-trips 20000000 > out
 expect_text 'Round trips: 20,000,000'
+
+"$PROGRAM" run > out
+expect_text 'Kernel: restarted pump.'
+expect_text 'The fire is out'
+"$PROGRAM" run | cmp - out
+
+# At the highest rate the processor is never idle, and the fire takes millions of round trips.
+timeout 30 "$PROGRAM" run --rate 10000000 > out
+expect_text 'The fire is out'
+grep -Eq '^idle +0 ' out
+grep -Eq '^Round trips: [0-9]+,[0-9]{3},[0-9]{3}$' out
