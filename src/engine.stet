@@ -32,7 +32,8 @@ pub fn Engine.new() -> Engine { Engine {} }
 // Runs for one tick, and returns the water that reached the fire.
 pub fn Engine.advance(edit self, controls: Controls, conditions: Conditions) -> Int {
   // A driver can write any word, but the throttle has end stops.
-  @speed += (controls.throttle.clamp(0, full_throttle) - @speed) / 8
+  gap = controls.throttle.clamp(0, full_throttle) - @speed
+  @speed += gap.sign() * gap.abs().ceil_div(8)  // Rounding up lets it close the gap.
   @pressure = if @water == 0 { 0 } else { max(@speed - @flows.sum() / 10, 0) }
 
   var on_the_fire = 0

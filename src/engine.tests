@@ -10,7 +10,7 @@ fn Engine.run(edit self, seconds: Int, controls: Controls, conditions: Condition
 test "a line gives about 475 liters a minute at 700 kPa" {
   var engine = Engine.new()
   _ = engine.run(10, both_lines, Conditions {})
-  expect 690 <= engine.pressure <= 700 and 470 <= engine.liters_per_minute(1) <= 480
+  expect engine.pressure == 860 - 2 * 794 / 10 and engine.liters_per_minute(1) == 476
 }
 
 test "with no hydrant, the fire gets one tank and then the pressure is gone" {
@@ -44,4 +44,12 @@ test "no setting of the controls makes water from nothing" (steps: List<(Control
   }
 
   expect on_the_fire + engine.water <= tank_capacity
+}
+
+test "the pump reaches the speed that's set, and comes to rest" {
+  var engine = Engine.new()
+  for throttle in [700, 0] {
+    _ = engine.run(10, Controls { throttle }, Conditions {})
+    expect engine.pressure == throttle
+  }
 }

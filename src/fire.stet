@@ -1,7 +1,7 @@
 // A burning building. Heat is in watts, and energy in joules.
 import ./engine { ticks_per_second }
 
-const fuel = 3_000_000_000
+const fuel = 1_100_000_000
 
 // With no water, the fire doubles in about 140 seconds.
 const growth_ticks = 2000

@@ -56,3 +56,7 @@ test "whenever they come, all the emergencies happen, and the fire ends" (seed: 
   expect story.count("Emergency: ") == 7 and story.count("killed") == 3
   expect story.count("restarted") == 3
 }
+
+test "with bad enough luck, the house is lost" {
+  expect play_with(Emergency.all, seed: 40).story.text.ends_with("The house is lost.\n")
+}
