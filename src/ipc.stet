@@ -28,6 +28,27 @@ pub type Exchange {
   // A restart doesn't reset this, so no reply object's name is ever used again.
   calls_made: [Size; max_processes] = [0; max_processes],
 }
+  // Nobody is ever left waiting on a dead process.
+  claim every state in @states {
+    every server in 0..max_processes { not (waits_for(state, server) and @states[server] is :dead) }
+  }
+
+  // Once a call is over, nothing opens it again.
+  claim every method {
+    every caller: ProcessId, number: Int {
+      if (old self).is_over(caller, number) { @is_over(caller, number) }
+    }
+  }
+
+pub spec fn waits_for(state: State, server: Int) -> Bool {
+  state is :sending(other) | :calling(other) | :awaiting(other) and other == server
+}
+
+// Whether the caller's call with this number has been answered, or has failed.
+spec fn Exchange.is_over(self, caller: ProcessId, number: Int) -> Bool {
+  number < @calls_made[caller]
+    or (number == @calls_made[caller] and @states[caller] is not :calling(_) | :awaiting(_))
+}
 
 // Every process is dead until it's started.
 pub fn Exchange.new(
@@ -54,6 +75,13 @@ pub inline fn Exchange.send(
 ) -> Sent {
   require @states[sender] is :active
 
+  // A message is refused with an error exactly when there's nobody alive to receive it.
+  claim (result is :driver_dead)
+    == not (@servers[endpoint] is some(owner) and (old @states)[owner] is not :dead)
+  claim if result is :driver_dead {
+    @states == old @states and contexts[sender].get(status) == Status.driver_dead.code
+  }
+
   server = @live_server(endpoint) else {
     contexts[sender].set(status, Status.driver_dead.code)
     return :driver_dead
@@ -62,7 +90,7 @@ pub inline fn Exchange.send(
   if wants_reply { @calls_made[sender] += 1 }
   if @states[server] == :receiving(endpoint) {
     @states[server] = :active
-    @deliver(sender, server, wants_reply, edit contexts)
+    @states[sender] = @deliver(sender, server, wants_reply, edit contexts)
     return :delivered(server)
   }
 
@@ -89,13 +117,40 @@ pub inline fn Exchange.receive(
 
   is_call = @states[sender] == :calling(server)
   if not is_call and @states[sender] != :sending(server) { panic("a queued sender isn't waiting") }
-  @deliver(sender, server, is_call, edit contexts)
+  @states[sender] = @deliver(sender, server, is_call, edit contexts)
   if is_call { :call } else { :message(sender) }
 }
 
 // Answers the call that the server's `reply_object` names, and returns the caller. A program can
 // put any word there, so this returns none unless that call is open and this server received it.
 pub inline fn Exchange.reply(edit self, server: ProcessId, edit contexts: Contexts) -> ProcessId? {
+  spec named = (old contexts)[server].get(reply_object)
+
+  // An answer goes to a call that wasn't over and that this server received, and it ends that call.
+  claim if result is some(caller) {
+    spec number = (old @calls_made)[caller]
+    named == number * max_processes + caller
+      and (old @states)[caller] == :awaiting(server)
+      and not (old self).is_over(caller, number)
+      and @is_over(caller, number)
+      and contexts[caller].registers[..message_size]
+        == (old contexts)[server].registers[..message_size]
+  }
+
+  // The first answer always gets through.
+  claim every caller: ProcessId {
+    if (old @states)[caller] == :awaiting(server)
+        and named == (old @calls_made)[caller] * max_processes + caller {
+      result == caller
+    }
+  }
+
+  // Any other reaches nobody.
+  claim if result is none { @states == old @states }
+  claim every other in 0..max_processes {
+    other == server or result == other or contexts[other] == (old contexts)[other]
+  }
+
   name = contexts[server].get(reply_object)
   caller = name.floor_mod(max_processes)
   if @states[caller] != :awaiting(server) or name != @latest_reply_object(caller) {
@@ -115,6 +170,22 @@ pub fn Exchange.kill(
   edit contexts: Contexts,
 ) -> [Bool; max_processes] {
   require @states[process] is :active
+  claim @states[process] is :dead
+
+  // Everyone who was waiting for it is woken with an error, and nobody else is disturbed.
+  claim every other in 0..max_processes {
+    if other == process {
+      true
+    } else if waits_for((old @states)[other], process) {
+      result[other]
+        and @states[other] is :active
+        and contexts[other].get(status) == Status.driver_dead.code
+    } else {
+      not result[other]
+        and @states[other] == (old @states)[other]
+        and contexts[other] == (old contexts)[other]
+    }
+  }
 
   var is_woken = [false; max_processes]
   for other in 0..max_processes {
@@ -143,16 +214,17 @@ fn Exchange.latest_reply_object(self, caller: ProcessId) -> Word {
   @calls_made[caller] * max_processes + caller
 }
 
+// Gives the server the message and any reply object, and returns the sender's new state.
 inline fn Exchange.deliver(
-  edit self,
+  self,
   sender: ProcessId,
   server: ProcessId,
   is_call: Bool,
   edit contexts: Contexts,
-) {
+) -> State {
   copy_message(sender, server, edit contexts)
   contexts[server].set(reply_object, if is_call { @latest_reply_object(sender) } else { no_reply })
-  @states[sender] = if is_call { :awaiting(server) } else { :active }
+  if is_call { :awaiting(server) } else { :active }
 }
 
 inline fn copy_message(from: ProcessId, to: ProcessId, edit contexts: Contexts) {
