@@ -4,7 +4,7 @@ import ./grants { Endpoint, Grants, Word, endpoint_count }
 import ./instructions { Instruction, Syscall, no_reply, reply_object }
 import ./ipc { Contexts, Exchange }
 import ./ledger { Ledger }
-import ./memory { DeviceAddress, Memory }
+import ./memory { DeviceAddress, Memory, stays_within }
 import ./policy { Policy }
 import ./process { Priority, ProcessId, max_processes }
 import ./processor { Context, Fault }
@@ -84,6 +84,14 @@ pub fn Kernel.run_until(edit self, deadline: Int) -> Event? {
 // Does the one most pressing thing. Which that is never depends on the deadline, so a run goes the
 // same way however it's cut into pieces.
 inline fn Kernel.step(edit self, deadline: Int) -> Event? {
+  // Nobody's grants change, and memory changes only where the running process may write.
+  claim @images == old @images
+  claim if @memory != old @memory {
+    (old @scheduler).running is some(process)
+      and @images.get(process) is some(image)
+      and stays_within(image.grants, old @memory, @memory)
+  }
+
   now = @ledger.clock
   var until = deadline
   if @alarms.first() is some(alarm) {

@@ -31,6 +31,13 @@ pub spec fn stays_within(grants: Grants, before: Memory, after: Memory) -> Bool 
   }
 }
 
+// Whether two memories agree on every word that a process with these grants can read.
+pub spec fn look_alike(grants: Grants, one: Memory, another: Memory) -> Bool {
+  every address in 0..word_count {
+    if may_read(grants, address) { one.words[address] == another.words[address] }
+  }
+}
+
 // Returns none if the address isn't granted.
 pub fn Memory.load(self, grants: Grants, address: Word) -> Word? {
   claim (result is not none) == may_read(grants, address)

@@ -2,7 +2,7 @@
 import ./grants { Endpoint, Grants, Word }
 import ./instructions { Instruction, Operand, Register, Syscall, register_count }
 import ./ledger { Cost, Ledger }
-import ./memory { Memory, is_device, stays_within }
+import ./memory { Memory, is_device, look_alike, stays_within }
 import ./process { ProcessId }
 
 pub data Context {
@@ -49,73 +49,103 @@ pub inline fn run(
   claim stays_within(grants, old memory, memory)
 
   // The ledger is written once, at the end, so that the loop's counters stay in registers.
-  var executed: Size = 0, device_accesses: Size = 0, stop = Stop.deadline
-  var now = ledger.clock, position = context.next_instruction
+  var executed: Size = 0, device_accesses: Size = 0, now = ledger.clock, stop = Stop.deadline
   while now < deadline {
     executed += 1
     now += Cost.instruction.cycles
-    instruction = program.get(position) else {
-      stop = :fault(:past_the_end)
-      break
-    }
-
-    position += 1
-
-    match instruction {
-      :move(to, operand) => context.set(to, context.value(operand))
-      :add(to, operand) => context.set(to, context.get(to) +% context.value(operand))
-      :subtract(to, operand) => context.set(to, context.get(to) -% context.value(operand))
-      :multiply(to, operand) => context.set(to, context.get(to) *% context.value(operand))
-      :divide(to, operand) => {
-        divisor = context.value(operand)
-        if divisor == 0 {
-          stop = :fault(:divide_by_zero)
-          break
-        }
-
-        context.set(to, wrapping_divide(context.get(to), divisor))
+    match execute_next(program, grants, now, edit context, edit memory) {
+      :done => {}
+      :used_device => {
+        device_accesses += 1
+        now += Cost.device.cycles
       }
-      :load(to, operand) => {
-        address = context.value(operand)
-        word = memory.load(grants, address) else {
-          stop = :fault(:bad_read(address))
-          break
-        }
-
-        context.set(to, word)
-        if is_device(address) {
-          device_accesses += 1
-          now += Cost.device.cycles
-        }
-      }
-      :store(operand, from) => {
-        address = context.value(operand)
-        if not memory.store(grants, address, context.value(from)) {
-          stop = :fault(:bad_write(address))
-          break
-        }
-
-        if is_device(address) {
-          device_accesses += 1
-          now += Cost.device.cycles
-        }
-      }
-      :read_clock(to) => context.set(to, now)
-      :jump(target) => position = target
-      :jump_unless(left, comparison, right, target) => {
-        if not comparison.holds(context.get(left), context.value(right)) { position = target }
-      }
-      :trap(syscall) => {
-        stop = :trap(syscall)
+      :stopped(reason) => {
+        stop = reason
         break
       }
     }
   }
 
-  context.next_instruction = position
   ledger.charge(process, :instruction, executed)
   ledger.charge(process, :device, device_accesses)
   stop
+}
+
+type Effect = done | used_device | stopped(Stop)
+
+inline fn execute_next(
+  program: [Instruction],
+  grants: Grants,
+  now: Int,
+  edit context: Context,
+  edit memory: Memory,
+) -> Effect {
+  instruction = program.get(context.next_instruction) else return :stopped(:fault(:past_the_end))
+  context.next_instruction += 1
+
+  match instruction {
+    :move(to, operand) => context.set(to, context.value(operand))
+    :add(to, operand) => context.set(to, context.get(to) +% context.value(operand))
+    :subtract(to, operand) => context.set(to, context.get(to) -% context.value(operand))
+    :multiply(to, operand) => context.set(to, context.get(to) *% context.value(operand))
+    :divide(to, operand) => {
+      divisor = context.value(operand)
+      if divisor == 0 { return :stopped(:fault(:divide_by_zero)) }
+      context.set(to, wrapping_divide(context.get(to), divisor))
+    }
+    :load(to, operand) => {
+      address = context.value(operand)
+      word = memory.load(grants, address) else return :stopped(:fault(:bad_read(address)))
+      context.set(to, word)
+      if is_device(address) { return :used_device }
+    }
+    :store(operand, from) => {
+      address = context.value(operand)
+      is_stored = memory.store(grants, address, context.value(from))
+      if not is_stored { return :stopped(:fault(:bad_write(address))) }
+      if is_device(address) { return :used_device }
+    }
+    :read_clock(to) => context.set(to, now)
+    :jump(target) => context.next_instruction = target
+    :jump_unless(left, comparison, right, target) => {
+      if not comparison.holds(context.get(left), context.value(right)) {
+        context.next_instruction = target
+      }
+    }
+    :trap(syscall) => return :stopped(:trap(syscall))
+  }
+
+  :done
+}
+
+// No instruction can tell two memories apart by what it wasn't granted.
+pub proof fn reads_only_what_is_granted(
+  program: [Instruction],
+  grants: Grants,
+  now: Int,
+  context: Context,
+  one: Memory,
+  another: Memory,
+) {
+  require look_alike(grants, one, another)
+
+  spec first = after_next(program, grants, now, context, one)
+  spec second = after_next(program, grants, now, context, another)
+  claim first.effect == second.effect and first.context == second.context
+  claim look_alike(grants, first.memory, second.memory)
+}
+
+data After { effect: Effect, context: Context, memory: Memory }
+
+fn after_next(
+  program: [Instruction],
+  grants: Grants,
+  now: Int,
+  take context: Context,
+  take memory: Memory,
+) -> After {
+  effect = execute_next(program, grants, now, edit context, edit memory)
+  After { effect, context, memory }
 }
 
 // Dividing the lowest word by -1 is the one division that overflows.

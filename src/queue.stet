@@ -9,6 +9,12 @@ pub type Queue {
   pub readonly entries: [Entry; max_processes] = [Entry {}; max_processes],
   pub readonly size: Size = 0,
 } where size <= max_processes
+  // Nobody has a lower rank than those ahead of it.
+  claim every i in 0..@size {
+    every j in i..@size { @entries[j].rank <= @entries[i].rank }
+  }
+
+pub spec fn Queue.waiting(self) -> [Entry] { @entries[..@size] }
 
 pub fn Queue.new() -> Queue { Queue {} }
 
@@ -21,9 +27,19 @@ pub fn Queue.first(self) -> Entry? {
 
 pub fn Queue.add(edit self, process: ProcessId, rank: Int) {
   require @size < max_processes
+  claim @size == old @size + 1
+  claim every entry in @waiting() {
+    entry == Entry { process, rank } or (old self).waiting().has(entry)
+  }
 
   var at = @size
   while at > 0 and @entries[at - 1].rank <= rank {
+    invariant 0 <= at <= @size and @size == old @size
+    invariant every i in 0..at { @entries[i] == (old @entries)[i] }
+    invariant every i in at + 1..=@size {
+      @entries[i] == (old @entries)[i - 1] and @entries[i].rank <= rank
+    }
+
     @entries[at] = @entries[at - 1]
     at -= 1
   }

@@ -15,6 +15,12 @@ pub type Scheduler {
   // The process whose grants the processor is enforcing. Being idle doesn't change it.
   loaded: ProcessId? = none,
 }
+  claim every entry in @ready.waiting() { entry.rank == -Int(@priorities[entry.process]) }
+
+  // No process runs while a more urgent one is ready.
+  claim if @running is some(current) {
+    every entry in @ready.waiting() { @priorities[entry.process] <= @priorities[current] }
+  }
 
 pub fn Scheduler.new(priorities: [Priority; max_processes], policy: Policy) -> Scheduler {
   Scheduler { priorities, policy }
@@ -32,6 +38,12 @@ pub fn Scheduler.wake(edit self, process: ProcessId) {
 // Wakes a process that has just been given a message. Unless someone more urgent could run, it
 // skips the ready queue, and runs on what's left of the sender's time slice.
 pub inline fn Scheduler.wake_receiver(edit self, receiver: ProcessId, edit ledger: Ledger) {
+  // It's a handoff whenever priorities allow one.
+  claim if (old self).may_hand_off_to(receiver) {
+    @running == receiver
+      and ledger.cycles(receiver, :schedule) == (old ledger).cycles(receiver, :schedule)
+  }
+
   rank = @rank(receiver)
   is_outranked = (@running is some(current) and @rank(current) < rank)
     or (@ready.first() is some(first) and first.rank < rank)
@@ -61,10 +73,20 @@ pub inline fn Scheduler.preempt(edit self) {
 }
 
 inline fn Scheduler.switch_to(edit self, process: ProcessId, way: Cost, edit ledger: Ledger) {
+  proved require every entry in @ready.waiting() {
+    @priorities[entry.process] <= @priorities[process]
+  }
+
   ledger.charge(process, way)
   if @loaded != process { ledger.charge(process, :space_switch) }
   @loaded = process
   @running = process
+}
+
+spec fn Scheduler.may_hand_off_to(self, receiver: ProcessId) -> Bool {
+  @policy.allows_handoff
+    and not (@running is some(current) and @priorities[current] > @priorities[receiver])
+    and every entry in @ready.waiting() { @priorities[entry.process] <= @priorities[receiver] }
 }
 
 fn Scheduler.rank(self, process: ProcessId) -> Int { by_urgency(@priorities[process]) }
