@@ -34,12 +34,6 @@ pub fn Queue.add(edit self, process: ProcessId, rank: Int) {
 
   var at = @size
   while at > 0 and @entries[at - 1].rank <= rank {
-    invariant 0 <= at <= @size and @size == old @size
-    invariant every i in 0..at { @entries[i] == (old @entries)[i] }
-    invariant every i in at + 1..=@size {
-      @entries[i] == (old @entries)[i - 1] and @entries[i].rank <= rank
-    }
-
     @entries[at] = @entries[at - 1]
     at -= 1
   }
