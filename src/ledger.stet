@@ -3,8 +3,8 @@ import ./process { ProcessId, max_processes }
 
 pub const cycles_per_second = 10_000_000
 
-// Everything that a process can be charged for. A crossing is a cost that would disappear if the
-// drivers were plain functions in one program.
+// Everything that a process can be charged for. A crossing is anything that the kernel does, as
+// against the process's own work.
 pub table Cost | cycles: Size | is_crossing: Bool | meaning: Str {
   instruction  | 1            | false             | "running one instruction"
   device       | 20           | false             | "waiting for a device's register"

@@ -24,7 +24,7 @@ test "the report of two round trips" with scenarios {
       clock      1,767
 
       Round trips: 2
-      Isolation took 99.0% of the busy cycles, or 875 for each round trip.
+      Crossings took 99.0% of the busy cycles, or 875 for each round trip.
 
       """)
   })

@@ -51,7 +51,7 @@ fn summary(kernel: Kernel) -> Text {
   )
 
   trips = kernel.round_trips
-  var verdict = "Isolation took {percent(crossings, busy)} of the busy cycles"
+  var verdict = "Crossings took {percent(crossings, busy)} of the busy cycles"
   if trips > 0 {
     verdict.add(", or {(F64(crossings) / F64(trips)).to_fixed(0)} for each round trip")
   }
