@@ -13,3 +13,20 @@
 5. No process runs while a more urgent one is ready, and a waiting receiver gets the processor
    directly whenever that allows.
 6. Passing a message never allocates.
+
+## Other rules
+- A process pays for its own traps, for getting the processor, and for its own alarm, death and
+  restart. Idle cycles belong to nobody.
+- An endpoint has one server. Its senders are received by priority, and then in order of arrival.
+- One-way senders get the same error as callers when the server dies, or exits.
+- A process that exits isn't restarted. One that's killed always is, with its registers cleared and
+  its memory and devices as it left them.
+- A bad answer doesn't kill the server. `reply` reports it in `status`, and `reply_and_receive` drops
+  it and goes on to receive.
+- Calls have no timeout. A live driver that never answers, or a cycle of calls, blocks its callers
+  for good. The engine's drivers have neither.
+- A server doesn't inherit its caller's priority. After a handoff it uses the rest of the caller's
+  time slice, and a process that loses the processor goes behind its equals.
+- There's room for 16 processes and 16 endpoints.
+- The same options always give the same output. A run exits with 0 even if the house is lost, with 2
+  for a bad command line, and with 3 if its output was lost.
