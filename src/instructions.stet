@@ -70,3 +70,10 @@ pub inline fn Comparison.holds(self, left: Word, right: Word) -> Bool {
     :greater_or_equal => left >= right
   }
 }
+
+// Dividing the lowest word by -1 is the one division that overflows.
+pub fn wrapping_divide(dividend: Word, divisor: Word) -> Word {
+  require divisor != 0
+
+  if divisor == -1 { 0 -% dividend } else { dividend / divisor }
+}

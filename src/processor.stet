@@ -1,6 +1,6 @@
 // Runs one process's instructions until it needs the kernel or its time is up.
 import ./grants { Endpoint, Grants, Word }
-import ./instructions { Instruction, Operand, Register, Syscall, register_count }
+import ./instructions { Instruction, Operand, Register, Syscall, register_count, wrapping_divide }
 import ./ledger { Cost, Ledger }
 import ./memory { Memory, is_device, look_alike, stays_within }
 import ./process { ProcessId }
@@ -146,11 +146,4 @@ fn after_next(
 ) -> After {
   effect = execute_next(program, grants, now, edit context, edit memory)
   After { effect, context, memory }
-}
-
-// Dividing the lowest word by -1 is the one division that overflows.
-fn wrapping_divide(dividend: Word, divisor: Word) -> Word {
-  require divisor != 0
-
-  if divisor == -1 { 0 -% dividend } else { dividend / divisor }
 }

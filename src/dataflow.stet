@@ -1,0 +1,243 @@
+// One pass of a loop, as arithmetic with no branches, and a way to make many passes at once.
+//
+// A pass reads its inputs, works out other values from them, and leaves the next pass's inputs.
+// Guards say for which values that's right. If each value just grows by its own fixed step from one
+// pass to the next, the first pass to break a guard can be worked out, and those before it skipped.
+import ./bounded { Bounded, Full }
+import ./grants { Word }
+import ./instructions { Comparison, wrapping_divide }
+
+const max_nodes = 64
+
+// A value that can differ between passes. Node 0 is the exception, and is always 0.
+pub type Node = u8 where it < max_nodes
+const zero: Node = 0
+
+// A node plus a constant. Adding constants and copying, which are most of what programs do, make
+// no new nodes, and so cost nothing when a pass is repeated. The sum wraps, as the processor's do.
+pub data Term { node: Node = zero, offset: Word = 0 }
+
+pub fn constant(word: Word) -> Term { Term { offset: word } }
+
+pub fn Term.plus(self, word: Word) -> Term { Term { node: @node, offset: @offset +% word } }
+
+pub type Operator = add | subtract | multiply | divide
+
+data Input { node: Node = zero, next: Term = Term {} }
+
+data Operation {
+  node: Node = zero,
+  operator: Operator = :add,
+  left: Term = Term {},
+  right: Term = Term {},
+}
+
+// A guard only lets through values that are this near to 0, so that its comparison can't have
+// wrapped. A loop that compares larger ones isn't skipped.
+const max_compared = 1 << 60
+type Limit = Int where -4 * max_compared <= it <= 4 * max_compared
+
+data Guard { node: Node = zero, low: Limit = -max_compared, high: Limit = max_compared }
+
+pub type Dataflow {
+  node_count: Size = 1,
+  inputs: Bounded<Input, max_nodes> = Bounded(Input {}),
+  operations: Bounded<Operation, max_nodes> = Bounded(Operation {}),
+  guards: Bounded<Guard, max_nodes> = Bounded(Guard {}),
+
+  // Each node's value in one pass, and how much more it will be in the next.
+  values: [Word; max_nodes] = [0; max_nodes],
+  steps: [Word; max_nodes] = [0; max_nodes],
+} where node_count <= max_nodes
+
+pub fn Dataflow.new() -> Dataflow { Dataflow {} }
+
+// Returns a new input, which is the same in every pass unless it's given to `carry`.
+pub fn Dataflow.input(edit self) -> Node {
+  node = @new_node()
+  @inputs.push(Input { node, next: Term { node } })
+  node
+}
+
+// Says what an input will be in the next pass.
+pub fn Dataflow.carry(edit self, node: Node, next: Term) {
+  edit input =
+    @inputs.items().first_where(input => input.node == node) else panic("only an input is carried")
+
+  input.next = next
+}
+
+pub fn Dataflow.combine(edit self, left: Term, operator: Operator, right: Term) -> Term {
+  if left.node == zero
+      and right.node == zero
+      and operator.apply(left.offset, right.offset) is some(word) {
+    return constant(word)
+  }
+
+  match operator {
+    :add => Term { node: @sum(left.node, right.node), offset: left.offset +% right.offset }
+    :subtract => Term {
+      node: @difference(left.node, right.node),
+      offset: left.offset -% right.offset,
+    }
+    :multiply | :divide => Term { node: @operation(left, operator, right) }
+  }
+}
+
+// Allows only the passes in which the comparison holds.
+pub fn Dataflow.guard(edit self, left: Term, comparison: Comparison, right: Term) {
+  require comparison is not :not_equal  // A guard allows one range, so choose a side.
+
+  is_fixed = left == right or (left.node == zero and right.node == zero)
+  if is_fixed and comparison.holds(left.offset, right.offset) { return }
+
+  for term in [left, right] {
+    if not -max_compared <= term.offset <= max_compared { fail Full {} }
+    if term.node != zero { @narrow(Guard { node: term.node }) }
+  }
+
+  // This is how far apart the nodes are when the terms are equal.
+  gap = right.offset - left.offset
+  var guard = Guard { node: @difference(left.node, right.node) }
+  match comparison {
+    :less => guard.high = gap - 1
+    :less_or_equal => guard.high = gap
+    :greater => guard.low = gap + 1
+    :greater_or_equal => guard.low = gap
+    :equal | :not_equal => (guard.low, guard.high) = (gap, gap)
+  }
+
+  @narrow(guard)
+}
+
+// However often a node is compared, it has one guard.
+fn Dataflow.narrow(edit self, guard: Guard) {
+  edit known =
+    @guards.items().first_where(known => known.node == guard.node) else return @guards.push(guard)
+
+  known.low = max(known.low, guard.low)
+  known.high = min(known.high, guard.high)
+}
+
+fn Dataflow.sum(edit self, left: Node, right: Node) -> Node {
+  if left == zero { return right }
+  if right == zero { return left }
+  @operation(Term { node: left }, :add, Term { node: right })
+}
+
+fn Dataflow.difference(edit self, left: Node, right: Node) -> Node {
+  if left == right { return zero }
+  if right == zero { return left }
+  @operation(Term { node: left }, :subtract, Term { node: right })
+}
+
+// Doing the same thing again gives the same node.
+fn Dataflow.operation(edit self, left: Term, operator: Operator, right: Term) -> Node {
+  for known in @operations.items() {
+    if known == Operation { node: known.node, operator, left, right } { return known.node }
+  }
+
+  node = @new_node()
+  @operations.push(Operation { node, operator, left, right })
+  node
+}
+
+fn Dataflow.new_node(edit self) -> Node {
+  if @node_count == max_nodes { fail Full {} }
+  @node_count += 1
+  Node(@node_count - 1)
+}
+
+pub inline fn Dataflow.set(edit self, input: Node, word: Word) { @values[input] = word }
+
+pub inline fn Dataflow.value(self, term: Term) -> Word { @values[term.node] +% term.offset }
+
+// Starts from the inputs that were `set`, and makes passes until it reaches the limit, or the next
+// would break a guard or divide by zero. Returns how many it made. If it made any, `value` then
+// gives the values in the last.
+pub fn Dataflow.repeat(edit self, limit: Size) -> Size {
+  for made in 0..limit {
+    if made > 0 { @move_inputs(1) }
+    if not @evaluate() {
+      if made > 0 {
+        @move_inputs(-1)
+        _ = @evaluate()
+      }
+
+      return made
+    }
+
+    if @find_steps() {
+      skipped = @steps_within_guards(limit - made - 1)
+      for node in 0..@node_count { @values[node] = @values[node] +% @steps[node] *% skipped }
+      return made + 1 + skipped
+    }
+  }
+
+  limit
+}
+
+inline fn Dataflow.move_inputs(edit self, direction: Int) {
+  for input in @inputs.items() {
+    @values[input.node] = @values[input.node] +% direction *% @steps[input.node]
+  }
+}
+
+// Works out one pass from its inputs, and returns whether it's allowed.
+fn Dataflow.evaluate(edit self) -> Bool {
+  for operation in @operations.items() {
+    @values[operation.node] =
+      operation.operator.apply(@value(operation.left), @value(operation.right)) else return false
+  }
+
+  @guards.items().all(guard => guard.low <= @values[guard.node] <= guard.high)
+}
+
+// Finds each input's step to the next pass, and returns whether every node will keep to one step
+// from now on. By induction it will, if the operations are linear in what's moving, and each
+// input's next value moves as fast as the input does. That's so even if values wrap.
+inline fn Dataflow.find_steps(edit self) -> Bool {
+  for input in @inputs.items() {
+    @steps[input.node] = @value(input.next) -% @values[input.node]
+  }
+
+  for operation in @operations.items() {
+    (left, right) = (@steps[operation.left.node], @steps[operation.right.node])
+    @steps[operation.node] = match operation.operator {
+      :add => left +% right
+      :subtract => left -% right
+      :multiply if left == 0 or right == 0 =>
+        left *% @value(operation.right) +% right *% @value(operation.left)
+      :divide if left == 0 and right == 0 => 0
+      :multiply | :divide => return false
+    }
+  }
+
+  @inputs.items().all(input => @steps[input.next.node] == @steps[input.node])
+}
+
+// Returns how many steps every node can take, up to the limit, and still keep to its guard.
+inline fn Dataflow.steps_within_guards(self, limit: Size) -> Size {
+  var count = limit
+  for guard in @guards.items() {
+    step = @steps[guard.node]
+    if step == 0 { continue }
+
+    // Dividing is slow, and is only needed by a guard that would be broken.
+    room = (if step > 0 { guard.high } else { guard.low }) - @values[guard.node]
+    travel = i128(step) * count
+    if (if step > 0 { travel > room } else { travel < room }) { count = room / step }
+  }
+
+  count
+}
+
+// Returns none for a division by zero.
+inline fn Operator.apply(self, left: Word, right: Word) -> Word? {
+  match self {
+    :add => left +% right
+    :subtract => left -% right
+    :multiply => left *% right
+    :divide => if right == 0 { none } else { wrapping_divide(left, right) }
+  }
+}
