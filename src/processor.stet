@@ -16,7 +16,7 @@ pub inline fn Context.set(edit self, register: Register, word: Word) {
   @registers[register.number] = word
 }
 
-inline fn Context.value(self, operand: Operand) -> Word {
+pub inline fn Context.value(self, operand: Operand) -> Word {
   match operand {
     :register(register) => @get(register)
     :constant(word) => word
