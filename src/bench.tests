@@ -1,3 +1,5 @@
+import ./skipping
+
 test "a round trip costs 366 cycles, or 586 without handoffs" {
   (allows_handoff, cycles) = each((true, 366), (false, 586))
   policy = Policy { allows_handoff }
@@ -12,4 +14,18 @@ test "the client can count to the largest number of round trips" {
   var kernel = Kernel.boot([server(), client(999_999_999_999_999)])
   expect kernel.run_until(1000) is none
   expect kernel.contexts[client_id].get(r(4)) == 999_999_999_999_999
+}
+
+test "skipping laps changes nothing" {
+  (count, allows_handoff) = (each(1, 136, 137, 138, 5000, 12_345), each(true, false))
+  skipping.expect_alike(
+    run(count, Policy { allows_handoff }),
+    run(count, Policy { allows_handoff, skips_laps: false }),
+  )
+}
+
+test "it makes the largest number of round trips" {
+  most = 1_000_000_000_000_000
+  kernel = run(most, Policy { allows_handoff: each(true, false) })
+  expect kernel.round_trips == most and kernel.contexts[client_id].get(r0) == most
 }

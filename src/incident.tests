@@ -1,3 +1,5 @@
+import ./skipping
+
 fn play_with(chosen: [Emergency], seed: u64 = 1) -> Incident {
   play(10, Policy {}, emergencies.plan(chosen, seed))
 }
@@ -59,4 +61,25 @@ test "whenever they come, all the emergencies happen, and the fire ends" (seed: 
 
 test "with bad enough luck, the house is lost" {
   expect play_with(Emergency.all, seed: 40).story.text.ends_with("The house is lost.\n")
+}
+
+// The processor has time to spare at 2,000 passes a second, and none at 5,000. At 3,000 the ticks
+// fall in the middle of passes, and at 3,900 it can only just keep up with handoffs.
+test "skipping laps changes nothing, through every emergency" {
+  set_time_limit(120s)
+  (rate, allows_handoff) = (each(70, 2000, 3000, 3900, 5000), each(true, false))
+  incidents = [true, false].map(skips_laps => {
+    kernel = Kernel.boot(drivers.images(rate), Policy { allows_handoff, skips_laps })
+    var incident = Incident { kernel }
+    for emergency in Emergency.all {
+      for _ in 0..5 { incident.tick() }
+      incident.suffer(emergency)
+    }
+
+    for _ in 0..10 { incident.tick() }
+    incident
+  })
+
+  expect incidents[0].story.text == incidents[1].story.text
+  skipping.expect_alike(incidents[0].kernel, incidents[1].kernel)
 }

@@ -210,8 +210,23 @@ fn Exchange.live_server(self, endpoint: Endpoint) -> ProcessId? {
   if @states[server] is :dead { none } else { server }
 }
 
-fn Exchange.latest_reply_object(self, caller: ProcessId) -> Word {
+pub fn Exchange.latest_reply_object(self, caller: ProcessId) -> Word {
   @calls_made[caller] * max_processes + caller
+}
+
+// Counts the calls that were made in laps that have been skipped.
+pub fn Exchange.skip_calls(edit self, caller: ProcessId, latest_reply_object: Word) {
+  require latest_reply_object / max_processes >= @calls_made[caller]
+
+  @calls_made[caller] = latest_reply_object / max_processes
+}
+
+pub fn Exchange.has_same_queues(self, other: Exchange) -> Bool {
+  for endpoint in 0..endpoint_count {
+    if not @senders[endpoint].is_like(other.senders[endpoint]) { return false }
+  }
+
+  true
 }
 
 // Gives the server the message and any reply object, and returns the sender's new state.

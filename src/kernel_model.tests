@@ -48,7 +48,7 @@ fn any_instruction(edit rng: Rng, process: Int, processes: Int) -> Instruction {
   }
 }
 
-fn any_images(edit rng: Rng) -> List<Image> {
+pub fn any_images(edit rng: Rng) -> List<Image> {
   processes = [2, 3, 3, 4, 5, 16][rng.below(6)]
   List.filled_by(processes, process => {
     var program =

@@ -1,4 +1,5 @@
 // The machine's clock, and the record of where each of its cycles went.
+import ./bounded { Bounded }
 import ./process { ProcessId, max_processes }
 
 pub const cycles_per_second = 10_000_000
@@ -64,4 +65,42 @@ pub fn Ledger.idle_until(edit self, time: Int) {
 
   @idle += time - @clock
   @clock = time
+}
+
+data Charge { account: u8 = 0, cycles: Int = 0 }
+
+// What one stretch of time was spent on.
+pub type Bill {
+  pub readonly length: Int,
+  idle: Int,
+  charges: Bounded<Charge, max_processes * cost_count>,
+}
+
+pub fn Ledger.bill_since(self, earlier: Ledger) -> Bill {
+  var bill = Bill {
+    length: @clock - earlier.clock,
+    idle: @idle - earlier.idle,
+    charges: Bounded(Charge {}),
+  }
+
+  for account, cycles in @accounts {
+    if cycles == earlier.accounts[account] { continue }
+    bill.charges.push(Charge {
+      account: u8(account),
+      cycles: cycles - earlier.accounts[account],
+    }) catch _ {
+      panic("there's room for every account")
+    }
+  }
+
+  bill
+}
+
+pub fn Ledger.repeat(edit self, bill: Bill, times: Size) {
+  for charge in bill.charges.items() {
+    @accounts[charge.account] += charge.cycles * times
+    @clock += charge.cycles * times
+  }
+
+  @idle_until(@clock + bill.idle * times)
 }

@@ -47,3 +47,40 @@ pub fn Queue.pop(edit self) -> ProcessId? {
   @size -= 1
   front.process
 }
+
+// Whether the same processes are waiting, with the same ranks.
+pub inline fn Queue.is_like(self, other: Queue) -> Bool {
+  @entries[..@size] == other.entries[..other.size]
+}
+
+// Returns the rank of whoever has this many ahead of it.
+pub fn Queue.rank_after(self, ahead: Size) -> Int? {
+  if ahead < @size { @entries[@size - 1 - ahead].rank } else { none }
+}
+
+// If this is like the earlier queue, except that some at the front have had the amount added to
+// their ranks, returns how many have.
+pub fn Queue.count_moved(self, earlier: Queue, amount: Int) -> Size? {
+  if @size != earlier.size { return none }
+
+  var moved: Size = 0
+  for i in 0..@size {
+    (now, then) = (@entries[i], earlier.entries[i])
+    if moved == 0 and now == then { continue }
+    if now.process != then.process or i128(now.rank) - then.rank != amount { return none }
+    moved += 1
+  }
+
+  moved
+}
+
+// Has the first few leave in turn, and arrive again with the amount added to their ranks.
+pub fn Queue.postpone(edit self, count: Size, amount: Int) {
+  require count <= @size
+
+  for _ in 0..count {
+    front = @entries[@size - 1]
+    @size -= 1
+    @add(front.process, front.rank + amount)
+  }
+}

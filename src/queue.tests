@@ -6,3 +6,15 @@ test "processes leave in the order of a stable sort" (priorities: [Priority; max
   for process in expected { expect queue.pop() == process }
   expect queue.pop() is none
 }
+
+test "those that are postponed go behind any that were already due then" {
+  var earlier = Queue.new()
+  for process, rank in [10, 12, 40] { earlier.add(process, rank) }
+  var queue = copy earlier
+  queue.postpone(2, 5)
+  expect queue.count_moved(earlier, 5) == 2 and queue.count_moved(earlier, 6) is none
+  expect queue.rank_after(2) == 40 and queue.rank_after(3) is none
+
+  queue.postpone(2, 25)
+  for process in [2, 0, 1] { expect queue.pop() == process }
+}

@@ -47,7 +47,7 @@ pub type Recording {
 
 pub fn Recording.new() -> Recording { Recording {} }
 
-pub type Recorder {
+pub unique type Recorder {
   started: Int,
   recording: Recording = Recording {},
 

@@ -26,6 +26,13 @@ pub fn Scheduler.new(priorities: [Priority; max_processes], policy: Policy) -> S
   Scheduler { priorities, policy }
 }
 
+pub fn Scheduler.is_idle(self) -> Bool { @running is none and @ready.size == 0 }
+
+// Whether they're the same, apart from the time at which the slice ends.
+pub inline fn Scheduler.is_like(self, other: Scheduler) -> Bool {
+  @loaded == other.loaded and @running == other.running and @ready.is_like(other.ready)
+}
+
 // The running process can't go on.
 pub fn Scheduler.block(edit self) { @running = none }
 

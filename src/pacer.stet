@@ -1,0 +1,63 @@
+// Decides when to move the landmark and when to record a lap. That affects only the speed. A
+// program whose laps can't be skipped is watched less and less, so that it runs nearly as fast as
+// ever.
+
+// A lap of the fire engine's programs has up to a dozen points at which nobody is running.
+const first_patience = 16
+
+// Recording a lap takes about as long as running this many.
+const break_even_laps = 8
+const longest_rest = 4096
+
+pub type Pacer {
+  // Nothing is watched until this time.
+  pub readonly rests_until: Int = 0,
+
+  lap_started: Int = 0,
+  misses: Int = 0,
+  patience: Int = first_patience,
+
+  // The laps that have been skipped since the last recording, if there has been one.
+  laps_skipped: Int? = none,
+  rest_laps: Int = 1,
+}
+
+pub fn Pacer.new() -> Pacer { Pacer {} }
+
+pub fn Pacer.start_lap(edit self, now: Int) {
+  @lap_started = now
+  @misses = 0
+}
+
+// Notes that the machine isn't at the landmark, and returns whether to give up on it. The wait
+// doubles each time, as in Brent's algorithm, so a loop of any length is found in the end.
+pub fn Pacer.miss(edit self) -> Bool {
+  @misses += 1
+  if @misses <= @patience { return false }
+  @patience *= 2
+  true
+}
+
+pub fn Pacer.skipped(edit self, laps: Int, now: Int) {
+  @laps_skipped = (@laps_skipped else 0) + laps
+  @start_lap(now)
+}
+
+// The machine is at the landmark, and has no lap that it can skip.
+pub fn Pacer.should_record(edit self, now: Int, deadline: Int) -> Bool {
+  length = now - @lap_started
+  @start_lap(now)
+  if @laps_skipped.take() is some(laps) {
+    if laps < break_even_laps {
+      @rests_until = now + length * @rest_laps
+      @rest_laps = min(2 * @rest_laps, longest_rest)
+      return false
+    }
+
+    @rest_laps = 1
+  }
+
+  if (deadline - now) / 3 < length { return false }
+  @laps_skipped = 0
+  true
+}

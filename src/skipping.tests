@@ -1,0 +1,166 @@
+// Runs the same programs on two kernels, of which only one skips laps. Nothing else may differ.
+import random { Rng }
+import ./assembler { Assembler, assemble }
+import ./grants { Endpoint, Grants }
+import ./instructions { Comparison, Register, r, r0, reply_object }
+import ./kernel { Image, Kernel }
+import ./kernel_model
+import ./memory { first_device_page, start_of }
+import ./policy { Policy }
+
+const sensor = start_of(first_device_page)
+const wake_time = r(5)
+
+fn any_register(edit rng: Rng) -> Register { r([u8(0), 0, 1, 3, 4, 4, 6, 14][rng.below(8)]) }
+
+// Most of these keep a loop steady. The rest bend it, or break it after a while.
+fn any_work(edit rng: Rng, edit code: Assembler, process: Int, servers: Int) {
+  (to, from) = (any_register(edit rng), any_register(edit rng))
+  word = 64 * rng.below(2) + rng.below(2)
+  match rng.below(28) {
+    0..=4 => code.add(to, rng.below(9) - 2)
+    5 | 6 => code.move(to, rng.below(9))
+    7 | 8 => code.move(to, from)
+    9 => code.add(to, from)
+    10 => code.subtract(to, from)
+    11 => if rng.chance(0.7) {
+      code.multiply(to, rng.below(5) - 1)
+    } else {
+      code.multiply(to, from)
+    }
+    12 => if rng.chance(0.7) { code.divide(to, 1 + rng.below(40)) } else { code.divide(to, from) }
+    13 => code.load(to, sensor)
+    14 => code.load(to, word)
+    15 => code.store(word, from)
+    16 => if rng.chance(0.5) { code.load(to, from) } else { code.store(to, from) }
+    17 => code.read_clock(to)
+    18 => code.move(to, reply_object)
+    19..=21 => {
+      comparison = Comparison.all[rng.below(6)]
+      if rng.chance(0.3) {
+        code.when(
+          to,
+          comparison,
+          from,
+          (edit body) => any_work(edit rng, edit body, process, servers),
+        )
+      } else {
+        bound = rng.below([3, 200, 200_000][rng.below(3)])
+        code.when(
+          to,
+          comparison,
+          bound,
+          (edit body) => any_work(edit rng, edit body, process, servers),
+        )
+      }
+    }
+    else => if process > 0 { any_request(edit rng, edit code, min(process, servers)) }
+  }
+}
+
+fn any_request(edit rng: Rng, edit code: Assembler, servers: Int) {
+  if rng.chance(0.7) { code.call(rng.below(servers)) } else { code.send(rng.below(servers)) }
+}
+
+// Servers come first, and ask only those before them, so that there's no deadlock. A client runs
+// flat out, or to a timetable, or with a pause after each pass.
+fn any_looping_images(edit rng: Rng) -> List<Image> {
+  servers = 1 + rng.below(3)
+  List.filled_by(servers + 1 + rng.below(3), process => {
+    program = assemble((edit start) => if process < servers {
+      if rng.chance(0.7) {
+        start.serve(process, (edit code) => {
+          for _ in 0..rng.below(4) { any_work(edit rng, edit code, process, servers) }
+        })
+      } else {
+        start.forever((edit code) => {
+          code.receive(process)
+          any_work(edit rng, edit code, process, servers)
+          code.when(reply_object, :not_equal, 0, (edit asked) => asked.reply())
+        })
+      }
+    } else {
+      start.forever((edit code) => {
+        any_request(edit rng, edit code, servers)
+        for _ in 0..rng.below(5) { any_work(edit rng, edit code, process, servers) }
+        if rng.chance(0.3) { return }
+        if rng.chance(0.3) { code.read_clock(wake_time) }
+        code.add(wake_time, [300, 1000, 2000, 4000, 100_000][rng.below(5)])
+        code.sleep_until(wake_time)
+      })
+    })
+
+    grants = Grants(
+      reads: [first_device_page],
+      writes: [0, 1],
+      calls: List.filled_by(servers, i => Endpoint(i)),
+      serves: if process < servers { [process] } else { List<Endpoint>() },
+    )
+
+    Image { name: "p{process}", priority: u8(rng.below(3)), grants, program }
+  })
+}
+
+pub fn expect_alike(fast: Kernel, plain: Kernel) {
+  expect fast.ledger == plain.ledger and fast.round_trips == plain.round_trips
+  expect fast.contexts == plain.contexts and fast.memory == plain.memory
+}
+
+// Returns how many laps were skipped.
+fn compare(seed: u64) -> Int {
+  var rng = random.new(seed)
+  images = if rng.chance(0.8) {
+    any_looping_images(edit rng)
+  } else {
+    kernel_model.any_images(edit rng)
+  }
+
+  policy = Policy {
+    allows_handoff: rng.chance(0.6),
+    time_slice: 1 + rng.below(3000),
+    watchdog_limit: 1 + rng.below(3000),
+    restart_delay: 1 + rng.below(200_000),
+  }
+
+  var fast = Kernel.boot(images, policy)
+  var plain = Kernel.boot(images, Policy { ..policy, skips_laps: false })
+  for _ in 0..8 {
+    deadline = plain.ledger.clock + [1 + rng.below(150_000), 100_000][rng.below(2)]
+    loop {
+      event = plain.run_until(deadline)
+      expect fast.run_until(deadline) == event and fast.ledger.clock == plain.ledger.clock
+      if event is none { break }
+    }
+
+    expect_alike(fast, plain)
+    reading = rng.below(4)
+    fast.set_device_register(sensor, reading)
+    plain.set_device_register(sensor, reading)
+  }
+
+  expect plain.laps_skipped == 0
+  fast.laps_skipped
+}
+
+test "skipping laps changes nothing" (seed: u64) { _ = compare(seed) }
+
+test "most of the random programs have laps that are skipped" {
+  set_time_limit(120s)
+  expect List.filled_by(400, seed => compare(u64(seed))).count(laps => laps > 20) > 200
+}
+
+test "a loop that faults after a billion laps does so on time" {
+  program = assemble((edit start) => {
+    start.move(r0, 1_000_000_000)
+    start.forever((edit code) => {
+      code.add(wake_time, 1000)
+      code.sleep_until(wake_time)
+      code.subtract(r0, 1)
+      code.when(r0, :equal, 0, (edit last) => last.store(0, r0))
+    })
+  })
+
+  var kernel = Kernel.boot([Image { name: "timer", priority: 1, grants: Grants(), program }])
+  expect kernel.run_until(Int.max_value()) == :killed(0, :bad_write(0), 0)
+  expect kernel.ledger.clock == 1_000_000_000 * 1000 + 80 + 130 + 3 + 60 + 500
+}
