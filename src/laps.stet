@@ -5,6 +5,9 @@
 // those words, and every later lap that keeps to the guards is known to go the same way.
 part of kernel
 
+// Recording is slow, and a process that goes this many cycles without a trap has probably hung.
+const longest_recorded_stretch = 1000
+
 // It's only taken or visited while nobody is running, when there's no time slice to allow for.
 data Landmark {
   clock: Int,
@@ -87,7 +90,10 @@ fn Kernel.record_lap(edit self, deadline: Int) -> Event? {
   while @ledger.clock < deadline {
     event = @record_step(edit recorder, deadline) catch Full {} { return none }
     if event is not none { return event }
-    if @scheduler.running is not none { continue }
+    if @scheduler.running is some(process) {
+      if @cycles_since_trap[process] > longest_recorded_stretch { return none }
+      continue
+    }
 
     if @visit() is some(moving_alarms) {
       recording = recorder.finish(@ledger.clock) catch Full {} { return none }
