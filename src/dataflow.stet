@@ -3,6 +3,7 @@
 // A pass reads its inputs, works out other values from them, and leaves the next pass's inputs.
 // Guards say for which values that's right. If each value just grows by its own fixed step from one
 // pass to the next, the first pass to break a guard can be worked out, and those before it skipped.
+import hint
 import ./bounded { Bounded, Full }
 import ./grants { Word }
 import ./instructions { Comparison, wrapping_divide }
@@ -41,9 +42,14 @@ data Guard { node: Node = zero, low: Limit = -max_compared, high: Limit = max_co
 
 pub type Dataflow {
   node_count: Size = 1,
-  inputs: Bounded<Input, max_nodes> = Bounded(Input {}),
+  carried: Bounded<Input, max_nodes> = Bounded(Input {}),
   operations: Bounded<Operation, max_nodes> = Bounded(Operation {}),
   guards: Bounded<Guard, max_nodes> = Bounded(Guard {}),
+
+  // This many at the start of those lists depend on nothing that's carried, so they only need to be
+  // looked at in the first pass.
+  fixed_operations: Size = 0,
+  fixed_guards: Size = 0,
 
   // Each node's value in one pass, and how much more it will be in the next.
   values: [Word; max_nodes] = [0; max_nodes],
@@ -53,18 +59,35 @@ pub type Dataflow {
 pub fn Dataflow.new() -> Dataflow { Dataflow {} }
 
 // Returns a new input, which is the same in every pass unless it's given to `carry`.
-pub fn Dataflow.input(edit self) -> Node {
-  node = @new_node()
-  @inputs.push(Input { node, next: Term { node } })
-  node
-}
+pub fn Dataflow.input(edit self) -> Node { @new_node() }
 
 // Says what an input will be in the next pass.
-pub fn Dataflow.carry(edit self, node: Node, next: Term) {
-  edit input =
-    @inputs.items().first_where(input => input.node == node) else panic("only an input is carried")
+pub fn Dataflow.carry(edit self, node: Node, next: Term) { @carried.push(Input { node, next }) }
 
-  input.next = next
+// Sets apart what's the same in every pass. Nothing may be added after this.
+pub fn Dataflow.seal(edit self) {
+  var moves = [false; max_nodes]
+  for input in @carried.items() { moves[input.node] = true }
+  for operation in @operations.items() {
+    moves[operation.node] = moves[operation.left.node] or moves[operation.right.node]
+  }
+
+  @fixed_operations =
+    bring_forward(edit @operations.items(), operation => not moves[operation.node])
+  @fixed_guards = bring_forward(edit @guards.items(), guard => not moves[guard.node])
+}
+
+// Moves the chosen items to the front, and returns how many there are. Both groups keep their
+// order.
+fn bring_forward<T: Plain>(edit items: [T], is_chosen: fn(T) -> Bool) -> Size {
+  var count: Size = 0
+  for i in 0..items.size {
+    if not is_chosen(items[i]) { continue }
+    for j in reverse count..i { items.swap(j, j + 1) }
+    count += 1
+  }
+
+  count
 }
 
 pub fn Dataflow.combine(edit self, left: Term, operator: Operator, right: Term) -> Term {
@@ -156,52 +179,58 @@ pub inline fn Dataflow.value(self, term: Term) -> Word { @values[term.node] +% t
 // would break a guard or divide by zero. Returns how many it made. If it made any, `value` then
 // gives the values in the last.
 pub fn Dataflow.repeat(edit self, limit: Size) -> Size {
-  for made in 0..limit {
-    if made > 0 { @move_inputs(1) }
-    if not @evaluate() {
-      if made > 0 {
-        @move_inputs(-1)
-        _ = @evaluate()
-      }
+  if limit == 0 or not @evaluate(0, 0) { return 0 }
 
-      return made
-    }
-
+  var made: Size = 1
+  while made < limit {
     if @find_steps() {
-      skipped = @steps_within_guards(limit - made - 1)
-      for node in 0..@node_count { @values[node] = @values[node] +% @steps[node] *% skipped }
-      return made + 1 + skipped
+      skipped = @steps_within_guards(limit - made)
+      @move_inputs(skipped)
+      for i in @fixed_operations..@operations.size { @move(@operations.items()[i].node, skipped) }
+      return made + skipped
     }
+
+    @move_inputs(1)
+    if not @evaluate(@fixed_operations, @fixed_guards) {
+      @move_inputs(-1)
+      _ = @evaluate(@fixed_operations, @fixed_guards)
+      break
+    }
+
+    made += 1
   }
 
-  limit
+  made
 }
 
-inline fn Dataflow.move_inputs(edit self, direction: Int) {
-  for input in @inputs.items() {
-    @values[input.node] = @values[input.node] +% direction *% @steps[input.node]
-  }
+inline fn Dataflow.move(edit self, node: Node, passes: Int) {
+  @values[node] = @values[node] +% @steps[node] *% passes
+}
+
+inline fn Dataflow.move_inputs(edit self, passes: Int) {
+  for i in 0..@carried.size { @move(@carried.items()[i].node, passes) }
 }
 
 // Works out one pass from its inputs, and returns whether it's allowed.
-fn Dataflow.evaluate(edit self) -> Bool {
-  for operation in @operations.items() {
+fn Dataflow.evaluate(edit self, first_operation: Size, first_guard: Size) -> Bool {
+  hint.no_inline()
+  for operation in @operations.items()[first_operation..] {
     @values[operation.node] =
       operation.operator.apply(@value(operation.left), @value(operation.right)) else return false
   }
 
-  @guards.items().all(guard => guard.low <= @values[guard.node] <= guard.high)
+  @guards.items()[first_guard..].all(guard => guard.low <= @values[guard.node] <= guard.high)
 }
 
 // Finds each input's step to the next pass, and returns whether every node will keep to one step
 // from now on. By induction it will, if the operations are linear in what's moving, and each
 // input's next value moves as fast as the input does. That's so even if values wrap.
 inline fn Dataflow.find_steps(edit self) -> Bool {
-  for input in @inputs.items() {
+  for input in @carried.items() {
     @steps[input.node] = @value(input.next) -% @values[input.node]
   }
 
-  for operation in @operations.items() {
+  for operation in @operations.items()[@fixed_operations..] {
     (left, right) = (@steps[operation.left.node], @steps[operation.right.node])
     @steps[operation.node] = match operation.operator {
       :add => left +% right
@@ -213,13 +242,13 @@ inline fn Dataflow.find_steps(edit self) -> Bool {
     }
   }
 
-  @inputs.items().all(input => @steps[input.next.node] == @steps[input.node])
+  @carried.items().all(input => @steps[input.next.node] == @steps[input.node])
 }
 
 // Returns how many steps every node can take, up to the limit, and still keep to its guard.
 inline fn Dataflow.steps_within_guards(self, limit: Size) -> Size {
   var count = limit
-  for guard in @guards.items() {
+  for guard in @guards.items()[@fixed_guards..] {
     step = @steps[guard.node]
     if step == 0 { continue }
 

@@ -102,10 +102,11 @@ fn compare(seed: u64) -> Int {
   }
 
   for cell, node in inputs {
-    flow.carry(node, terms[cell])
+    if terms[cell] != Term { node } { flow.carry(node, terms[cell]) }
     flow.set(node, words[cell])
   }
 
+  flow.seal()
   limit = rng.below(100)
   passes = flow.repeat(limit)
   expect passes <= limit

@@ -215,13 +215,19 @@ pub fn Exchange.latest_reply_object(self, caller: ProcessId) -> Word {
 }
 
 // Counts the calls that were made in laps that have been skipped.
-pub fn Exchange.skip_calls(edit self, caller: ProcessId, latest_reply_object: Word) {
-  require latest_reply_object / max_processes >= @calls_made[caller]
-
-  @calls_made[caller] = latest_reply_object / max_processes
+pub fn Exchange.skip_calls(edit self, caller: ProcessId, count: Size) {
+  @calls_made[caller] += count
 }
 
-pub fn Exchange.has_same_queues(self, other: Exchange) -> Bool {
+// Whether the first few processes are in the same states, and the same places in their queues.
+pub inline fn Exchange.is_like(self, other: Exchange, processes: Size) -> Bool {
+  var queued = 0
+  for process in 0..processes {
+    if @states[process] != other.states[process] { return false }
+    if @states[process] is :sending(_) | :calling(_) { queued += 1 }
+  }
+
+  if queued == 0 { return true }
   for endpoint in 0..endpoint_count {
     if not @senders[endpoint].is_like(other.senders[endpoint]) { return false }
   }

@@ -70,13 +70,12 @@ inline fn Kernel.visit(self) -> Size? {
   if not @scheduler.is_like(landmark.scheduler) { return none }
   for process in 0..@images.size {
     if @contexts[process].next_instruction != landmark.next_instructions[process]
-        or @cycles_since_trap[process] != landmark.cycles_since_trap[process]
-        or @exchange.states[process] != landmark.exchange.states[process] {
+        or @cycles_since_trap[process] != landmark.cycles_since_trap[process] {
       return none
     }
   }
 
-  if not @exchange.has_same_queues(landmark.exchange) { return none }
+  if not @exchange.is_like(landmark.exchange, @images.size) { return none }
   @alarms.count_moved(landmark.alarms, @ledger.clock - landmark.clock)
 }
 
@@ -180,28 +179,33 @@ fn Kernel.skip_laps(edit self, moving_alarms: Size, deadline: Int) -> Bool {
   if until - @ledger.clock < lap.bill.length { return true }
 
   edit recording = lap.recording
-  for input in recording.inputs.items() {
-    recording.flow.set(input.node, match input.cell {
-      :clock => @ledger.clock
-      :latest_call(process) => @exchange.latest_reply_object(process)
-      :register(process, register) => @contexts[process].get(register)
-      :word(address) => @memory.words[address]
-    })
+  edit flow = recording.flow
+  if recording.clock is some(node) { flow.set(node, @ledger.clock) }
+  for caller in recording.callers.items() {
+    flow.set(caller.node, @exchange.latest_reply_object(caller.process))
   }
 
-  laps = recording.flow.repeat(min((until - @ledger.clock) / lap.bill.length, Size.largest()))
+  for input in recording.register_inputs.items() {
+    flow.set(input.node, @contexts[input.process].get(input.register))
+  }
+
+  for input in recording.word_inputs.items() { flow.set(input.node, @memory.words[input.address]) }
+
+  laps = flow.repeat(min((until - @ledger.clock) / lap.bill.length, Size.largest()))
   if laps == 0 { return false }
 
-  for output in recording.outputs.items() {
-    word = recording.flow.value(output.term)
-    match output.cell {
-      :clock => panic("only the ledger moves the clock")
-      :latest_call(process) => @exchange.skip_calls(process, word)
-      :register(process, register) => @contexts[process].set(register, word)
-      :word(address) => if not @memory.store(@images[output.writer].grants, address, word) {
-        panic("the same store was allowed when it was recorded")
-      }
-    }
+  for caller in recording.callers.items() {
+    @exchange.skip_calls(caller.process, laps * caller.calls)
+  }
+
+  for output in recording.register_outputs.items() {
+    @contexts[output.process].set(output.register, flow.value(output.term))
+  }
+
+  for output in recording.word_outputs.items() {
+    is_stored =
+      @memory.store(@images[output.writer].grants, output.address, flow.value(output.term))
+    if not is_stored { panic("the same store was allowed when it was recorded") }
   }
 
   @ledger.repeat(lap.bill, laps)

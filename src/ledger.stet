@@ -67,7 +67,9 @@ pub fn Ledger.idle_until(edit self, time: Int) {
   @clock = time
 }
 
-data Charge { account: u8 = 0, cycles: Int = 0 }
+type Account = u8 where it < max_processes * cost_count
+
+data Charge { account: Account = 0, cycles: Int = 0 }
 
 // What one stretch of time was spent on.
 pub type Bill {
@@ -86,7 +88,7 @@ pub fn Ledger.bill_since(self, earlier: Ledger) -> Bill {
   for account, cycles in @accounts {
     if cycles == earlier.accounts[account] { continue }
     bill.charges.push(Charge {
-      account: u8(account),
+      account: Account(account),
       cycles: cycles - earlier.accounts[account],
     }) catch _ {
       panic("there's room for every account")
@@ -97,10 +99,7 @@ pub fn Ledger.bill_since(self, earlier: Ledger) -> Bill {
 }
 
 pub fn Ledger.repeat(edit self, bill: Bill, times: Size) {
-  for charge in bill.charges.items() {
-    @accounts[charge.account] += charge.cycles * times
-    @clock += charge.cycles * times
-  }
-
-  @idle_until(@clock + bill.idle * times)
+  for charge in bill.charges.items() { @accounts[charge.account] += charge.cycles * times }
+  @idle += bill.idle * times
+  @clock += bill.length * times
 }

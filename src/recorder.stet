@@ -5,7 +5,7 @@ import ./bounded { Bounded, Full }
 import ./dataflow { Dataflow, Node, Operator, Term, constant }
 import ./grants { Word }
 import ./instructions {
-  Comparison, Instruction, Operand, Register, Status, message_size, no_reply, r, register_count,
+  Comparison, Instruction, Operand, Register, Status, message_size, no_reply, r, r0, register_count,
   reply_object, status,
 }
 import ./memory { Address, word_count }
@@ -13,7 +13,7 @@ import ./process { ProcessId, max_processes }
 import ./processor { Context }
 
 // Something that holds a word.
-pub type Cell =
+type Cell =
   | clock
   | latest_call(ProcessId)  // The reply object of the last call that the process made.
   | register(ProcessId, Register)
@@ -34,25 +34,39 @@ fn Cell.number(self) -> Int {
 // A lap that touches more cells than this isn't skipped.
 const max_cells = 96
 
-pub data Input { cell: Cell = :clock, node: Node = 0 }
-pub data Output { cell: Cell = :clock, writer: ProcessId = 0, term: Term = Term {} }
+// A lap's inputs are the cells that it reads before it writes them, and its outputs are those that
+// it may leave changed. Each kind has its own list, so that going through them takes no branches.
+pub data RegisterInput { process: ProcessId = 0, register: Register = r0, node: Node = 0 }
+pub data RegisterOutput { process: ProcessId = 0, register: Register = r0, term: Term = Term {} }
+pub data WordInput { address: Address = 0, node: Node = 0 }
+pub data WordOutput { address: Address = 0, writer: ProcessId = 0, term: Term = Term {} }
 
-pub type Recording {
-  pub flow: Dataflow = Dataflow.new(),
+// A process's latest reply object, which is an input, and how many calls it makes in a lap.
+pub data Caller { process: ProcessId = 0, node: Node = 0, calls: Size = 0 }
 
-  // The cells that are read before they're written, and those that may end up changed.
-  pub readonly inputs: Bounded<Input, max_cells> = Bounded(Input {}),
-  pub readonly outputs: Bounded<Output, max_cells> = Bounded(Output {}),
+pub data Recording {
+  flow: Dataflow = Dataflow.new(),
+  clock: Node? = none,
+  callers: Bounded<Caller, max_processes> = Bounded(Caller {}),
+  register_inputs: Bounded<RegisterInput, 48> = Bounded(RegisterInput {}),
+  register_outputs: Bounded<RegisterOutput, max_cells> = Bounded(RegisterOutput {}),
+  word_inputs: Bounded<WordInput, 32> = Bounded(WordInput {}),
+  word_outputs: Bounded<WordOutput, 32> = Bounded(WordOutput {}),
 }
 
-pub fn Recording.new() -> Recording { Recording {} }
+data Touched {
+  cell: Cell = :clock,
+  input: Node? = none,
+  writer: ProcessId = 0,
+  term: Term = Term {},
+}
 
 pub unique type Recorder {
   started: Int,
-  recording: Recording = Recording {},
+  flow: Dataflow = Dataflow.new(),
 
   // What each cell that has been touched holds now, and where that is in the list, counting from 1.
-  touched: Bounded<Output, max_cells> = Bounded(Output {}),
+  touched: Bounded<Touched, max_cells> = Bounded(Touched {}),
   positions: [u8; first_word_cell + word_count] = [0; first_word_cell + word_count],
 }
 
@@ -79,7 +93,7 @@ pub fn Recorder.instruction(
     :read_clock(to) => @set(process, to, @time(now))
     :jump_unless(left, comparison, right, _) => {
       outcome = outcome_of(context.get(left), comparison, context.value(right))
-      @guard(@get(process, left), outcome, @operand(process, right))
+      @flow.guard(@get(process, left), outcome, @operand(process, right))
     }
     :jump(_) | :trap(_) => {}
   }
@@ -88,9 +102,9 @@ pub fn Recorder.instruction(
 // A sleep has to be as long in every lap, unless it's over before it starts.
 pub fn Recorder.sleep(edit self, process: ProcessId, register: Register, time: Word, now: Int) {
   if time > now {
-    @guard(@get(process, register), :equal, @time(time))
+    @flow.guard(@get(process, register), :equal, @time(time))
   } else {
-    @guard(@get(process, register), :less_or_equal, @time(now))
+    @flow.guard(@get(process, register), :less_or_equal, @time(now))
   }
 }
 
@@ -108,29 +122,46 @@ pub fn Recorder.received(edit self, sender: ProcessId, server: ProcessId, is_cal
 }
 
 pub fn Recorder.answered(edit self, server: ProcessId, caller: ProcessId) {
-  @guard(@get(server, reply_object), :equal, @read(:latest_call(caller)))
+  @flow.guard(@get(server, reply_object), :equal, @read(:latest_call(caller)))
   @copy_message(server, caller)
 }
 
 pub fn Recorder.had_nobody_to_answer(edit self, server: ProcessId) {
-  @guard(@get(server, reply_object), :equal, constant(no_reply))
+  @flow.guard(@get(server, reply_object), :equal, constant(no_reply))
 }
 
 // Ends the lap, so that what it leaves in each cell is the next one's input.
 pub fn Recorder.finish(take self, now: Int) -> Recording {
+  var recording = Recording { flow: @flow }
   for touched in @touched.items() {
-    if touched.cell is :clock { continue }
-    input = @recording.inputs.items().first_where(input => input.cell == touched.cell)
-    if input is some(read_first) {
-      if touched.term == Term { node: read_first.node } { continue }
-      @recording.flow.carry(read_first.node, touched.term)
+    term = if touched.cell is :clock { touched.term.plus(now - @started) } else { touched.term }
+    if touched.input is some(node) {
+      recording.add_input(touched.cell, node, term)
+      if term == Term { node } { continue }
+      recording.flow.carry(node, term)
     }
 
-    @recording.outputs.push(touched)
+    match touched.cell {
+      :register(process, register) =>
+        recording.register_outputs.push(RegisterOutput { process, register, term })
+      :word(address) =>
+        recording.word_outputs.push(WordOutput { address, writer: touched.writer, term })
+      :clock | :latest_call(_) => {}  // The ledger and the exchange count these for themselves.
+    }
   }
 
-  if @positions[Cell.clock.number()] != 0 { @recording.flow.carry(@time(now).node, @time(now)) }
-  @recording
+  recording.flow.seal()
+  recording
+}
+
+fn Recording.add_input(edit self, cell: Cell, node: Node, last: Term) {
+  match cell {
+    :clock => @clock = node
+    :latest_call(process) =>
+      @callers.push(Caller { process, node, calls: last.offset / max_processes })
+    :register(process, register) => @register_inputs.push(RegisterInput { process, register, node })
+    :word(address) => @word_inputs.push(WordInput { address, node })
+  }
 }
 
 fn Recorder.copy_message(edit self, from: ProcessId, to: ProcessId) {
@@ -146,13 +177,13 @@ fn Recorder.arithmetic(
   operand: Operand,
 ) {
   (left, right) = (@get(process, to), @operand(process, operand))
-  @set(process, to, @recording.flow.combine(left, operator, right))
+  @set(process, to, @flow.combine(left, operator, right))
 }
 
 // Every lap has to use the same address, so it has the same grant and takes as long.
 fn Recorder.word_at(edit self, process: ProcessId, operand: Operand, context: Context) -> Cell {
   address = context.value(operand)
-  @guard(@operand(process, operand), :equal, constant(address))
+  @flow.guard(@operand(process, operand), :equal, constant(address))
   :word(address)
 }
 
@@ -169,10 +200,6 @@ fn outcome_of(left: Word, comparison: Comparison, right: Word) -> Comparison {
       :equal
     }
   }
-}
-
-fn Recorder.guard(edit self, left: Term, comparison: Comparison, right: Term) {
-  @recording.flow.guard(left, comparison, right)
 }
 
 // The clock's cell holds the time at which the lap began.
@@ -197,18 +224,21 @@ fn Recorder.read(edit self, cell: Cell) -> Term {
   position = @positions[cell.number()]
   if position != 0 { return @touched.items()[position - 1].term }
 
-  node = @recording.flow.input()
-  @recording.inputs.push(Input { cell, node })
-  @write(cell, 0, Term { node })
+  node = @flow.input()
+  @touch(Touched { cell, input: node, term: Term { node } })
   Term { node }
 }
 
 fn Recorder.write(edit self, cell: Cell, writer: ProcessId, term: Term) {
-  edit position = @positions[cell.number()]
-  if position == 0 {
-    @touched.push(Output { cell, writer, term })
-    position = u8(@touched.size)
-  } else {
-    @touched.items()[position - 1] = Output { cell, writer, term }
-  }
+  position = @positions[cell.number()]
+  if position == 0 { return @touch(Touched { cell, writer, term }) }
+
+  edit touched = @touched.items()[position - 1]
+  touched.writer = writer
+  touched.term = term
+}
+
+fn Recorder.touch(edit self, touched: Touched) {
+  @touched.push(touched)
+  @positions[touched.cell.number()] = u8(@touched.size)
 }

@@ -1,12 +1,35 @@
 import ./instructions { r0, r1 }
 
+fn Recording.inputs(self) -> List<(Cell, Node)> {
+  var inputs = List<(Cell, Node)>()
+  if @clock is some(node) { inputs.push((:clock, node)) }
+  for caller in @callers.items() { inputs.push((:latest_call(caller.process), caller.node)) }
+  for input in @register_inputs.items() {
+    inputs.push((:register(input.process, input.register), input.node))
+  }
+
+  for input in @word_inputs.items() { inputs.push((:word(input.address), input.node)) }
+  inputs
+}
+
 // Repeats a recording whose inputs hold the given words, and returns the laps that it made, and
 // what it left in each output.
 fn repeat(take recording: Recording, start: [(Cell, Word)]) -> (Int, List<(Cell, Word)>) {
-  expect recording.inputs.items().map(input => input.cell) == start.map(((cell, _)) => cell)
-  for i, (_, word) in start { recording.flow.set(recording.inputs.items()[i].node, word) }
+  inputs = recording.inputs()
+  expect inputs.map(((cell, _)) => cell) == start.map(((cell, _)) => cell)
+  for i, (_, word) in start { recording.flow.set(inputs[i].1, word) }
   laps = recording.flow.repeat(1000)
-  (laps, recording.outputs.items().map(output => (output.cell, recording.flow.value(output.term))))
+
+  var outputs = List<(Cell, Word)>()
+  for output in recording.register_outputs.items() {
+    outputs.push((:register(output.process, output.register), recording.flow.value(output.term)))
+  }
+
+  for output in recording.word_outputs.items() {
+    outputs.push((:word(output.address), recording.flow.value(output.term)))
+  }
+
+  (laps, outputs)
 }
 
 test "a lap is repeated for as long as its branch goes the same way" {
