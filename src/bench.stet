@@ -4,6 +4,7 @@ import ./grants { Grants }
 import ./instructions { r, r0 }
 import ./kernel { Image, Kernel }
 import ./policy { Policy }
+import ./runner { Runner }
 
 // The limit keeps the clock within 64 bits.
 pub type RoundTrips = Int where 1 <= it <= 1_000_000_000_000_000
@@ -12,12 +13,13 @@ const endpoint = 0
 const client_id = 1
 
 pub fn run(round_trips: RoundTrips, policy: Policy) -> Kernel {
-  var kernel = Kernel.boot([server(), client(round_trips)], policy) catch _ {
+  kernel = Kernel.boot([server(), client(round_trips)], policy) catch _ {
     panic("two processes fit, and only one is a server")
   }
 
-  if kernel.run_until(Int.max_value()) != :exited(client_id) { panic("neither program can fault") }
-  kernel
+  var runner = Runner(kernel)
+  if runner.run_until(Int.max_value()) != :exited(client_id) { panic("neither program can fault") }
+  runner.kernel
 }
 
 fn server() -> Image {

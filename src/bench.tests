@@ -18,10 +18,9 @@ test "the client can count to the largest number of round trips" {
 
 test "skipping laps changes nothing" {
   (count, allows_handoff) = (each(1, 136, 137, 138, 5000, 12_345), each(true, false))
-  skipping.expect_alike(
-    run(count, Policy { allows_handoff }),
-    run(count, Policy { allows_handoff, skips_laps: false }),
-  )
+  var plain = Kernel.boot([server(), client(count)], Policy { allows_handoff })
+  expect plain.run_until(Int.max_value()) == :exited(client_id)
+  skipping.expect_alike(run(count, Policy { allows_handoff }), plain)
 }
 
 test "it makes the largest number of round trips" {

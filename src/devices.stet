@@ -3,6 +3,7 @@ import ./engine { Controls, Engine, line_count }
 import ./grants { Page }
 import ./kernel { Kernel }
 import ./memory { first_device_page, start_of }
+import ./runner { Runner }
 
 pub type Device = pump | valves | tank | panel
 
@@ -38,10 +39,10 @@ pub fn read_controls(kernel: Kernel) -> Controls {
   }
 }
 
-pub fn update_sensors(edit kernel: Kernel, engine: Engine) {
-  kernel.set_device_register(pressure, engine.pressure)
-  kernel.set_device_register(level, engine.water)
+pub fn update_sensors(edit runner: Runner, engine: Engine) {
+  runner.set_device_register(pressure, engine.pressure)
+  runner.set_device_register(level, engine.water)
   for line in 0..line_count {
-    kernel.set_device_register(line_flow + line, engine.liters_per_minute(line))
+    runner.set_device_register(line_flow + line, engine.liters_per_minute(line))
   }
 }

@@ -7,6 +7,7 @@ import ./fire { Fire, Outcome }
 import ./kernel { Kernel }
 import ./ledger { cycles_per_second }
 import ./policy { Policy }
+import ./runner { Runner }
 import ./story { Story }
 import ./devices
 
@@ -15,9 +16,9 @@ const wild_offset = 65_000  // With this, the pump driver's bucket is in the val
 const ticks_between_gauges = 20 * ticks_per_second
 
 pub type Incident {
-  pub readonly kernel: Kernel,
   pub readonly fire: Fire = Fire.new(),
   pub readonly story: Story = Story.new(),
+  runner: Runner,
   engine: Engine = Engine.new(),
   controls: Controls = Controls {},
   conditions: Conditions = Conditions {},
@@ -29,7 +30,7 @@ pub fn play(rate: Rate, policy: Policy, plan: [Planned]) -> Incident {
     panic("the drivers fit, and each serves its own endpoint")
   }
 
-  var incident = Incident { kernel }
+  var incident = Incident { runner: Runner(kernel) }
   incident.tell("The engine arrives at a house fire, with a full tank.")
   loop {
     incident.tick()
@@ -44,18 +45,20 @@ pub fn play(rate: Rate, policy: Policy, plan: [Planned]) -> Incident {
   }
 }
 
-fn Incident.tell(edit self, news: Str) { @story.tell(@kernel, news) }
+pub fn Incident.kernel(self) -> read Kernel { @runner.kernel }
+
+fn Incident.tell(edit self, news: Str) { @story.tell(@kernel(), news) }
 
 fn Incident.tick(edit self) {
-  devices.update_sensors(edit @kernel, @engine)
+  devices.update_sensors(edit @runner, @engine)
   @ticks += 1
-  while @kernel.run_until(@ticks * cycles_per_tick) is some(event) {
-    @story.tell_event(@kernel, event)
+  while @runner.run_until(@ticks * cycles_per_tick) is some(event) {
+    @story.tell_event(@kernel(), event)
   }
 
   @take_controls()
   @fire.advance(@engine.advance(@controls, @conditions))
-  if @ticks % ticks_between_gauges == 0 { @story.show_gauges(@kernel, @fire) }
+  if @ticks % ticks_between_gauges == 0 { @story.show_gauges(@kernel(), @fire) }
 }
 
 fn Incident.undergo(edit self, happening: Happening) {
@@ -82,15 +85,15 @@ fn Incident.suffer(edit self, emergency: Emergency) {
     :hose_burst => @conditions.is_burst[1] = true
     :hydrant_fails => @conditions.has_hydrant = false
     :flare_up => @fire.flare_up()
-    :pump_sensor => @kernel.set_device_register(devices.pressure_offset, wild_offset)
-    :valve_jam => @kernel.set_device_register(devices.valves_busy, 1)
-    :tank_sensor => @kernel.set_device_register(devices.level_scale, 0)
-    :tank_echo => @kernel.set_device_register(devices.level_repeated, 1)
+    :pump_sensor => @runner.set_device_register(devices.pressure_offset, wild_offset)
+    :valve_jam => @runner.set_device_register(devices.valves_busy, 1)
+    :tank_sensor => @runner.set_device_register(devices.level_scale, 0)
+    :tank_echo => @runner.set_device_register(devices.level_repeated, 1)
   }
 }
 
 fn Incident.take_controls(edit self) {
-  before = replace(edit @controls, devices.read_controls(@kernel))
+  before = replace(edit @controls, devices.read_controls(@kernel()))
   for line in 0..line_count {
     is_open = @controls.is_line_open[line]
     if is_open != before.is_line_open[line] {

@@ -12,8 +12,8 @@ test "the drivers put out a fire" {
   expect not incident.story.text.contains("Kernel:")
 
   // Each pass makes four round trips, and there's one pass to a tick.
-  expect incident.kernel.round_trips == 4 * incident.ticks
-  expect incident.kernel.ledger.clock == incident.ticks * cycles_per_tick
+  expect incident.kernel().round_trips == 4 * incident.ticks
+  expect incident.kernel().ledger.clock == incident.ticks * cycles_per_tick
 }
 
 table kernel_news(emergency: Emergency) -> List<Text> {
@@ -40,7 +40,7 @@ test "the engine survives each emergency, and the kernel does just what it shoul
 
   // The control loop hears of each death, and the panel shows it.
   has_died = news.any(line => line.starts_with("killed"))
-  expect (incident.kernel.memory.words[devices.errors_gauge] > 0) == has_died
+  expect (incident.kernel().memory.words[devices.errors_gauge] > 0) == has_died
 }
 
 // One pass sees the flow, the next shuts the line, and the story notices at the end of that tick.
@@ -69,8 +69,8 @@ test "skipping laps changes nothing, through every emergency" {
   set_time_limit(120s)
   (rate, allows_handoff) = (each(70, 2000, 3000, 3900, 5000), each(true, false))
   incidents = [true, false].map(skips_laps => {
-    kernel = Kernel.boot(drivers.images(rate), Policy { allows_handoff, skips_laps })
-    var incident = Incident { kernel }
+    kernel = Kernel.boot(drivers.images(rate), Policy { allows_handoff })
+    var incident = Incident { runner: Runner(kernel, skips_laps) }
     for emergency in Emergency.all {
       for _ in 0..5 { incident.tick() }
       incident.suffer(emergency)
@@ -81,5 +81,5 @@ test "skipping laps changes nothing, through every emergency" {
   })
 
   expect incidents[0].story.text == incidents[1].story.text
-  skipping.expect_alike(incidents[0].kernel, incidents[1].kernel)
+  skipping.expect_alike(incidents[0].kernel(), incidents[1].kernel())
 }

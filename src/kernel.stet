@@ -10,7 +10,6 @@ import ./instructions { Instruction, Syscall, no_reply, reply_object }
 import ./ipc { Contexts, Exchange, State }
 import ./ledger { Bill, Cost, Ledger }
 import ./memory { DeviceAddress, Memory, stays_within }
-import ./pacer { Pacer }
 import ./policy { Policy }
 import ./process { Priority, ProcessId, max_processes }
 import ./processor { Context, Fault }
@@ -43,12 +42,6 @@ pub type Kernel {
   // Those that are asleep or due to be restarted, ranked by the time.
   alarms: Queue = Queue.new(),
   cycles_since_trap: [Int; max_processes] = [0; max_processes],
-
-  // These are for skipping laps, and have no effect on where the machine gets to.
-  pub readonly laps_skipped: Int = 0,
-  landmark: Landmark? = none,
-  lap: Lap? = none,
-  pacer: Pacer = Pacer.new(),
 }
 
 pub fn Kernel.boot(take images: List<Image>, policy: Policy = Policy {}) -> Kernel {
@@ -88,19 +81,16 @@ pub fn Kernel.run_until(edit self, deadline: Int) -> Event? {
   claim never frees
 
   while @ledger.clock < deadline {
-    if @is_watching() and @fast_forward(deadline) is some(event) { return event }
     if @run_a_while(deadline) is some(event) { return event }
   }
 
   none
 }
 
-inline fn Kernel.is_watching(self) -> Bool {
-  @scheduler.running is none and @policy.skips_laps and @ledger.clock >= @pacer.rests_until
-}
+pub fn Kernel.is_between_processes(self) -> Bool { @scheduler.running is none }
 
 // Takes steps until there's an event, or the deadline, or nobody is running.
-fn Kernel.run_a_while(edit self, deadline: Int) -> Event? {
+pub fn Kernel.run_a_while(edit self, deadline: Int) -> Event? {
   hint.no_inline()
   while @ledger.clock < deadline {
     if @step(deadline) is some(event) { return event }

@@ -1,4 +1,4 @@
-// Skips ahead when the machine is going round in a loop, to exactly where it would have got.
+// What the kernel does for runner.stet, which skips ahead when the machine goes round in a loop.
 //
 // A landmark is all that the kernel's decisions depend on, apart from the words in registers and
 // memory. A lap is what happens between two visits to one. It's recorded once, along with guards on
@@ -8,18 +8,18 @@ part of kernel
 // Recording is slow, and a process that goes this many cycles without a trap has probably hung.
 const longest_recorded_stretch = 1000
 
-// It's only taken or visited while nobody is running, when there's no time slice to allow for.
-data Landmark {
+// It's only taken or visited between processes, when there's no time slice to allow for.
+pub type Landmark {
+  pub readonly is_waking: Bool,
   clock: Int,
   next_instructions: [Int; max_processes],
   cycles_since_trap: [Int; max_processes],
   exchange: Exchange,
   scheduler: Scheduler,
   alarms: Queue,
-  ends_idling: Bool,
 }
 
-data Lap {
+pub data Lap {
   recording: Recording,
   bill: Bill,
   round_trips: Int,
@@ -28,45 +28,30 @@ data Lap {
   moving_alarms: Size,
 }
 
-// Watches for a loop, and skips or records laps of it. Recording runs the machine, so it may end in
-// an event.
-inline fn Kernel.fast_forward(edit self, deadline: Int) -> Event? {
-  moving_alarms = @visit() else {
-    // A loop is best entered as it wakes, since deadlines mostly fall while it's idle.
-    is_better = @is_idling_over() and not (@landmark is some(landmark) and landmark.ends_idling)
-    if @pacer.miss() or is_better { @set_landmark() }
-    return none
-  }
-
-  if @lap is not none and @skip_laps(moving_alarms, deadline) { return none }
-  if not @pacer.should_record(@ledger.clock, deadline) { return none }
-
-  event = @record_lap(deadline)
-  if @lap is some(lap) { _ = @skip_laps(lap.moving_alarms, deadline) }
-  event
-}
-
-fn Kernel.is_idling_over(self) -> Bool {
-  @alarms.first() is some(alarm) and alarm.rank == @ledger.clock and @scheduler.is_idle()
-}
-
-fn Kernel.set_landmark(edit self) {
-  @lap = none
-  @pacer.start_lap(@ledger.clock)
-  @landmark = Landmark {
+pub fn Kernel.landmark(self) -> Landmark {
+  Landmark {
+    is_waking: @is_waking(),
     clock: @ledger.clock,
     next_instructions: arrays.map(@contexts, context => context.next_instruction),
     cycles_since_trap: @cycles_since_trap,
     exchange: @exchange,
     scheduler: @scheduler,
     alarms: @alarms,
-    ends_idling: @is_idling_over(),
   }
 }
 
+// Whether an alarm is about to ring, with nobody ready.
+pub fn Kernel.is_waking(self) -> Bool {
+  @alarms.first() is some(alarm) and alarm.rank == @ledger.clock and @scheduler.is_idle()
+}
+
+// Returns the time of the alarm that has this many ahead of it.
+pub fn Kernel.alarm_after(self, ahead: Size) -> Int {
+  @alarms.rank_after(ahead) else Int.max_value()
+}
+
 // If the machine is at the landmark, returns how many alarms have moved along with the clock.
-inline fn Kernel.visit(self) -> Size? {
-  landmark = try @landmark
+pub inline fn Kernel.visit(self, landmark: Landmark) -> Size? {
   if not @scheduler.is_like(landmark.scheduler) { return none }
   for process in 0..@images.size {
     if @contexts[process].next_instruction != landmark.next_instructions[process]
@@ -79,38 +64,12 @@ inline fn Kernel.visit(self) -> Size? {
   @alarms.count_moved(landmark.alarms, @ledger.clock - landmark.clock)
 }
 
-// Runs the machine a step at a time until it's back at the landmark. It keeps no lap if it meets an
-// event or the deadline first, or loses its way, or the lap is too intricate.
-fn Kernel.record_lap(edit self, deadline: Int) -> Event? {
-  hint.no_inline()
-  @set_landmark()
-  (before, round_trips_before) = (copy @ledger, @round_trips)
-  var recorder = Recorder.new(before.clock)
-  while @ledger.clock < deadline {
-    event = @record_step(edit recorder, deadline) catch Full {} { return none }
-    if event is not none { return event }
-    if @scheduler.running is some(process) {
-      if @cycles_since_trap[process] > longest_recorded_stretch { return none }
-      continue
-    }
-
-    if @visit() is some(moving_alarms) {
-      recording = recorder.finish(@ledger.clock) catch Full {} { return none }
-      round_trips = @round_trips - round_trips_before
-      @lap = Lap { recording, bill: @ledger.bill_since(before), round_trips, moving_alarms }
-      return none
-    }
-
-    if @pacer.miss() { return none }
-  }
-
-  none
-}
-
 // Takes one step, which is one instruction at most, and tells the recorder what it did.
-fn Kernel.record_step(edit self, edit recorder: Recorder, deadline: Int) -> Event? {
+pub fn Kernel.record_step(edit self, edit recorder: Recorder, deadline: Int) -> Event? {
   process = @scheduler.running
     else return @run_a_while(if @scheduler.is_idle() { deadline } else { @ledger.clock + 1 })
+  if @cycles_since_trap[process] > longest_recorded_stretch { fail Full {} }
+
   (context, states, now) = (copy @contexts[process], copy @exchange.states, @ledger.clock)
   worked = @ledger.cycles(process, :instruction)
   if @run_a_while(now + 1) is some(event) { return event }
@@ -168,17 +127,7 @@ fn Kernel.record_trap(
   }
 }
 
-// Skips as many laps as keep to the guards, and end by the deadline and by any alarm that isn't
-// part of the loop. Returns false if there was time for a lap, but the machine is going another
-// way.
-fn Kernel.skip_laps(edit self, moving_alarms: Size, deadline: Int) -> Bool {
-  edit lap = @lap else return false
-  if moving_alarms != lap.moving_alarms { return false }
-
-  until = min(deadline, @alarms.rank_after(moving_alarms) else deadline)
-  if until - @ledger.clock < lap.bill.length { return true }
-
-  edit recording = lap.recording
+pub fn Kernel.load_inputs(self, edit recording: Recording) {
   edit flow = recording.flow
   if recording.clock is some(node) { flow.set(node, @ledger.clock) }
   for caller in recording.callers.items() {
@@ -190,10 +139,11 @@ fn Kernel.skip_laps(edit self, moving_alarms: Size, deadline: Int) -> Bool {
   }
 
   for input in recording.word_inputs.items() { flow.set(input.node, @memory.words[input.address]) }
+}
 
-  laps = flow.repeat(min((until - @ledger.clock) / lap.bill.length, Size.largest()))
-  if laps == 0 { return false }
-
+// Moves on by that many laps, the last of which the recording's dataflow has just worked out.
+pub fn Kernel.skip(edit self, lap: Lap, laps: Size) {
+  (recording, flow) = (lap.recording, lap.recording.flow)
   for caller in recording.callers.items() {
     @exchange.skip_calls(caller.process, laps * caller.calls)
   }
@@ -210,8 +160,5 @@ fn Kernel.skip_laps(edit self, moving_alarms: Size, deadline: Int) -> Bool {
 
   @ledger.repeat(lap.bill, laps)
   @round_trips += laps * lap.round_trips
-  @alarms.postpone(moving_alarms, laps * lap.bill.length)
-  @laps_skipped += laps
-  @pacer.skipped(laps, @ledger.clock)
-  true
+  @alarms.postpone(lap.moving_alarms, laps * lap.bill.length)
 }

@@ -40,7 +40,7 @@ fn output(command: Command) -> Text {
       policy = Policy { allows_handoff: not options.no_handoff }
       plan = emergencies.plan(options.chosen_emergencies(), options.seed)
       played = incident.play(options.rate, policy, plan)
-      "{played.story.text}\n{report.costs(played.kernel)}"
+      "{played.story.text}\n{report.costs(played.kernel())}"
     }
     :bench(options) => {
       policy = Policy { allows_handoff: not options.no_handoff }

@@ -12,7 +12,4 @@ pub data Policy {
 
   // How long a process that was killed stays dead.
   restart_delay: Span = cycles_per_second / 4,
-
-  // Tests turn this off, to see that it changes nothing but the speed.
-  skips_laps: Bool = true,
 }

@@ -1,4 +1,5 @@
-// Runs the same programs on two kernels, of which only one skips laps. Nothing else may differ.
+// Runs the same programs on a plain kernel, and by a runner that skips laps. Nothing else may
+// differ.
 import random { Rng }
 import ./assembler { Assembler, assemble }
 import ./grants { Endpoint, Grants }
@@ -7,6 +8,7 @@ import ./kernel { Image, Kernel }
 import ./kernel_model
 import ./memory { first_device_page, start_of }
 import ./policy { Policy }
+import ./runner { Runner }
 
 const sensor = start_of(first_device_page)
 const wake_time = r(5)
@@ -122,23 +124,22 @@ fn compare(seed: u64) -> Int {
     restart_delay: 1 + rng.below(200_000),
   }
 
-  var fast = Kernel.boot(images, policy)
-  var plain = Kernel.boot(images, Policy { ..policy, skips_laps: false })
+  var fast = Runner(Kernel.boot(images, policy))
+  var plain = Kernel.boot(images, policy)
   for _ in 0..8 {
     deadline = plain.ledger.clock + [1 + rng.below(150_000), 100_000][rng.below(2)]
     loop {
       event = plain.run_until(deadline)
-      expect fast.run_until(deadline) == event and fast.ledger.clock == plain.ledger.clock
+      expect fast.run_until(deadline) == event and fast.kernel.ledger.clock == plain.ledger.clock
       if event is none { break }
     }
 
-    expect_alike(fast, plain)
+    expect_alike(fast.kernel, plain)
     reading = rng.below(4)
     fast.set_device_register(sensor, reading)
     plain.set_device_register(sensor, reading)
   }
 
-  expect plain.laps_skipped == 0
   fast.laps_skipped
 }
 
@@ -160,7 +161,8 @@ test "a loop that faults after a billion laps does so on time" {
     })
   })
 
-  var kernel = Kernel.boot([Image { name: "timer", priority: 1, grants: Grants(), program }])
-  expect kernel.run_until(Int.max_value()) == :killed(0, :bad_write(0), 0)
-  expect kernel.ledger.clock == 1_000_000_000 * 1000 + 80 + 130 + 3 + 60 + 500
+  var runner =
+    Runner(Kernel.boot([Image { name: "timer", priority: 1, grants: Grants(), program }]))
+  expect runner.run_until(Int.max_value()) == :killed(0, :bad_write(0), 0)
+  expect runner.kernel.ledger.clock == 1_000_000_000 * 1000 + 80 + 130 + 3 + 60 + 500
 }
