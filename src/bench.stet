@@ -19,7 +19,7 @@ pub fn run(round_trips: RoundTrips, policy: Policy) -> Kernel {
 
   var runner = Runner(kernel)
   if runner.run_until(Int.max_value()) != :exited(client_id) { panic("neither program can fault") }
-  runner.kernel
+  runner.kernel()
 }
 
 fn server() -> Image {

@@ -51,7 +51,9 @@ pub type Dataflow {
   fixed_operations: Size = 0,
   fixed_guards: Size = 0,
 
-  // Each node's value in one pass, and how much more it will be in the next.
+  // Each node's value in the last pass that was made, its value in the current one, and how much
+  // more it will be in the next.
+  last_values: [Word; max_nodes] = [0; max_nodes],
   values: [Word; max_nodes] = [0; max_nodes],
   steps: [Word; max_nodes] = [0; max_nodes],
 } where node_count <= max_nodes
@@ -171,47 +173,58 @@ fn Dataflow.new_node(edit self) -> Node {
   Node(@node_count - 1)
 }
 
+// Sets an input of the current pass.
 pub inline fn Dataflow.set(edit self, input: Node, word: Word) { @values[input] = word }
 
 pub inline fn Dataflow.value(self, term: Term) -> Word { @values[term.node] +% term.offset }
 
-// Starts from the inputs that were `set`, and makes passes until it reaches the limit, or the next
-// would break a guard or divide by zero. Returns how many it made. If it made any, `value` then
-// gives the values in the last.
-pub fn Dataflow.repeat(edit self, limit: Size) -> Size {
-  if limit == 0 or not @evaluate(0, 0) { return 0 }
+pub inline fn Dataflow.last_value(self, term: Term) -> Word {
+  @last_values[term.node] +% term.offset
+}
 
-  var made: Size = 1
-  while made < limit {
+// Makes the current pass, unless it would break a guard or divide by zero.
+pub fn Dataflow.make_pass(edit self) -> Bool {
+  if not @evaluate(0, 0) { return false }
+  @end_pass()
+  true
+}
+
+pub data Progress {
+  passes: Int,
+
+  // If this is true, `value` gives what the pass after those will do.
+  is_next_allowed: Bool,
+}
+
+// Makes passes until it reaches the limit, or the next would break a guard or divide by zero.
+pub inline fn Dataflow.repeat(edit self, limit: Int) -> Progress {
+  var passes = 0, is_next_allowed = @evaluate(0, 0)
+  while is_next_allowed and passes < limit {
     if @find_steps() {
-      skipped = @steps_within_guards(limit - made)
-      @move_inputs(skipped)
+      skipped = @steps_within_guards(limit - passes - 1)
+      for i in 0..@carried.size { @move(@carried.items()[i].node, skipped) }
       for i in @fixed_operations..@operations.size { @move(@operations.items()[i].node, skipped) }
-      return made + skipped
+      passes += skipped
     }
 
-    @move_inputs(1)
-    if not @evaluate(@fixed_operations, @fixed_guards) {
-      @move_inputs(-1)
-      _ = @evaluate(@fixed_operations, @fixed_guards)
-      break
-    }
-
-    made += 1
+    @end_pass()
+    passes += 1
+    is_next_allowed = @evaluate(@fixed_operations, @fixed_guards)
   }
 
-  made
+  Progress { passes, is_next_allowed }
 }
 
 inline fn Dataflow.move(edit self, node: Node, passes: Int) {
   @values[node] = @values[node] +% @steps[node] *% passes
 }
 
-inline fn Dataflow.move_inputs(edit self, passes: Int) {
-  for i in 0..@carried.size { @move(@carried.items()[i].node, passes) }
+inline fn Dataflow.end_pass(edit self) {
+  @last_values = @values
+  for input in @carried.items() { @values[input.node] = @last_value(input.next) }
 }
 
-// Works out one pass from its inputs, and returns whether it's allowed.
+// Works out the current pass from its inputs, and returns whether it's allowed.
 fn Dataflow.evaluate(edit self, first_operation: Size, first_guard: Size) -> Bool {
   hint.no_inline()
   for operation in @operations.items()[first_operation..] {
@@ -246,7 +259,7 @@ inline fn Dataflow.find_steps(edit self) -> Bool {
 }
 
 // Returns how many steps every node can take, up to the limit, and still keep to its guard.
-inline fn Dataflow.steps_within_guards(self, limit: Size) -> Size {
+inline fn Dataflow.steps_within_guards(self, limit: Int) -> Int {
   var count = limit
   for guard in @guards.items()[@fixed_guards..] {
     step = @steps[guard.node]

@@ -22,14 +22,15 @@ test "a counter stops just short of its guard, however far off that is" {
   (start, node) = counter(0, step)
   var flow = copy start
   flow.guard(Term { node }, comparison, constant(bound))
-  expect flow.repeat(1 << 50) == passes and flow.value(Term { node }) == step * (passes - 1)
+  expect flow.repeat(1 << 50).passes == passes
+    and flow.last_value(Term { node }) == step * (passes - 1)
 }
 
 test "a counter that's compared isn't carried round the wrap" {
   (start, node) = counter(1, 1 << 59)
   var flow = copy start
   flow.guard(Term { node }, :greater, constant(0))
-  expect flow.repeat(1000) == 2
+  expect flow.repeat(1000) == Progress { passes: 2, is_next_allowed: false }
 }
 
 test "a loop that needs too many nodes is refused" {
@@ -108,13 +109,17 @@ fn compare(seed: u64) -> Int {
 
   flow.seal()
   limit = rng.below(100)
-  passes = flow.repeat(limit)
+  Progress { passes, is_next_allowed } = flow.repeat(limit)
   expect passes <= limit
   for _ in 0..passes {
     words = plain_pass(body, words) else panic("a pass broke a guard")
   }
 
-  if passes > 0 { expect terms.map(term => flow.value(term)) == words }
+  if passes > 0 { expect terms.map(term => flow.last_value(term)) == words }
+  if is_next_allowed {
+    expect passes == limit and plain_pass(body, words) == terms.map(term => flow.value(term))
+  }
+
   passes
 }
 

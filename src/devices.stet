@@ -1,7 +1,6 @@
 // The engine's devices, and the addresses of their registers.
 import ./engine { Controls, Engine, line_count }
 import ./grants { Page }
-import ./kernel { Kernel }
 import ./memory { first_device_page, start_of }
 import ./runner { Runner }
 
@@ -30,12 +29,14 @@ pub const liters_gauge = start_of(Device.panel.page())
 pub const pressure_gauge = liters_gauge + 1
 pub const errors_gauge = liters_gauge + 2
 
-pub fn read_controls(kernel: Kernel) -> Controls {
-  words = kernel.memory.words
+pub fn read_controls(runner: Runner) -> Controls {
   Controls {
-    throttle: words[throttle],
-    is_line_open: [words[line_open] != 0, words[line_open + 1] != 0],
-    is_fill_open: words[fill_open] != 0,
+    throttle: runner.device_register(throttle),
+    is_line_open: [
+      runner.device_register(line_open) != 0,
+      runner.device_register(line_open + 1) != 0,
+    ],
+    is_fill_open: runner.device_register(fill_open) != 0,
   }
 }
 

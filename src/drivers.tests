@@ -1,5 +1,6 @@
 import ./engine { Controls }
 import ./kernel { Kernel }
+import ./runner { Runner }
 
 // Returns the system before its first pass, with the sensors held at these readings.
 fn booted(tank_liters: Int, kilopascals: Int = 0) -> Kernel {
@@ -11,7 +12,7 @@ fn booted(tank_liters: Int, kilopascals: Int = 0) -> Kernel {
 
 fn controls_after(edit kernel: Kernel, seconds: Int) -> Controls {
   expect kernel.run_until(kernel.ledger.clock + seconds * cycles_per_second) is none
-  devices.read_controls(kernel)
+  devices.read_controls(Runner(kernel))
 }
 
 test "with a full tank, both lines open and the gauges show the sensors" {
@@ -64,5 +65,5 @@ test "the pump stops while it can't learn the tank's level" {
   kernel.set_device_register(devices.level_scale, 0)
   expect kernel.run_until(2 * cycles_per_second) == :killed(2, :divide_by_zero, 1)
   expect kernel.run_until(kernel.ledger.clock + 10_000) is none
-  expect devices.read_controls(kernel).throttle == 0
+  expect devices.read_controls(Runner(kernel)).throttle == 0
 }

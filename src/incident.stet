@@ -45,9 +45,12 @@ pub fn play(rate: Rate, policy: Policy, plan: [Planned]) -> Incident {
   }
 }
 
-pub fn Incident.kernel(self) -> read Kernel { @runner.kernel }
+pub fn Incident.kernel(self) -> read Kernel { @runner.kernel() }
 
-fn Incident.tell(edit self, news: Str) { @story.tell(@kernel(), news) }
+fn Incident.tell(edit self, news: Str) {
+  @runner.catch_up()
+  @story.tell(@kernel(), news)
+}
 
 fn Incident.tick(edit self) {
   devices.update_sensors(edit @runner, @engine)
@@ -58,7 +61,10 @@ fn Incident.tick(edit self) {
 
   @take_controls()
   @fire.advance(@engine.advance(@controls, @conditions))
-  if @ticks % ticks_between_gauges == 0 { @story.show_gauges(@kernel(), @fire) }
+  if @ticks % ticks_between_gauges == 0 {
+    @runner.catch_up()
+    @story.show_gauges(@kernel(), @fire)
+  }
 }
 
 fn Incident.undergo(edit self, happening: Happening) {
@@ -93,7 +99,7 @@ fn Incident.suffer(edit self, emergency: Emergency) {
 }
 
 fn Incident.take_controls(edit self) {
-  before = replace(edit @controls, devices.read_controls(@kernel()))
+  before = replace(edit @controls, devices.read_controls(@runner))
   for line in 0..line_count {
     is_open = @controls.is_line_open[line]
     if is_open != before.is_line_open[line] {

@@ -77,6 +77,7 @@ test "skipping laps changes nothing, through every emergency" {
     }
 
     for _ in 0..10 { incident.tick() }
+    incident.runner.catch_up()
     incident
   })
 

@@ -215,8 +215,10 @@ pub fn Exchange.latest_reply_object(self, caller: ProcessId) -> Word {
 }
 
 // Counts the calls that were made in laps that have been skipped.
-pub fn Exchange.skip_calls(edit self, caller: ProcessId, count: Size) {
-  @calls_made[caller] += count
+pub fn Exchange.skip_calls(edit self, caller: ProcessId, latest_reply_object: Word) {
+  require latest_reply_object / max_processes >= @calls_made[caller]
+
+  @calls_made[caller] = latest_reply_object / max_processes
 }
 
 // Whether the first few processes are in the same states, and the same places in their queues.

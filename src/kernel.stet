@@ -14,7 +14,8 @@ import ./policy { Policy }
 import ./process { Priority, ProcessId, max_processes }
 import ./processor { Context, Fault }
 import ./queue { Queue }
-import ./recorder { Recorder, Recording }
+import ./recorder { Recorder }
+import ./recording { Recording }
 import ./scheduler { Scheduler }
 
 // All that's needed to start a process. Its position in the list at boot is its id.

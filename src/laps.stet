@@ -76,7 +76,7 @@ pub fn Kernel.record_step(edit self, edit recorder: Recorder, deadline: Int) -> 
   if @ledger.cycles(process, :instruction) == worked { return none }  // The timer came first.
 
   instruction = @images[process].program[context.next_instruction]
-  recorder.instruction(process, instruction, context, now + Cost.instruction.cycles)
+  recorder.instruction(process, instruction, context, now)
   if instruction is :trap(syscall) {
     @record_trap(edit recorder, process, syscall, context, states)
   }
@@ -127,35 +127,32 @@ fn Kernel.record_trap(
   }
 }
 
+// Makes the lap that starts here the recording's current one, apart from its sensors.
 pub fn Kernel.load_inputs(self, edit recording: Recording) {
-  edit flow = recording.flow
-  if recording.clock is some(node) { flow.set(node, @ledger.clock) }
-  for caller in recording.callers.items() {
-    flow.set(caller.node, @exchange.latest_reply_object(caller.process))
+  for input in recording.inputs.items() {
+    recording.flow.set(input.node, match input.cell {
+      :clock => @ledger.clock
+      :latest_call(process) => @exchange.latest_reply_object(process)
+      :register(process, register) => @contexts[process].get(register)
+      :word(address) => @memory.words[address]
+    })
   }
-
-  for input in recording.register_inputs.items() {
-    flow.set(input.node, @contexts[input.process].get(input.register))
-  }
-
-  for input in recording.word_inputs.items() { flow.set(input.node, @memory.words[input.address]) }
 }
 
-// Moves on by that many laps, the last of which the recording's dataflow has just worked out.
-pub fn Kernel.skip(edit self, lap: Lap, laps: Size) {
-  (recording, flow) = (lap.recording, lap.recording.flow)
-  for caller in recording.callers.items() {
-    @exchange.skip_calls(caller.process, laps * caller.calls)
-  }
+// Moves on by the laps that the recording has made since `load_inputs`.
+pub fn Kernel.skip(edit self, lap: Lap, laps: Int) {
+  require laps > 0
 
-  for output in recording.register_outputs.items() {
-    @contexts[output.process].set(output.register, flow.value(output.term))
-  }
-
-  for output in recording.word_outputs.items() {
-    is_stored =
-      @memory.store(@images[output.writer].grants, output.address, flow.value(output.term))
-    if not is_stored { panic("the same store was allowed when it was recorded") }
+  for output in lap.recording.outputs.items() {
+    word = lap.recording.flow.last_value(output.term)
+    match output.cell {
+      :clock => panic("only the ledger moves the clock")
+      :latest_call(process) => @exchange.skip_calls(process, latest_reply_object: word)
+      :register(process, register) => @contexts[process].set(register, word)
+      :word(address) => if not @memory.store(@images[output.writer].grants, address, word) {
+        panic("the same store was allowed when it was recorded")
+      }
+    }
   }
 
   @ledger.repeat(lap.bill, laps)

@@ -98,7 +98,7 @@ pub fn Ledger.bill_since(self, earlier: Ledger) -> Bill {
   bill
 }
 
-pub fn Ledger.repeat(edit self, bill: Bill, times: Size) {
+pub fn Ledger.repeat(edit self, bill: Bill, times: Int) {
   for charge in bill.charges.items() { @accounts[charge.account] += charge.cycles * times }
   @idle += bill.idle * times
   @clock += bill.length * times

@@ -14,6 +14,7 @@ pub type Pacer {
   pub readonly rests_until: Int = 0,
 
   lap_started: Int = 0,
+  lap_length: Int = 0,
   misses: Int = 0,
   patience: Int = first_patience,
 
@@ -38,18 +39,19 @@ pub fn Pacer.miss(edit self) -> Bool {
   true
 }
 
-pub fn Pacer.skipped(edit self, laps: Int, now: Int) {
+pub fn Pacer.skipped(edit self, laps: Int, length: Int, now: Int) {
+  @lap_length = length
   @laps_skipped = (@laps_skipped else 0) + laps
   @start_lap(now)
 }
 
 // The machine is at the landmark, and has no lap that it can skip.
 pub fn Pacer.should_record(edit self, now: Int, deadline: Int) -> Bool {
-  length = now - @lap_started
+  if now > @lap_started { @lap_length = now - @lap_started }
   @start_lap(now)
   if @laps_skipped.take() is some(laps) {
     if laps < break_even_laps {
-      @rests_until = now + length * @rest_laps
+      @rests_until = now + @lap_length * @rest_laps
       @rest_laps = min(2 * @rest_laps, longest_rest)
       return false
     }
@@ -57,7 +59,7 @@ pub fn Pacer.should_record(edit self, now: Int, deadline: Int) -> Bool {
     @rest_laps = 1
   }
 
-  if (deadline - now) / 3 < length { return false }
+  if deadline - now < @lap_length { return false }
   @laps_skipped = 0
   true
 }

@@ -2,56 +2,28 @@
 // dataflow. Wherever a value decides what happens next, it adds a guard, so any lap that starts
 // from the same place and keeps to the guards takes the same path, at the same pace.
 import ./bounded { Bounded, Full }
-import ./dataflow { Dataflow, Node, Operator, Term, constant }
+import ./dataflow { Node, Operator, Term, constant }
 import ./grants { Word }
 import ./instructions {
-  Comparison, Instruction, Operand, Register, Status, message_size, no_reply, r, r0, register_count,
+  Comparison, Instruction, Operand, Register, Status, message_size, no_reply, r, register_count,
   reply_object, status,
 }
-import ./memory { Address, word_count }
+import ./ledger { Cost }
+import ./memory { Address, is_device, word_count }
+import ./recording { Cell, Input, Load, Output, Recording, Store, max_cells, max_device_accesses }
 import ./process { ProcessId, max_processes }
 import ./processor { Context }
-
-// Something that holds a word.
-type Cell =
-  | clock
-  | latest_call(ProcessId)  // The reply object of the last call that the process made.
-  | register(ProcessId, Register)
-  | word(Address)
 
 const first_register_cell = 1 + max_processes
 const first_word_cell = first_register_cell + max_processes * register_count
 
-fn Cell.number(self) -> Int {
-  match self {
+fn number_of(cell: Cell) -> Int {
+  match cell {
     :clock => 0
     :latest_call(process) => 1 + process
     :register(process, register) => first_register_cell + process * register_count + register.number
     :word(address) => first_word_cell + address
   }
-}
-
-// A lap that touches more cells than this isn't skipped.
-const max_cells = 96
-
-// A lap's inputs are the cells that it reads before it writes them, and its outputs are those that
-// it may leave changed. Each kind has its own list, so that going through them takes no branches.
-pub data RegisterInput { process: ProcessId = 0, register: Register = r0, node: Node = 0 }
-pub data RegisterOutput { process: ProcessId = 0, register: Register = r0, term: Term = Term {} }
-pub data WordInput { address: Address = 0, node: Node = 0 }
-pub data WordOutput { address: Address = 0, writer: ProcessId = 0, term: Term = Term {} }
-
-// A process's latest reply object, which is an input, and how many calls it makes in a lap.
-pub data Caller { process: ProcessId = 0, node: Node = 0, calls: Size = 0 }
-
-pub data Recording {
-  flow: Dataflow = Dataflow.new(),
-  clock: Node? = none,
-  callers: Bounded<Caller, max_processes> = Bounded(Caller {}),
-  register_inputs: Bounded<RegisterInput, 48> = Bounded(RegisterInput {}),
-  register_outputs: Bounded<RegisterOutput, max_cells> = Bounded(RegisterOutput {}),
-  word_inputs: Bounded<WordInput, 32> = Bounded(WordInput {}),
-  word_outputs: Bounded<WordOutput, 32> = Bounded(WordOutput {}),
 }
 
 data Touched {
@@ -63,7 +35,8 @@ data Touched {
 
 pub unique type Recorder {
   started: Int,
-  flow: Dataflow = Dataflow.new(),
+  recording: Recording = Recording.new(),
+  loads: Bounded<Load, max_device_accesses> = Bounded(Load {}),
 
   // What each cell that has been touched holds now, and where that is in the list, counting from 1.
   touched: Bounded<Touched, max_cells> = Bounded(Touched {}),
@@ -73,7 +46,7 @@ pub unique type Recorder {
 pub fn Recorder.new(now: Int) -> Recorder { Recorder { started: now } }
 
 // Records an instruction that didn't fault. The context is as it was before, and the time is when
-// the instruction ended.
+// the instruction began.
 pub fn Recorder.instruction(
   edit self,
   process: ProcessId,
@@ -87,13 +60,13 @@ pub fn Recorder.instruction(
     :subtract(to, operand) => @arithmetic(process, to, :subtract, operand)
     :multiply(to, operand) => @arithmetic(process, to, :multiply, operand)
     :divide(to, operand) => @arithmetic(process, to, :divide, operand)
-    :load(to, operand) => @set(process, to, @read(@word_at(process, operand, context)))
+    :load(to, operand) => @set(process, to, @load(@address(process, operand, context), now))
     :store(operand, from) =>
-      @write(@word_at(process, operand, context), process, @operand(process, from))
-    :read_clock(to) => @set(process, to, @time(now))
+      @store(process, @address(process, operand, context), @operand(process, from), now)
+    :read_clock(to) => @set(process, to, @time(now + Cost.instruction.cycles))
     :jump_unless(left, comparison, right, _) => {
       outcome = outcome_of(context.get(left), comparison, context.value(right))
-      @flow.guard(@get(process, left), outcome, @operand(process, right))
+      @recording.flow.guard(@get(process, left), outcome, @operand(process, right))
     }
     :jump(_) | :trap(_) => {}
   }
@@ -102,9 +75,9 @@ pub fn Recorder.instruction(
 // A sleep has to be as long in every lap, unless it's over before it starts.
 pub fn Recorder.sleep(edit self, process: ProcessId, register: Register, time: Word, now: Int) {
   if time > now {
-    @flow.guard(@get(process, register), :equal, @time(time))
+    @recording.flow.guard(@get(process, register), :equal, @time(time))
   } else {
-    @flow.guard(@get(process, register), :less_or_equal, @time(now))
+    @recording.flow.guard(@get(process, register), :less_or_equal, @time(now))
   }
 }
 
@@ -122,31 +95,37 @@ pub fn Recorder.received(edit self, sender: ProcessId, server: ProcessId, is_cal
 }
 
 pub fn Recorder.answered(edit self, server: ProcessId, caller: ProcessId) {
-  @flow.guard(@get(server, reply_object), :equal, @read(:latest_call(caller)))
+  @recording.flow.guard(@get(server, reply_object), :equal, @read(:latest_call(caller)))
   @copy_message(server, caller)
 }
 
 pub fn Recorder.had_nobody_to_answer(edit self, server: ProcessId) {
-  @flow.guard(@get(server, reply_object), :equal, constant(no_reply))
+  @recording.flow.guard(@get(server, reply_object), :equal, constant(no_reply))
 }
 
 // Ends the lap, so that what it leaves in each cell is the next one's input.
 pub fn Recorder.finish(take self, now: Int) -> Recording {
-  var recording = Recording { flow: @flow }
+  var recording = take @recording
   for touched in @touched.items() {
-    term = if touched.cell is :clock { touched.term.plus(now - @started) } else { touched.term }
+    (cell, writer) = (touched.cell, touched.writer)
+    term = if cell is :clock { touched.term.plus(now - @started) } else { touched.term }
     if touched.input is some(node) {
-      recording.add_input(touched.cell, node, term)
+      recording.inputs.push(Input { cell, node })
       if term == Term { node } { continue }
       recording.flow.carry(node, term)
     }
 
-    match touched.cell {
-      :register(process, register) =>
-        recording.register_outputs.push(RegisterOutput { process, register, term })
-      :word(address) =>
-        recording.word_outputs.push(WordOutput { address, writer: touched.writer, term })
-      :clock | :latest_call(_) => {}  // The ledger and the exchange count these for themselves.
+    if cell is not :clock { recording.outputs.push(Output { cell, writer, term }) }
+  }
+
+  // A device's register that the lap goes on to store to is an input like any other.
+  for load in @loads.items() {
+    cell = Cell.word(load.address)
+    if @current(cell) is some(term) {
+      recording.inputs.push(Input { cell, node: load.node })
+      recording.flow.carry(load.node, term)
+    } else {
+      recording.sensor_loads.push(load)
     }
   }
 
@@ -154,13 +133,19 @@ pub fn Recorder.finish(take self, now: Int) -> Recording {
   recording
 }
 
-fn Recording.add_input(edit self, cell: Cell, node: Node, last: Term) {
-  match cell {
-    :clock => @clock = node
-    :latest_call(process) =>
-      @callers.push(Caller { process, node, calls: last.offset / max_processes })
-    :register(process, register) => @register_inputs.push(RegisterInput { process, register, node })
-    :word(address) => @word_inputs.push(WordInput { address, node })
+// A device may change its register at any time, so each load of one is a new input.
+fn Recorder.load(edit self, address: Address, now: Int) -> Term {
+  if not is_device(address) or @current(:word(address)) is not none { return @read(:word(address)) }
+
+  node = @recording.flow.input()
+  @loads.push(Load { address, time: now - @started, node })
+  Term { node }
+}
+
+fn Recorder.store(edit self, process: ProcessId, address: Address, term: Term, now: Int) {
+  @write(:word(address), process, term)
+  if is_device(address) {
+    @recording.add_store(Store { address, time: now - @started, term })
   }
 }
 
@@ -177,14 +162,14 @@ fn Recorder.arithmetic(
   operand: Operand,
 ) {
   (left, right) = (@get(process, to), @operand(process, operand))
-  @set(process, to, @flow.combine(left, operator, right))
+  @set(process, to, @recording.flow.combine(left, operator, right))
 }
 
 // Every lap has to use the same address, so it has the same grant and takes as long.
-fn Recorder.word_at(edit self, process: ProcessId, operand: Operand, context: Context) -> Cell {
+fn Recorder.address(edit self, process: ProcessId, operand: Operand, context: Context) -> Address {
   address = context.value(operand)
-  @flow.guard(@operand(process, operand), :equal, constant(address))
-  :word(address)
+  @recording.flow.guard(@operand(process, operand), :equal, constant(address))
+  address
 }
 
 // Returns a comparison that holds, and that tells which way the given one goes.
@@ -220,17 +205,21 @@ fn Recorder.set(edit self, process: ProcessId, register: Register, term: Term) {
   @write(:register(process, register), process, term)
 }
 
-fn Recorder.read(edit self, cell: Cell) -> Term {
-  position = @positions[cell.number()]
-  if position != 0 { return @touched.items()[position - 1].term }
+fn Recorder.current(self, cell: Cell) -> Term? {
+  position = @positions[number_of(cell)]
+  if position == 0 { none } else { @touched.items()[position - 1].term }
+}
 
-  node = @flow.input()
+fn Recorder.read(edit self, cell: Cell) -> Term {
+  if @current(cell) is some(term) { return term }
+
+  node = @recording.flow.input()
   @touch(Touched { cell, input: node, term: Term { node } })
   Term { node }
 }
 
 fn Recorder.write(edit self, cell: Cell, writer: ProcessId, term: Term) {
-  position = @positions[cell.number()]
+  position = @positions[number_of(cell)]
   if position == 0 { return @touch(Touched { cell, writer, term }) }
 
   edit touched = @touched.items()[position - 1]
@@ -240,5 +229,5 @@ fn Recorder.write(edit self, cell: Cell, writer: ProcessId, term: Term) {
 
 fn Recorder.touch(edit self, touched: Touched) {
   @touched.push(touched)
-  @positions[touched.cell.number()] = u8(@touched.size)
+  @positions[number_of(touched.cell)] = u8(@touched.size)
 }

@@ -1,35 +1,15 @@
 import ./instructions { r0, r1 }
 
-fn Recording.inputs(self) -> List<(Cell, Node)> {
-  var inputs = List<(Cell, Node)>()
-  if @clock is some(node) { inputs.push((:clock, node)) }
-  for caller in @callers.items() { inputs.push((:latest_call(caller.process), caller.node)) }
-  for input in @register_inputs.items() {
-    inputs.push((:register(input.process, input.register), input.node))
-  }
-
-  for input in @word_inputs.items() { inputs.push((:word(input.address), input.node)) }
-  inputs
-}
-
 // Repeats a recording whose inputs hold the given words, and returns the laps that it made, and
 // what it left in each output.
 fn repeat(take recording: Recording, start: [(Cell, Word)]) -> (Int, List<(Cell, Word)>) {
-  inputs = recording.inputs()
-  expect inputs.map(((cell, _)) => cell) == start.map(((cell, _)) => cell)
-  for i, (_, word) in start { recording.flow.set(inputs[i].1, word) }
-  laps = recording.flow.repeat(1000)
-
-  var outputs = List<(Cell, Word)>()
-  for output in recording.register_outputs.items() {
-    outputs.push((:register(output.process, output.register), recording.flow.value(output.term)))
-  }
-
-  for output in recording.word_outputs.items() {
-    outputs.push((:word(output.address), recording.flow.value(output.term)))
-  }
-
-  (laps, outputs)
+  expect recording.inputs.items().map(input => input.cell) == start.map(((cell, _)) => cell)
+  for i, (_, word) in start { recording.flow.set(recording.inputs.items()[i].node, word) }
+  laps = recording.flow.repeat(1000).passes
+  (
+    laps,
+    recording.outputs.items().map(output => (output.cell, recording.flow.last_value(output.term))),
+  )
 }
 
 test "a lap is repeated for as long as its branch goes the same way" {
@@ -56,8 +36,8 @@ test "a lap that uses another address isn't repeated" {
 test "the clock moves on by the length of the lap, and a sleep has to keep pace with it" {
   var recorder = Recorder.new(500)
   (period, laps, last_reading) = each((i32(100), 1000, 101_901), (i32(101), 1, 2001))
-  recorder.instruction(0, :read_clock(r1), Context {}, 501)
-  recorder.instruction(0, :add(r0, :constant(period)), Context {}, 502)
+  recorder.instruction(0, :read_clock(r1), Context {}, 500)
+  recorder.instruction(0, :add(r0, :constant(period)), Context {}, 501)
   recorder.sleep(0, r0, time: 600, now: 563)
   expect repeat(recorder.finish(600), [(:clock, 2000), (:register(0, r0), 2100 - period)])
     == (laps, [(:register(0, r1), last_reading), (:register(0, r0), 2100 + period * (laps - 1))])

@@ -1,20 +1,43 @@
 // Runs a kernel to exactly where `Kernel.run_until` would, but watches for a loop, records one lap
-// of it, and skips the laps that follow.
+// of it, and then coasts.
+//
+// While it coasts, it makes laps by the recording's arithmetic alone, and the kernel stays behind.
+// The devices' registers can be read and set all the same, even in the middle of a lap. The kernel
+// catches up when the loop ends, or when someone needs to look at it.
 import hint
-import ./bounded { Full }
+import ./bounded { Bounded, Full }
 import ./grants { Word }
 import ./kernel { Event, Kernel, Landmark, Lap }
-import ./memory { DeviceAddress }
+import ./memory { DeviceAddress, word_count }
 import ./pacer { Pacer }
 import ./recorder { Recorder }
 
+data Change { address: DeviceAddress = word_count - 1, before: Word = 0, after: Word = 0 }
+
+data Coast {
+  // The laps that the kernel is behind by, and when the one after them starts.
+  laps: Int = 0,
+  lap_starts: Int,
+
+  // How far into that lap the machine has been run.
+  elapsed: Int = 0,
+
+  // The time of the first alarm that isn't part of the loop.
+  alarm: Int,
+}
+
 pub type Runner {
-  pub readonly kernel: Kernel,
+  kernel: Kernel,
   pub readonly laps_skipped: Int = 0,
   skips_laps: Bool,
   pacer: Pacer = Pacer.new(),
   landmark: Landmark? = none,
   lap: Lap? = none,
+  coast: Coast? = none,
+
+  // The sensors that have been set in the middle of the current lap. The kernel's memory has the
+  // new words, which the first part of the lap mustn't see if the kernel has to run it.
+  changes: Bounded<Change, 8> = Bounded(Change {}),
 }
 
 // Tests turn skipping off, to see that it changes nothing but the speed.
@@ -22,17 +45,66 @@ pub fn Runner.new(take kernel: Kernel, skips_laps: Bool = true) -> Runner {
   Runner { kernel, skips_laps }
 }
 
-pub fn Runner.set_device_register(edit self, address: DeviceAddress, word: Word) {
+pub fn Runner.kernel(self) -> read Kernel {
+  require @coast is none  // Call `catch_up` first.
+
+  @kernel
+}
+
+pub inline fn Runner.device_register(self, address: DeviceAddress) -> Word {
+  if @coast is some(coast) and @lap is some(lap) and not lap.recording.is_sensor(address) {
+    if lap.recording.stored_before(address, coast.elapsed) is some(word) { return word }
+    if coast.laps > 0 { return lap.recording.stored_by_last_lap(address) }
+  }
+
+  @kernel.memory.words[address]
+}
+
+pub inline fn Runner.set_device_register(edit self, address: DeviceAddress, word: Word) {
+  before = @kernel.memory.words[address]
+  if @coast is some(coast) and @lap is some(lap) {
+    if not lap.recording.is_sensor(address) {
+      @catch_up()
+    } else if coast.elapsed > 0 and word != before {
+      @changes.push(Change { address, before, after: word }) catch Full {} { @catch_up() }
+    }
+  }
+
   @kernel.set_device_register(address, word)
+}
+
+// Stops coasting, and brings the kernel to where the machine has got.
+pub fn Runner.catch_up(edit self) {
+  coast = @coast.take() else return
+  if coast.laps > 0 and @lap is some(lap) {
+    @kernel.skip(lap, coast.laps)
+    @laps_skipped += coast.laps
+    @pacer.skipped(coast.laps, lap.bill.length, @now())
+  }
+
+  for change in reverse @changes.items() {
+    @kernel.set_device_register(change.address, change.before)
+  }
+
+  if @kernel.run_until(coast.lap_starts + coast.elapsed) is not none {
+    panic("a lap has no events")
+  }
+
+  for change in @changes.items() { @kernel.set_device_register(change.address, change.after) }
+  @changes.clear()
 }
 
 pub fn Runner.run_until(edit self, deadline: Int) -> Event? {
   claim never allocates
   claim never frees
 
+  if @coast_until(deadline) { return none }
   while @now() < deadline {
-    is_watching = @skips_laps and @kernel.is_between_processes() and @now() >= @pacer.rests_until
-    if is_watching and @watch(deadline) is some(event) { return event }
+    if @skips_laps and @kernel.is_between_processes() and @now() >= @pacer.rests_until {
+      if @watch(deadline) is some(event) { return event }
+      if @coast is not none { break }
+    }
+
     if @kernel.run_a_while(deadline) is some(event) { return event }
   }
 
@@ -41,7 +113,48 @@ pub fn Runner.run_until(edit self, deadline: Int) -> Event? {
 
 fn Runner.now(self) -> Int { @kernel.ledger.clock }
 
-// Looks for the landmark, and skips or records laps from there. Recording runs the machine, so it
+// Returns whether it's still coasting at the deadline. If not, the kernel has caught up.
+fn Runner.coast_until(edit self, deadline: Int) -> Bool {
+  edit coast = @coast else return false
+  if deadline <= coast.lap_starts + coast.elapsed { return true }
+
+  edit lap = @lap else panic("it only coasts on a lap")
+  edit recording = lap.recording
+  (length, until) = (lap.bill.length, min(deadline, coast.alarm))
+  if @changes.size > 0 {
+    // This lap reads some sensors before they changed, and some after.
+    recording.read_sensors(@kernel.memory.words, from_time: coast.elapsed)
+    if until - coast.lap_starts < length or not recording.flow.make_pass() {
+      @catch_up()
+      return false
+    }
+
+    coast.go_round(1, length)
+    @changes.clear()
+  }
+
+  recording.read_sensors(@kernel.memory.words, from_time: 0)
+  progress = recording.flow.repeat((until - coast.lap_starts) / length)
+  coast.go_round(progress.passes, length)
+
+  rest = deadline - coast.lap_starts
+  if rest == 0 or (rest < length and progress.is_next_allowed and until == deadline) {
+    coast.elapsed = rest
+    return true
+  }
+
+  @catch_up()
+  false
+}
+
+inline fn Coast.go_round(edit self, laps: Int, length: Int) {
+  if laps == 0 { return }
+  @laps += laps
+  @lap_starts += laps * length
+  @elapsed = 0
+}
+
+// Looks for the landmark, and coasts or records a lap from there. Recording runs the machine, so it
 // may end in an event.
 inline fn Runner.watch(edit self, deadline: Int) -> Event? {
   moving_alarms = @visit() else {
@@ -51,11 +164,11 @@ inline fn Runner.watch(edit self, deadline: Int) -> Event? {
     return none
   }
 
-  if @skip_laps(moving_alarms, deadline) { return none }
+  if @start_coasting(moving_alarms, deadline) { return none }
   if not @pacer.should_record(@now(), deadline) { return none }
 
   event = @record_lap(deadline)
-  if @lap is some(lap) { _ = @skip_laps(lap.moving_alarms, deadline) }
+  if @lap is some(lap) { _ = @start_coasting(lap.moving_alarms, deadline) }
   event
 }
 
@@ -96,21 +209,15 @@ fn Runner.record_lap(edit self, deadline: Int) -> Event? {
   none
 }
 
-// Skips as many laps as keep to the guards, and end by the deadline and by any alarm that isn't
-// part of the loop. Returns false if there's no lap, or the machine is going another way.
-fn Runner.skip_laps(edit self, moving_alarms: Size, deadline: Int) -> Bool {
+// Coasts from the landmark as far as it can. Returns false if there's no lap, or the machine is
+// going another way.
+fn Runner.start_coasting(edit self, moving_alarms: Size, deadline: Int) -> Bool {
+  (now, alarm) = (@now(), @kernel.alarm_after(moving_alarms))
   edit lap = @lap else return false
   if moving_alarms != lap.moving_alarms { return false }
-
-  room = min(deadline, @kernel.alarm_after(moving_alarms)) - @kernel.ledger.clock
-  if room < lap.bill.length { return true }
+  if alarm - now < lap.bill.length or deadline <= now { return true }
 
   @kernel.load_inputs(edit lap.recording)
-  laps = lap.recording.flow.repeat(min(room / lap.bill.length, Size.largest()))
-  if laps == 0 { return false }
-
-  @kernel.skip(lap, laps)
-  @laps_skipped += laps
-  @pacer.skipped(laps, @now())
-  true
+  @coast = Coast { lap_starts: now, alarm }
+  @coast_until(deadline) or @now() > now
 }

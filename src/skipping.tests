@@ -19,7 +19,7 @@ fn any_register(edit rng: Rng) -> Register { r([u8(0), 0, 1, 3, 4, 4, 6, 14][rng
 fn any_work(edit rng: Rng, edit code: Assembler, process: Int, servers: Int) {
   (to, from) = (any_register(edit rng), any_register(edit rng))
   word = 64 * rng.below(2) + rng.below(2)
-  match rng.below(28) {
+  match rng.below(32) {
     0..=4 => code.add(to, rng.below(9) - 2)
     5 | 6 => code.move(to, rng.below(9))
     7 | 8 => code.move(to, from)
@@ -31,7 +31,8 @@ fn any_work(edit rng: Rng, edit code: Assembler, process: Int, servers: Int) {
       code.multiply(to, from)
     }
     12 => if rng.chance(0.7) { code.divide(to, 1 + rng.below(40)) } else { code.divide(to, from) }
-    13 => code.load(to, sensor)
+    13 | 22 | 23 => code.load(to, sensor + rng.below(3))
+    24 | 25 => code.store(sensor + 2 + rng.below(2), from)
     14 => code.load(to, word)
     15 => code.store(word, from)
     16 => if rng.chance(0.5) { code.load(to, from) } else { code.store(to, from) }
@@ -93,8 +94,7 @@ fn any_looping_images(edit rng: Rng) -> List<Image> {
     })
 
     grants = Grants(
-      reads: [first_device_page],
-      writes: [0, 1],
+      writes: [0, 1, first_device_page],
       calls: List.filled_by(servers, i => Endpoint(i)),
       serves: if process < servers { [process] } else { List<Endpoint>() },
     )
@@ -126,20 +126,35 @@ fn compare(seed: u64) -> Int {
 
   var fast = Runner(Kernel.boot(images, policy))
   var plain = Kernel.boot(images, policy)
-  for _ in 0..8 {
-    deadline = plain.ledger.clock + [1 + rng.below(150_000), 100_000][rng.below(2)]
+  var deadline = 0
+  for _ in 0..16 {
+    deadline += [rng.below(1500), rng.below(100_000), 50_000][rng.below(3)]
     loop {
       event = plain.run_until(deadline)
-      expect fast.run_until(deadline) == event and fast.kernel.ledger.clock == plain.ledger.clock
+      expect fast.run_until(deadline) == event
       if event is none { break }
+      expect fast.kernel().ledger.clock == plain.ledger.clock
     }
 
-    expect_alike(fast.kernel, plain)
-    reading = rng.below(4)
-    fast.set_device_register(sensor, reading)
-    plain.set_device_register(sensor, reading)
+    // Mostly it's just the sensors that are set, a few times, so the runner can go on coasting.
+    for _ in 0..[0, 1, 1, 2, 3, 20][rng.below(6)] {
+      (address, word) = (sensor + rng.below(if rng.chance(0.9) { 2 } else { 4 }), rng.below(4))
+      fast.set_device_register(address, word)
+      plain.set_device_register(address, word)
+    }
+
+    for address in sensor..sensor + 4 {
+      expect fast.device_register(address) == plain.memory.words[address]
+    }
+
+    if rng.chance(0.2) {
+      fast.catch_up()
+      expect_alike(fast.kernel(), plain)
+    }
   }
 
+  fast.catch_up()
+  expect_alike(fast.kernel(), plain)
   fast.laps_skipped
 }
 
@@ -164,5 +179,35 @@ test "a loop that faults after a billion laps does so on time" {
   var runner =
     Runner(Kernel.boot([Image { name: "timer", priority: 1, grants: Grants(), program }]))
   expect runner.run_until(Int.max_value()) == :killed(0, :bad_write(0), 0)
-  expect runner.kernel.ledger.clock == 1_000_000_000 * 1000 + 80 + 130 + 3 + 60 + 500
+  expect runner.kernel().ledger.clock == 1_000_000_000 * 1000 + 80 + 130 + 3 + 60 + 500
+}
+
+// A lap of this takes 400 cycles, so the deadlines fall on every cycle of one in turn.
+test "a sensor can change between any two instructions, while the runner coasts" {
+  program = assemble((edit start) => start.forever((edit code) => {
+    for total in [r0, r(1)] {
+      code.load(r(4), sensor)
+      code.add(total, r(4))
+      code.store(sensor + 1, total)
+    }
+
+    code.add(wake_time, 400)
+    code.sleep_until(wake_time)
+  }))
+
+  grants = Grants(writes: [first_device_page])
+  var plain = Kernel.boot([Image { name: "meter", priority: 1, grants, program }])
+  var fast = Runner(plain)
+  for tick in 1..=450 {
+    expect plain.run_until(tick * 2001) is none and fast.run_until(tick * 2001) is none
+    expect fast.device_register(sensor + 1) == plain.memory.words[sensor + 1]
+    fast.set_device_register(sensor, tick * tick)
+    plain.set_device_register(sensor, tick * tick)
+  }
+
+  // The kernel hasn't had to catch up since the loop was found.
+  expect fast.laps_skipped == 0
+  fast.catch_up()
+  expect fast.laps_skipped > 2200
+  expect_alike(fast.kernel(), plain)
 }
