@@ -39,6 +39,9 @@ pub fn Pacer.miss(edit self) -> Bool {
   true
 }
 
+// A lap has been recorded, so it's known how long the landmark is worth waiting for.
+pub fn Pacer.recorded(edit self) { @patience = max(first_patience, 2 * @misses) }
+
 pub fn Pacer.skipped(edit self, laps: Int, length: Int, now: Int) {
   @lap_length = length
   @laps_skipped = (@laps_skipped else 0) + laps

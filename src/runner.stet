@@ -200,6 +200,7 @@ fn Runner.record_lap(edit self, deadline: Int) -> Event? {
         moving_alarms,
       }
 
+      @pacer.recorded()
       return none
     }
 
