@@ -46,6 +46,9 @@ pub type Dataflow {
   operations: Bounded<Operation, max_nodes> = Bounded(Operation {}),
   guards: Bounded<Guard, max_nodes> = Bounded(Guard {}),
 
+  // Whether anything looks at each node.
+  is_used: [Bool; max_nodes] = [false; max_nodes],
+
   // This many at the start of those lists depend on nothing that's carried, so they only need to be
   // looked at in the first pass.
   fixed_operations: Size = 0,
@@ -63,8 +66,16 @@ pub fn Dataflow.new() -> Dataflow { Dataflow {} }
 // Returns a new input, which is the same in every pass unless it's given to `carry`.
 pub fn Dataflow.input(edit self) -> Node { @new_node() }
 
-// Says what an input will be in the next pass.
-pub fn Dataflow.carry(edit self, node: Node, next: Term) { @carried.push(Input { node, next }) }
+// Says that the term's value will be asked for, or carried.
+pub fn Dataflow.keep(edit self, term: Term) { @is_used[term.node] = true }
+
+// Says what an input will be in the next pass, once everything has been kept. Many inputs are just
+// stale words that pass through a message, and are left out so that they don't unsettle the loop.
+pub fn Dataflow.carry(edit self, node: Node, next: Term) {
+  require @is_used[next.node]
+
+  if @is_used[node] { @carried.push(Input { node, next }) }
+}
 
 // Sets apart what's the same in every pass. Nothing may be added after this.
 pub fn Dataflow.seal(edit self) {
@@ -137,6 +148,7 @@ pub fn Dataflow.guard(edit self, left: Term, comparison: Comparison, right: Term
 
 // However often a node is compared, it has one guard.
 fn Dataflow.narrow(edit self, guard: Guard) {
+  @is_used[guard.node] = true
   edit known =
     @guards.items().first_where(known => known.node == guard.node) else return @guards.push(guard)
 
@@ -162,6 +174,7 @@ fn Dataflow.operation(edit self, left: Term, operator: Operator, right: Term) ->
     if known == Operation { node: known.node, operator, left, right } { return known.node }
   }
 
+  for operand in [left, right] { @keep(operand) }
   node = @new_node()
   @operations.push(Operation { node, operator, left, right })
   node

@@ -4,6 +4,7 @@ import random { Rng }
 fn counter(start: Word, step: Word) -> (Dataflow, Node) {
   var flow = Dataflow.new()
   node = flow.input()
+  flow.keep(Term { node })
   flow.carry(node, Term { node, offset: step })
   flow.set(node, start)
   (flow, node)
@@ -102,6 +103,7 @@ fn compare(seed: u64) -> Int {
     }
   }
 
+  for term in terms { flow.keep(term) }
   for cell, node in inputs {
     if terms[cell] != Term { node } { flow.carry(node, terms[cell]) }
     flow.set(node, words[cell])

@@ -106,6 +106,7 @@ pub fn Recorder.had_nobody_to_answer(edit self, server: ProcessId) {
 // Ends the lap, so that what it leaves in each cell is the next one's input.
 pub fn Recorder.finish(take self, now: Int) -> Recording {
   var recording = take @recording
+  for touched in @touched.items() { recording.flow.keep(touched.term) }
   for touched in @touched.items() {
     (cell, writer) = (touched.cell, touched.writer)
     term = if cell is :clock { touched.term.plus(now - @started) } else { touched.term }

@@ -45,6 +45,7 @@ pub type Recording {
 pub fn Recording.new() -> Recording { Recording {} }
 
 pub fn Recording.add_store(edit self, store: Store) {
+  @flow.keep(store.term)
   @stores.push(store)
   @stores_through[store.address - first_device] = u8(@stores.size)
 }
