@@ -12,14 +12,14 @@ pub type RoundTrips = Int where 1 <= it <= 1_000_000_000_000_000
 const endpoint = 0
 const client_id = 1
 
-pub fn run(round_trips: RoundTrips, policy: Policy) -> Kernel {
+pub fn run(round_trips: RoundTrips, policy: Policy) -> Runner {
   kernel = Kernel.boot([server(), client(round_trips)], policy) catch _ {
     panic("two processes fit, and only one is a server")
   }
 
   var runner = Runner(kernel)
   if runner.run_until(Int.max_value()) != :exited(client_id) { panic("neither program can fault") }
-  runner.kernel()
+  runner
 }
 
 fn server() -> Image {

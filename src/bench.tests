@@ -3,11 +3,11 @@ import ./skipping
 test "a round trip costs 366 cycles, or 586 without handoffs" {
   (allows_handoff, cycles) = each((true, 366), (false, 586))
   policy = Policy { allows_handoff }
-  expect run(11, policy).ledger.clock - run(10, policy).ledger.clock == cycles
+  expect run(11, policy).kernel().ledger.clock - run(10, policy).kernel().ledger.clock == cycles
 }
 
 test "it makes as many round trips as were asked for" (count: u8) {
-  expect run(Int(count) + 1, Policy {}).round_trips == Int(count) + 1
+  expect run(Int(count) + 1, Policy {}).kernel().round_trips == Int(count) + 1
 }
 
 test "the client can count to the largest number of round trips" {
@@ -20,11 +20,11 @@ test "skipping laps changes nothing" {
   (count, allows_handoff) = (each(1, 136, 137, 138, 5000, 12_345), each(true, false))
   var plain = Kernel.boot([server(), client(count)], Policy { allows_handoff })
   expect plain.run_until(Int.max_value()) == :exited(client_id)
-  skipping.expect_alike(run(count, Policy { allows_handoff }), plain)
+  skipping.expect_alike(run(count, Policy { allows_handoff }).kernel(), plain)
 }
 
 test "it makes the largest number of round trips" {
   most = 1_000_000_000_000_000
-  kernel = run(most, Policy { allows_handoff: each(true, false) })
+  kernel = run(most, Policy { allows_handoff: each(true, false) }).kernel()
   expect kernel.round_trips == most and kernel.contexts[client_id].get(r0) == most
 }

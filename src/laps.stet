@@ -19,8 +19,8 @@ pub type Landmark {
   alarms: Queue,
 }
 
+// What a lap does, apart from what's in its recording.
 pub data Lap {
-  recording: Recording,
   bill: Bill,
   round_trips: Int,
 
@@ -129,8 +129,9 @@ fn Kernel.record_trap(
 
 // Makes the lap that starts here the recording's current one, apart from its sensors.
 pub fn Kernel.load_inputs(self, edit recording: Recording) {
-  for input in recording.inputs.items() {
-    recording.flow.set(input.node, match input.cell {
+  for touched in recording.cells.items() {
+    node = touched.input else continue
+    recording.flow.set(node, match touched.cell {
       :clock => @ledger.clock
       :latest_call(process) => @exchange.latest_reply_object(process)
       :register(process, register) => @contexts[process].get(register)
@@ -140,16 +141,17 @@ pub fn Kernel.load_inputs(self, edit recording: Recording) {
 }
 
 // Moves on by the laps that the recording has made since `load_inputs`.
-pub fn Kernel.skip(edit self, lap: Lap, laps: Int) {
+pub fn Kernel.skip(edit self, lap: Lap, recording: Recording, laps: Int) {
   require laps > 0
 
-  for output in lap.recording.outputs.items() {
-    word = lap.recording.flow.last_value(output.term)
-    match output.cell {
+  for touched in recording.cells.items() {
+    writer = touched.writer else continue
+    word = recording.flow.last_value(touched.term)
+    match touched.cell {
       :clock => panic("only the ledger moves the clock")
       :latest_call(process) => @exchange.skip_calls(process, latest_reply_object: word)
       :register(process, register) => @contexts[process].set(register, word)
-      :word(address) => if not @memory.store(@images[output.writer].grants, address, word) {
+      :word(address) => if not @memory.store(@images[writer].grants, address, word) {
         panic("the same store was allowed when it was recorded")
       }
     }

@@ -44,7 +44,7 @@ fn output(command: Command) -> Text {
     }
     :bench(options) => {
       policy = Policy { allows_handoff: not options.no_handoff }
-      report.costs(bench.run(options.round_trips, policy))
+      report.costs(bench.run(options.round_trips, policy).kernel())
     }
   }
 }

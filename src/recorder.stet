@@ -2,7 +2,7 @@
 // dataflow. Wherever a value decides what happens next, it adds a guard, so any lap that starts
 // from the same place and keeps to the guards takes the same path, at the same pace.
 import ./bounded { Bounded, Full }
-import ./dataflow { Node, Operator, Term, constant }
+import ./dataflow { Operator, Term, constant }
 import ./grants { Word }
 import ./instructions {
   Comparison, Instruction, Operand, Register, Status, message_size, no_reply, r, register_count,
@@ -10,7 +10,7 @@ import ./instructions {
 }
 import ./ledger { Cost }
 import ./memory { Address, is_device, word_count }
-import ./recording { Cell, Input, Load, Output, Recording, Store, max_cells, max_device_accesses }
+import ./recording { Cell, Load, Recording, Store, Touched, max_device_accesses }
 import ./process { ProcessId, max_processes }
 import ./processor { Context }
 
@@ -26,20 +26,12 @@ fn number_of(cell: Cell) -> Int {
   }
 }
 
-data Touched {
-  cell: Cell = :clock,
-  input: Node? = none,
-  writer: ProcessId = 0,
-  term: Term = Term {},
-}
-
-pub unique type Recorder {
+pub type Recorder {
+  pub recording: Recording = Recording.new(),
   started: Int,
-  recording: Recording = Recording.new(),
   loads: Bounded<Load, max_device_accesses> = Bounded(Load {}),
 
-  // What each cell that has been touched holds now, and where that is in the list, counting from 1.
-  touched: Bounded<Touched, max_cells> = Bounded(Touched {}),
+  // Where each cell is in the recording's list, counting from 1.
   positions: [u8; first_word_cell + word_count] = [0; first_word_cell + word_count],
 }
 
@@ -104,34 +96,28 @@ pub fn Recorder.had_nobody_to_answer(edit self, server: ProcessId) {
 }
 
 // Ends the lap, so that what it leaves in each cell is the next one's input.
-pub fn Recorder.finish(take self, now: Int) -> Recording {
-  var recording = take @recording
-  for touched in @touched.items() { recording.flow.keep(touched.term) }
-  for touched in @touched.items() {
-    (cell, writer) = (touched.cell, touched.writer)
-    term = if cell is :clock { touched.term.plus(now - @started) } else { touched.term }
-    if touched.input is some(node) {
-      recording.inputs.push(Input { cell, node })
-      if term == Term { node } { continue }
-      recording.flow.carry(node, term)
-    }
-
-    if cell is not :clock { recording.outputs.push(Output { cell, writer, term }) }
-  }
+pub fn Recorder.finish(edit self, now: Int) {
+  if @current(:clock) is some(start) { @touched(:clock).term = start.plus(now - @started) }
 
   // A device's register that the lap goes on to store to is an input like any other.
-  for load in @loads.items() {
-    cell = Cell.word(load.address)
-    if @current(cell) is some(term) {
-      recording.inputs.push(Input { cell, node: load.node })
-      recording.flow.carry(load.node, term)
+  for i in 0..@loads.size {
+    load = @loads.items()[i]
+    if @current(:word(load.address)) is some(term) {
+      @recording.cells.push(Touched { cell: :word(load.address), input: load.node, term })
     } else {
-      recording.sensor_loads.push(load)
+      @recording.sensor_loads.push(load)
     }
   }
 
-  recording.flow.seal()
-  recording
+  edit flow = @recording.flow
+  for touched in @recording.cells.items() { flow.keep(touched.term) }
+  for touched in @recording.cells.items() {
+    if touched.input is some(node) and touched.term != Term { node } {
+      flow.carry(node, touched.term)
+    }
+  }
+
+  flow.seal()
 }
 
 // A device may change its register at any time, so each load of one is a new input.
@@ -208,7 +194,7 @@ fn Recorder.set(edit self, process: ProcessId, register: Register, term: Term) {
 
 fn Recorder.current(self, cell: Cell) -> Term? {
   position = @positions[number_of(cell)]
-  if position == 0 { none } else { @touched.items()[position - 1].term }
+  if position == 0 { none } else { @recording.cells.items()[position - 1].term }
 }
 
 fn Recorder.read(edit self, cell: Cell) -> Term {
@@ -220,15 +206,18 @@ fn Recorder.read(edit self, cell: Cell) -> Term {
 }
 
 fn Recorder.write(edit self, cell: Cell, writer: ProcessId, term: Term) {
-  position = @positions[number_of(cell)]
-  if position == 0 { return @touch(Touched { cell, writer, term }) }
+  if @positions[number_of(cell)] == 0 { return @touch(Touched { cell, writer, term }) }
 
-  edit touched = @touched.items()[position - 1]
+  edit touched = @touched(cell)
   touched.writer = writer
   touched.term = term
 }
 
+fn Recorder.touched(self, cell: Cell) -> edit Touched {
+  @recording.cells.items()[@positions[number_of(cell)] - 1]
+}
+
 fn Recorder.touch(edit self, touched: Touched) {
-  @touched.push(touched)
-  @positions[number_of(touched.cell)] = u8(@touched.size)
+  @recording.cells.push(touched)
+  @positions[number_of(touched.cell)] = u8(@recording.cells.size)
 }

@@ -19,8 +19,17 @@ pub type Cell =
   | register(ProcessId, Register)
   | word(Address)
 
-pub data Input { cell: Cell = :clock, node: Node = 0 }
-pub data Output { cell: Cell = :clock, writer: ProcessId = 0, term: Term = Term {} }
+// A cell that the lap touches.
+pub data Touched {
+  cell: Cell = :clock,
+
+  // This stands for what the cell held at the start, if the lap reads it before it writes it.
+  input: Node? = none,
+
+  // What it holds at the end, and who wrote that, if anyone did.
+  term: Term = Term {},
+  writer: ProcessId? = none,
+}
 
 // An instruction takes effect before a deadline if it begins before it, so that's the time in
 // these.
@@ -29,10 +38,7 @@ pub data Store { address: DeviceAddress = first_device, time: Int = 0, term: Ter
 
 pub type Recording {
   pub flow: Dataflow = Dataflow.new(),
-
-  // The cells that are read before they're written, and those that may end up changed.
-  pub inputs: Bounded<Input, max_cells> = Bounded(Input {}),
-  pub outputs: Bounded<Output, max_cells> = Bounded(Output {}),
+  pub cells: Bounded<Touched, max_cells> = Bounded(Touched {}),
 
   // A sensor is a device's register that the lap never stores to. These are inputs too.
   pub sensor_loads: Bounded<Load, max_device_accesses> = Bounded(Load {}),

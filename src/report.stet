@@ -1,5 +1,5 @@
 // Shows where a run's cycles went.
-import unicode { Align }
+import ./columns { Align }
 import ./kernel { Kernel }
 import ./ledger { Cost }
 
@@ -11,7 +11,7 @@ fn by_process(kernel: Kernel) -> Text {
   var rows: List<List<Text>> = [["cycles"] + kernel.images.map(image => image.name) + ["all"]]
   for cost in Cost.all { rows.push(row(kernel, label(cost), [cost])) }
   rows.push(row(kernel, "all", Cost.all))
-  unicode.format_table(rows, [Align.left] + List.filled(kernel.images.size + 1, Align.right))
+  columns.format(rows, [Align.left] + List.filled(kernel.images.size + 1, Align.right))
 }
 
 fn row(kernel: Kernel, title: Str, kinds: [Cost]) -> List<Text> {
@@ -32,7 +32,7 @@ fn by_kind(kernel: Kernel) -> Text {
     ])
   }
 
-  unicode.format_table(rows, [:left, :right, :right, :right, :left])
+  columns.format(rows, [:left, :right, :right, :right, :left])
 }
 
 fn summary(kernel: Kernel) -> Text {
@@ -40,7 +40,7 @@ fn summary(kernel: Kernel) -> Text {
   crossings = total(kernel, Cost.all.filter(cost => cost.is_crossing))
   work = total(kernel, Cost.all.filter(cost => not cost.is_crossing))
   (idle, clock) = (kernel.ledger.idle, kernel.ledger.clock)
-  table = unicode.format_table(
+  table = columns.format(
     [
       ["own work", work.with_commas(), percent(work, clock)],
       ["crossings", crossings.with_commas(), percent(crossings, clock)],

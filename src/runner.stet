@@ -32,6 +32,9 @@ pub type Runner {
   skips_laps: Bool,
   pacer: Pacer = Pacer.new(),
   landmark: Landmark? = none,
+
+  // The recorder is large, so it's kept in place. It has the lap's recording, if there's a lap.
+  recorder: Recorder = Recorder.new(0),
   lap: Lap? = none,
   coast: Coast? = none,
 
@@ -52,9 +55,9 @@ pub fn Runner.kernel(self) -> read Kernel {
 }
 
 pub inline fn Runner.device_register(self, address: DeviceAddress) -> Word {
-  if @coast is some(coast) and @lap is some(lap) and not lap.recording.is_sensor(address) {
-    if lap.recording.stored_before(address, coast.elapsed) is some(word) { return word }
-    if coast.laps > 0 { return lap.recording.stored_by_last_lap(address) }
+  if @coast is some(coast) and not @recorder.recording.is_sensor(address) {
+    if @recorder.recording.stored_before(address, coast.elapsed) is some(word) { return word }
+    if coast.laps > 0 { return @recorder.recording.stored_by_last_lap(address) }
   }
 
   @kernel.memory.words[address]
@@ -62,8 +65,8 @@ pub inline fn Runner.device_register(self, address: DeviceAddress) -> Word {
 
 pub inline fn Runner.set_device_register(edit self, address: DeviceAddress, word: Word) {
   before = @kernel.memory.words[address]
-  if @coast is some(coast) and @lap is some(lap) {
-    if not lap.recording.is_sensor(address) {
+  if @coast is some(coast) {
+    if not @recorder.recording.is_sensor(address) {
       @catch_up()
     } else if coast.elapsed > 0 and word != before {
       @changes.push(Change { address, before, after: word }) catch Full {} { @catch_up() }
@@ -77,7 +80,7 @@ pub inline fn Runner.set_device_register(edit self, address: DeviceAddress, word
 pub fn Runner.catch_up(edit self) {
   coast = @coast.take() else return
   if coast.laps > 0 and @lap is some(lap) {
-    @kernel.skip(lap, coast.laps)
+    @kernel.skip(lap, @recorder.recording, coast.laps)
     @laps_skipped += coast.laps
     @pacer.skipped(coast.laps, lap.bill.length, @now())
   }
@@ -118,8 +121,8 @@ fn Runner.coast_until(edit self, deadline: Int) -> Bool {
   edit coast = @coast else return false
   if deadline <= coast.lap_starts + coast.elapsed { return true }
 
-  edit lap = @lap else panic("it only coasts on a lap")
-  edit recording = lap.recording
+  lap = @lap else panic("it only coasts on a lap")
+  edit recording = @recorder.recording
   (length, until) = (lap.bill.length, min(deadline, coast.alarm))
   if @changes.size > 0 {
     // This lap reads some sensors before they changed, and some after.
@@ -186,15 +189,15 @@ fn Runner.record_lap(edit self, deadline: Int) -> Event? {
   hint.no_inline()
   @set_landmark()
   (before, round_trips_before) = (copy @kernel.ledger, @kernel.round_trips)
-  var recorder = Recorder.new(@now())
+  @recorder = Recorder.new(@kernel.ledger.clock)
   while @now() < deadline {
-    event = @kernel.record_step(edit recorder, deadline) catch Full {} { return none }
+    event = @kernel.record_step(edit @recorder, deadline) catch Full {} { return none }
     if event is not none { return event }
     if not @kernel.is_between_processes() { continue }
 
     if @visit() is some(moving_alarms) {
+      @recorder.finish(@now()) catch Full {} { return none }
       @lap = Lap {
-        recording: recorder.finish(@now()) catch Full {} { return none },
         bill: @kernel.ledger.bill_since(before),
         round_trips: @kernel.round_trips - round_trips_before,
         moving_alarms,
@@ -214,11 +217,11 @@ fn Runner.record_lap(edit self, deadline: Int) -> Event? {
 // going another way.
 fn Runner.start_coasting(edit self, moving_alarms: Size, deadline: Int) -> Bool {
   (now, alarm) = (@now(), @kernel.alarm_after(moving_alarms))
-  edit lap = @lap else return false
+  lap = @lap else return false
   if moving_alarms != lap.moving_alarms { return false }
   if alarm - now < lap.bill.length or deadline <= now { return true }
 
-  @kernel.load_inputs(edit lap.recording)
+  @kernel.load_inputs(edit @recorder.recording)
   @coast = Coast { lap_starts: now, alarm }
   @coast_until(deadline) or @now() > now
 }
