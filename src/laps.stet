@@ -40,6 +40,9 @@ pub fn Kernel.landmark(self) -> Landmark {
   }
 }
 
+// Whether nobody is ready, and no alarm is due.
+pub fn Kernel.is_idle(self) -> Bool { @scheduler.is_idle() and @alarm_after(0) > @ledger.clock }
+
 // Whether an alarm is about to ring, with nobody ready.
 pub fn Kernel.is_waking(self) -> Bool {
   @alarms.first() is some(alarm) and alarm.rank == @ledger.clock and @scheduler.is_idle()
@@ -66,8 +69,8 @@ pub inline fn Kernel.visit(self, landmark: Landmark) -> Size? {
 
 // Takes one step, which is one instruction at most, and tells the recorder what it did.
 pub fn Kernel.record_step(edit self, edit recorder: Recorder, deadline: Int) -> Event? {
-  process = @scheduler.running
-    else return @run_a_while(if @scheduler.is_idle() { deadline } else { @ledger.clock + 1 })
+  if @is_idle() { return @run_a_while(deadline) }
+  process = @scheduler.running else return @run_a_while(@ledger.clock + 1)
   if @cycles_since_trap[process] > longest_recorded_stretch { fail Full {} }
 
   (context, states, now) = (copy @contexts[process], copy @exchange.states, @ledger.clock)

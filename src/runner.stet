@@ -103,7 +103,7 @@ pub fn Runner.run_until(edit self, deadline: Int) -> Event? {
 
   if @coast_until(deadline) { return none }
   while @now() < deadline {
-    if @skips_laps and @kernel.is_between_processes() and @now() >= @pacer.rests_until {
+    if @should_watch() {
       if @watch(deadline) is some(event) { return event }
       if @coast is not none { break }
     }
@@ -115,6 +115,14 @@ pub fn Runner.run_until(edit self, deadline: Int) -> Event? {
 }
 
 fn Runner.now(self) -> Int { @kernel.ledger.clock }
+
+// There's no point in looking as the machine goes idle, since it can be looked at when it wakes.
+inline fn Runner.should_watch(self) -> Bool {
+  @skips_laps
+    and @now() >= @pacer.rests_until
+    and @kernel.is_between_processes()
+    and not @kernel.is_idle()
+}
 
 // Returns whether it's still coasting at the deadline. If not, the kernel has caught up.
 fn Runner.coast_until(edit self, deadline: Int) -> Bool {
