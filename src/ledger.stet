@@ -24,7 +24,7 @@ pub table Cost | cycles: Size | is_crossing: Bool | meaning: Str {
 
 const cost_count = Cost.all.size
 
-// Time passes only through `charge` and `idle_until`.
+// Time passes only through `charge`, `idle_until` and `repeat`.
 pub type Ledger {
   pub readonly clock: Int = 0,
   pub readonly idle: Int = 0,
@@ -99,7 +99,11 @@ pub fn Ledger.bill_since(self, earlier: Ledger) -> Bill {
 }
 
 pub fn Ledger.repeat(edit self, bill: Bill, times: Int) {
-  for charge in bill.charges.items() { @accounts[charge.account] += charge.cycles * times }
-  @idle += bill.idle * times
-  @clock += bill.length * times
+  for charge in bill.charges.items() {
+    cycles = charge.cycles * times
+    @accounts[charge.account] += cycles
+    @clock += cycles
+  }
+
+  @idle_until(@clock + bill.idle * times)
 }
