@@ -103,3 +103,12 @@ test "an endpoint that nobody serves refuses a call" {
   var bench = Bench.new()
   expect bench.exchange.send(ann, 1, true, edit bench.contexts) == :driver_dead
 }
+
+test "exchanges are alike only if everyone has the same state, and the same place in a queue" {
+  var one = Bench.new(), another = Bench.new(), idle = Bench.new()
+  expect idle.receive() == :nothing and not idle.exchange.is_like(one.exchange, 4)
+
+  for caller in [bob, cat] { expect one.call(caller) == :queued }
+  for caller in [cat, bob] { expect another.call(caller) == :queued }
+  expect one.exchange.is_like(one.exchange, 4) and not one.exchange.is_like(another.exchange, 4)
+}

@@ -61,3 +61,16 @@ test "running the same process again needs no change of grants" {
   scheduler.dispatch(edit ledger)
   expect ledger.times(middle, :schedule) == 2 and ledger.times(middle, :space_switch) == 1
 }
+
+test "schedulers aren't alike if a different process ran last" {
+  var ledger = Ledger.new()
+  var one = started(edit ledger), another = started(edit ledger)
+  expect one.is_like(another)
+
+  one.block()
+  another.block()
+  another.wake(low)
+  another.dispatch(edit ledger)
+  another.block()
+  expect not one.is_like(another)
+}

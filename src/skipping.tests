@@ -3,8 +3,8 @@
 import random { Rng }
 import ./assembler { Assembler, assemble }
 import ./grants { Endpoint, Grants }
-import ./instructions { Comparison, Register, r, r0, reply_object }
-import ./kernel { Image, Kernel }
+import ./instructions { Comparison, Instruction, Register, r, r0, reply_object }
+import ./kernel { Event, Image, Kernel }
 import ./kernel_model
 import ./memory { first_device_page, start_of }
 import ./policy { Policy }
@@ -176,8 +176,7 @@ test "a loop that faults after a billion laps does so on time" {
     })
   })
 
-  var runner =
-    Runner(Kernel.boot([Image { name: "timer", priority: 1, grants: Grants(), program }]))
+  var runner = Runner(Kernel.boot(alone(program)))
   expect runner.run_until(Int.max_value()) == :killed(0, :bad_write(0), 0)
   expect runner.kernel().ledger.clock == 1_000_000_000 * 1000 + 80 + 130 + 3 + 60 + 500
 }
@@ -210,4 +209,76 @@ test "a sensor can change between any two instructions, while the runner coasts"
   fast.catch_up()
   expect fast.laps_skipped > 2200
   expect_alike(fast.kernel(), plain)
+}
+
+// Runs both ways to each deadline in turn, and sets the sensor to 1 at the first.
+fn events_of(images: List<Image>, deadlines: [Int], policy: Policy = Policy {}) -> List<Event> {
+  var plain = Kernel.boot(images, policy)
+  var fast = Runner(plain), events = List<Event>()
+  for deadline in deadlines {
+    while plain.run_until(deadline) is some(event) {
+      expect fast.run_until(deadline) == event
+      events.push(event)
+    }
+
+    expect fast.run_until(deadline) is none
+    fast.set_device_register(sensor, 1)
+    plain.set_device_register(sensor, 1)
+  }
+
+  fast.catch_up()
+  expect_alike(fast.kernel(), plain)
+  expect fast.laps_skipped > 20
+  events
+}
+
+fn alone(program: List<Instruction>) -> List<Image> {
+  [Image { name: "alone", priority: 1, grants: Grants(), program }]
+}
+
+test "a deadline may fall in the lap that ends the loop" {
+  program = assemble((edit start) => start.forever((edit code) => {
+    code.add(wake_time, 400)
+    code.sleep_until(wake_time)
+    code.when(wake_time, :equal, 40_000, (edit last) => last.exit())
+  }))
+
+  // The timer and the ready queue take 210 cycles, and the test takes one more.
+  past = each(0, 1, 211, 212, 399)
+  expect events_of(alone(program), [40_000 + past]).size == Int(past > 211)
+}
+
+test "a reply object that goes bad in the middle of a loop is refused" {
+  spoiler = assemble((edit start) => start.serve(0, (edit code) => {
+    code.load(r0, sensor)
+    code.add(reply_object, r0)
+  }))
+
+  is_call = each(true, false)
+  asker = assemble((edit start) => start.forever((edit code) => {
+    if is_call { code.call(0) } else { code.send(0) }
+  }))
+
+  server_grants = Grants(reads: [first_device_page], serves: [0])
+  images: List<Image> = [
+    Image { name: "server", priority: 2, grants: server_grants, program: spoiler },
+    Image { name: "client", priority: 1, grants: Grants(calls: [0]), program: asker },
+  ]
+
+  expect events_of(images, [100_000, 102_000], Policy { allows_handoff: false }).first()
+    == :reply_refused(0)
+}
+
+// With the timer and the ready queue a lap takes 273 cycles, so each gains one on the timetable.
+test "a process that's catching up with its timetable sleeps as soon as it's one cycle early" {
+  program = assemble((edit start) => {
+    start.move(wake_time, -100)
+    start.forever((edit code) => {
+      code.add(wake_time, 274)
+      code.sleep_until(wake_time)
+    })
+  })
+
+  expect events_of(alone(program), [24_700 + 50 * each(0..10)], Policy { time_slice: 63 })
+    .is_empty()
 }
