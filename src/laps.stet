@@ -8,7 +8,7 @@ part of kernel
 // Recording is slow, and a process that goes this many cycles without a trap has probably hung.
 const longest_recorded_stretch = 1000
 
-// It's only taken or visited between processes, when there's no time slice to allow for.
+// A landmark is only taken or visited between processes, when there's no time slice to allow for.
 pub type Landmark {
   pub readonly is_waking: Bool,
   clock: Int,
@@ -67,7 +67,8 @@ pub inline fn Kernel.visit(self, landmark: Landmark) -> Size? {
   @alarms.count_moved(landmark.alarms, @ledger.clock - landmark.clock)
 }
 
-// Takes one step, which is one instruction at most, and tells the recorder what it did.
+// Takes one step, which is one instruction at most, and tells the recorder what it did. It fails if
+// the lap has become too long or too intricate to record.
 pub fn Kernel.record_step(edit self, edit recorder: Recorder, deadline: Int) -> Event? {
   if @is_idle() { return @run_a_while(deadline) }
   process = @scheduler.running else return @run_a_while(@ledger.clock + 1)

@@ -54,7 +54,8 @@ pub fn Pacer.should_record(edit self, now: Int, deadline: Int) -> Bool {
   @start_lap(now)
   if @laps_skipped.take() is some(laps) {
     if laps < break_even_laps {
-      @rests_until = now + @lap_length * @rest_laps
+      // A rest that would outlast the clock just never ends.
+      @rests_until = Int.of(i128(@lap_length) * @rest_laps + now) else Int.max_value()
       @rest_laps = min(2 * @rest_laps, longest_rest)
       return false
     }

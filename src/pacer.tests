@@ -32,3 +32,10 @@ test "a recording that paid is followed at once by another, if there's time for 
   pacer.skipped(break_even_laps, 100, now: 1000)
   expect not pacer.should_record(1000, deadline: 1099) and pacer.should_record(1000, deadline: 1100)
 }
+
+test "a rest that would outlast the clock lasts for ever" {
+  var pacer = Pacer.new()
+  expect pacer.should_record(100, deadline: Int.max_value())
+  expect not pacer.should_record(7 << 60, deadline: Int.max_value())
+  expect pacer.rests_until == Int.max_value()
+}

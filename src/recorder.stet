@@ -10,9 +10,9 @@ import ./instructions {
 }
 import ./ledger { Cost }
 import ./memory { Address, is_device, word_count }
-import ./recording { Cell, Load, Recording, Store, Touched, max_device_accesses }
 import ./process { ProcessId, max_processes }
 import ./processor { Context }
+import ./recording { Cell, Load, Recording, Store, Touched, max_device_accesses }
 
 const first_register_cell = 1 + max_processes
 const first_word_cell = first_register_cell + max_processes * register_count

@@ -282,3 +282,41 @@ test "a process that's catching up with its timetable sleeps as soon as it's one
   expect events_of(alone(program), [24_700 + 50 * each(0..10)], Policy { time_slice: 63 })
     .is_empty()
 }
+
+test "a loop whose laps take ages doesn't overflow the runner's sums" {
+  program = assemble((edit start) => {
+    start.move(r0, 1 << 30)
+    start.multiply(r0, r0)
+    start.multiply(r0, each(1, 2, 3))
+    start.forever((edit code) => {
+      code.add(wake_time, r0)
+      code.when(wake_time, :less, 0, (edit wrapped) => wrapped.exit())
+      code.sleep_until(wake_time)
+    })
+  })
+
+  var plain = Kernel.boot(alone(program))
+  var fast = Runner(plain)
+  expect plain.run_until(Int.max_value()) == :exited(0)
+  expect fast.run_until(Int.max_value()) == :exited(0)
+  expect_alike(fast.kernel(), plain)
+}
+
+test "a loop that starts far in the future doesn't either" {
+  program = assemble((edit start) => {
+    start.move(wake_time, 1 << 30)
+    start.multiply(wake_time, wake_time)
+    start.multiply(wake_time, 7)
+    start.forever((edit code) => {
+      code.sleep_until(wake_time)
+      code.add(wake_time, 1000)
+    })
+  })
+
+  var plain = Kernel.boot(alone(program))
+  var fast = Runner(plain)
+  deadline = (7 << 60) + 1_000_000
+  expect plain.run_until(deadline) is none and fast.run_until(deadline) is none
+  fast.catch_up()
+  expect_alike(fast.kernel(), plain)
+}
