@@ -5,8 +5,12 @@
 // A lap of the fire engine's programs has up to a dozen points at which nobody is running.
 const first_patience = 16
 
-// Recording a lap takes about as long as running this many.
-const break_even_laps = 8
+// Recording a lap, and starting and ending a coast, take about as long as running this many laps.
+const recording_cost = 8
+const coast_cost = 3
+
+// These are in laps too. Old savings can only make up for a few coasts that were too short.
+const most_saved = 32
 const longest_rest = 4096
 
 pub type Pacer {
@@ -18,8 +22,8 @@ pub type Pacer {
   misses: Int = 0,
   patience: Int = first_patience,
 
-  // The laps that have been skipped since the last recording, if there has been one.
-  laps_skipped: Int? = none,
+  // What coasting has saved since the last recording, if that's yet to be judged.
+  laps_saved: Int? = none,
   rest_laps: Int = 1,
 }
 
@@ -44,19 +48,18 @@ pub fn Pacer.recorded(edit self) { @patience = max(first_patience, 2 * @misses) 
 
 pub fn Pacer.skipped(edit self, laps: Int, length: Int, now: Int) {
   @lap_length = length
-  @laps_skipped = (@laps_skipped else 0) + laps
   @start_lap(now)
+  saved = (@laps_saved else 0) + min(laps, most_saved) - coast_cost
+  if saved < 0 { @rest(now) } else { @laps_saved = min(saved, most_saved) }
 }
 
 // The machine is at the landmark, and has no lap that it can skip.
 pub fn Pacer.should_record(edit self, now: Int, deadline: Int) -> Bool {
   if now > @lap_started { @lap_length = now - @lap_started }
   @start_lap(now)
-  if @laps_skipped.take() is some(laps) {
-    if laps < break_even_laps {
-      // A rest that would outlast the clock just never ends.
-      @rests_until = Int.of(i128(@lap_length) * @rest_laps + now) else Int.max_value()
-      @rest_laps = min(2 * @rest_laps, longest_rest)
+  if @laps_saved.take() is some(laps) {
+    if laps < recording_cost {
+      @rest(now)
       return false
     }
 
@@ -64,6 +67,13 @@ pub fn Pacer.should_record(edit self, now: Int, deadline: Int) -> Bool {
   }
 
   if deadline - now < @lap_length { return false }
-  @laps_skipped = 0
+  @laps_saved = 0
   true
+}
+
+fn Pacer.rest(edit self, now: Int) {
+  // A rest that would outlast the clock just never ends.
+  @rests_until = Int.of(i128(@lap_length) * @rest_laps + now) else Int.max_value()
+  @rest_laps = min(2 * @rest_laps, longest_rest)
+  @laps_saved = none
 }

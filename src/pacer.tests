@@ -29,7 +29,7 @@ test "each recording that doesn't pay is followed by a longer rest" {
 test "a recording that paid is followed at once by another, if there's time for a lap" {
   var pacer = Pacer.new()
   expect pacer.should_record(100, deadline: 10_000)
-  pacer.skipped(break_even_laps, 100, now: 1000)
+  pacer.skipped(recording_cost + coast_cost, 100, now: 1000)
   expect not pacer.should_record(1000, deadline: 1099) and pacer.should_record(1000, deadline: 1100)
 }
 
@@ -38,4 +38,13 @@ test "a rest that would outlast the clock lasts for ever" {
   expect pacer.should_record(100, deadline: Int.max_value())
   expect not pacer.should_record(7 << 60, deadline: Int.max_value())
   expect pacer.rests_until == Int.max_value()
+}
+
+test "coasts that are too short to pay lead to a rest, however much was saved before" {
+  var pacer = Pacer.new()
+  pacer.skipped(1_000_000, 100, now: 500)
+  for _ in 0..14 { pacer.skipped(1, 100, now: 1000) }
+  expect pacer.rests_until == 0
+  pacer.skipped(1, 100, now: 1000)
+  expect pacer.rests_until == 1100
 }
