@@ -3,7 +3,6 @@
 // A pass reads its inputs, works out other values from them, and leaves the next pass's inputs.
 // Guards say for which values that's right. If each value just grows by its own fixed step from one
 // pass to the next, the first pass to break a guard can be worked out, and those before it skipped.
-import hint
 import ./bounded { Bounded, Full }
 import ./grants { Word }
 import ./instructions { Comparison, wrapping_divide }
@@ -239,7 +238,6 @@ inline fn Dataflow.end_pass(edit self) {
 
 // Works out the current pass from its inputs, and returns whether it's allowed.
 fn Dataflow.evaluate(edit self, first_operation: Size, first_guard: Size) -> Bool {
-  hint.no_inline()
   for operation in @operations.items()[first_operation..] {
     @values[operation.node] =
       operation.operator.apply(@value(operation.left), @value(operation.right)) else return false

@@ -2,8 +2,6 @@
 // It can't be interrupted, so each of its steps is atomic.
 part laps
 
-import arrays
-import hint
 import ./bounded { Full }
 import ./grants { Endpoint, Grants, Word, endpoint_count }
 import ./instructions { Instruction, Syscall, no_reply, reply_object }
@@ -92,7 +90,6 @@ pub fn Kernel.is_between_processes(self) -> Bool { @scheduler.running is none }
 
 // Takes steps until there's an event, or the deadline, or nobody is running.
 pub fn Kernel.run_a_while(edit self, deadline: Int) -> Event? {
-  hint.no_inline()
   while @ledger.clock < deadline {
     if @step(deadline) is some(event) { return event }
     if @scheduler.running is none { break }

@@ -29,10 +29,12 @@ pub data Lap {
 }
 
 pub fn Kernel.landmark(self) -> Landmark {
+  var next_instructions = [0; max_processes]
+  for process, context in @contexts { next_instructions[process] = context.next_instruction }
   Landmark {
     is_waking: @is_waking(),
     clock: @ledger.clock,
-    next_instructions: arrays.map(@contexts, context => context.next_instruction),
+    next_instructions,
     cycles_since_trap: @cycles_since_trap,
     exchange: @exchange,
     scheduler: @scheduler,

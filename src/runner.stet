@@ -4,7 +4,6 @@
 // While it coasts, it makes laps by the recording's arithmetic alone, and the kernel stays behind.
 // The devices' registers can be read and set all the same, even in the middle of a lap. The kernel
 // catches up when the loop ends, or when someone needs to look at it.
-import hint
 import ./bounded { Bounded, Full }
 import ./grants { Word }
 import ./kernel { Event, Kernel, Landmark, Lap }
@@ -194,7 +193,6 @@ fn Runner.set_landmark(edit self) {
 // Runs the machine a step at a time until it's back at the landmark. It keeps no lap if it meets an
 // event or the deadline first, or loses its way, or the lap is too intricate.
 fn Runner.record_lap(edit self, deadline: Int) -> Event? {
-  hint.no_inline()
   @set_landmark()
   (before, round_trips_before) = (copy @kernel.ledger, @kernel.round_trips)
   @recorder = Recorder.new(@kernel.ledger.clock)
