@@ -13,6 +13,7 @@
 5. No process runs while a more urgent one is ready, and a waiting receiver gets the processor
    directly whenever that allows.
 6. Passing a message never allocates.
+7. Skipping the laps of a loop changes nothing but the speed.
 
 ## Other rules
 - A process pays for its own traps, for getting the processor, and for its own alarm, death and
