@@ -8,6 +8,8 @@ import ./kernel { Event, Image, Kernel }
 import ./kernel_model
 import ./memory { first_device_page, start_of }
 import ./policy { Policy }
+import ./process { max_processes }
+import ./processor { Fault }
 import ./runner { Runner }
 
 const sensor = start_of(first_device_page)
@@ -248,9 +250,12 @@ test "a deadline may fall in the lap that ends the loop" {
   expect events_of(alone(program), [40_000 + past]).size == Int(past > 211)
 }
 
+// Taking `max_processes` from a reply object gives the one for the same caller's previous call.
 test "a reply object that goes bad in the middle of a loop is refused" {
+  error = each(1, -1, max_processes, -max_processes)
   spoiler = assemble((edit start) => start.serve(0, (edit code) => {
     code.load(r0, sensor)
+    code.multiply(r0, error)
     code.add(reply_object, r0)
   }))
 
@@ -267,6 +272,24 @@ test "a reply object that goes bad in the middle of a loop is refused" {
 
   expect events_of(images, [100_000, 102_000], Policy { allows_handoff: false }).first()
     == :reply_refused(0)
+}
+
+test "an address that leaves its page in the middle of a loop is refused" {
+  (edge, error) = each((start_of(1), -1), (start_of(2) - 1, 1))
+  is_store = each(true, false)
+  program = assemble((edit start) => start.forever((edit code) => {
+    code.load(r0, sensor)
+    code.multiply(r0, error)
+    code.add(r0, edge)
+    if is_store { code.store(r0, 7) } else { code.load(r(1), r0) }
+    code.add(wake_time, 400)
+    code.sleep_until(wake_time)
+  }))
+
+  grants = Grants(reads: [first_device_page], writes: [1])
+  fault: Fault = if is_store { :bad_write(edge + error) } else { :bad_read(edge + error) }
+  expect events_of([Image { name: "stray", priority: 1, grants, program }], [100_000, 102_000])
+    == [:killed(0, fault, 0)]
 }
 
 // With the timer and the ready queue a lap takes 273 cycles, so each gains one on the timetable.
