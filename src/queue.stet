@@ -16,6 +16,11 @@ pub type Queue {
 
 pub spec fn Queue.waiting(self) -> [Entry] { @entries[..@size] }
 
+// How many times the process is in the queue.
+pub spec fn Queue.places(self, process: Int) -> Int {
+  @waiting().count(entry => entry.process == process)
+}
+
 pub fn Queue.new() -> Queue { Queue {} }
 
 // The rank that puts more urgent processes first.
@@ -32,6 +37,16 @@ pub fn Queue.add(edit self, process: ProcessId, rank: Int) {
     entry == Entry { process, rank } or (old self).waiting().has(entry)
   }
 
+  // Nobody is lost or doubled.
+  claim every other in 0..max_processes {
+    @places(other) == (old self).places(other) + Int(other == process)
+  }
+
+  // It goes behind all whose rank is no higher, and the others keep their order.
+  spec before = (old self).waiting()
+  spec behind = before.count(entry => entry.rank > rank)
+  claim @waiting() == before[..behind] + [Entry { process, rank }] + before[behind..]
+
   var at = @size
   while at > 0 and @entries[at - 1].rank <= rank {
     @entries[at] = @entries[at - 1]
@@ -40,9 +55,20 @@ pub fn Queue.add(edit self, process: ProcessId, rank: Int) {
 
   @entries[at] = Entry { process, rank }
   @size += 1
+  prove @waiting() == before[..at] + [Entry { process, rank }] + before[at..]
+  prove before[..at].count(entry => entry.rank > rank) == at
+  prove before[at..].count(entry => entry.rank > rank) == 0
+  prove at == behind
 }
 
 pub fn Queue.pop(edit self) -> ProcessId? {
+  // It takes the one at the front, and nobody else.
+  claim result == (old self).waiting().last()?.process
+  claim @waiting() == (old self).waiting()[..max(old @size - 1, 0)]
+  claim every process in 0..max_processes {
+    @places(process) == (old self).places(process) - Int(result == process)
+  }
+
   front = try @first()
   @size -= 1
   front.process
@@ -77,6 +103,7 @@ pub fn Queue.count_moved(self, earlier: Queue, amount: Int) -> Size? {
 // Has the first few leave in turn, and arrive again with the amount added to their ranks.
 pub fn Queue.postpone(edit self, count: Size, amount: Int) {
   require count <= @size
+  claim every process in 0..max_processes { @places(process) == (old self).places(process) }
 
   for _ in 0..count {
     front = @entries[@size - 1]

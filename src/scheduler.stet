@@ -22,6 +22,20 @@ pub type Scheduler {
     every entry in @ready.waiting() { @priorities[entry.process] <= @priorities[current] }
   }
 
+// How many times the process is running or ready.
+pub spec fn Scheduler.places(self, process: Int) -> Int {
+  claim result >= Int(@running == process)
+
+  Int(@running == process) + @ready.places(process)
+}
+
+// Whether it has everyone that it had before, and the one that was woken, and nobody else.
+pub spec fn Scheduler.has_gained(self, before: Scheduler, woken: ProcessId?) -> Bool {
+  every process in 0..max_processes {
+    @places(process) == before.places(process) + Int(woken == process)
+  }
+}
+
 pub fn Scheduler.new(priorities: [Priority; max_processes], policy: Policy) -> Scheduler {
   Scheduler { priorities, policy }
 }
@@ -38,6 +52,8 @@ pub fn Scheduler.block(edit self) { @running = none }
 
 // Makes a process ready. If it's more urgent than the running one, that one loses the processor.
 pub fn Scheduler.wake(edit self, process: ProcessId) {
+  claim @has_gained(old self, process)
+
   if @running is some(current) and @rank(process) < @rank(current) { @preempt() }
   @ready.add(process, @rank(process))
 }
@@ -45,6 +61,8 @@ pub fn Scheduler.wake(edit self, process: ProcessId) {
 // Wakes a process that has just been given a message. Unless someone more urgent could run, it
 // skips the ready queue, and runs on what's left of the sender's time slice.
 pub inline fn Scheduler.wake_receiver(edit self, receiver: ProcessId, edit ledger: Ledger) {
+  claim @has_gained(old self, receiver)
+
   // It's a handoff whenever priorities allow one.
   claim if (old self).may_hand_off_to(receiver) {
     @running == receiver
@@ -66,6 +84,13 @@ pub inline fn Scheduler.wake_receiver(edit self, receiver: ProcessId, edit ledge
 
 // If the processor is free, gives it to the front of the ready queue.
 pub inline fn Scheduler.dispatch(edit self, edit ledger: Ledger) {
+  claim @has_gained(old self, none)
+
+  // The processor is left idle only if nobody could run.
+  claim if @running is none {
+    every process in 0..max_processes { @places(process) == 0 }
+  }
+
   if @running is not none { return }
   next = @ready.pop() else return
   @switch_to(next, :schedule, edit ledger)
@@ -74,6 +99,8 @@ pub inline fn Scheduler.dispatch(edit self, edit ledger: Ledger) {
 
 // Sends the running process to the back of those with its priority.
 pub inline fn Scheduler.preempt(edit self) {
+  claim @has_gained(old self, none)
+
   current = @running else return
   @running = none
   @ready.add(current, @rank(current))
