@@ -27,7 +27,26 @@ pub type Exchange {
 
   // A restart doesn't reset this, so no reply object's name is ever used again.
   calls_made: [Size; max_processes] = [0; max_processes],
+
+  // The endpoint of each process's latest message.
+  pub readonly sent_to: ProofOnly<[Endpoint; max_processes]> =
+    proof_only([Endpoint(0); max_processes]),
 }
+  // An endpoint's queue has each sender that's waiting to be received there, once, and nobody else.
+  claim every endpoint in 0..endpoint_count {
+    every sender in 0..max_processes {
+      @senders[endpoint].places(sender)
+        == Int(@states[sender] is :sending(_) | :calling(_) and @sent_to[sender] == endpoint)
+    }
+  }
+
+  // A sender only ever waits for the server of the endpoint that it used.
+  claim every sender, state in @states {
+    if state is :sending(server) | :calling(server) | :awaiting(server) {
+      @servers[@sent_to[sender]] == server
+    }
+  }
+
   // Nobody is ever left waiting on a dead process.
   claim every state in @states {
     every server in 0..max_processes { not (waits_for(state, server) and @states[server] is :dead) }
@@ -87,10 +106,11 @@ pub inline fn Exchange.send(
     return :driver_dead
   }
 
+  @sent_to = proof_only(@sent_to.with_item_at(sender, endpoint))
   if wants_reply { @calls_made[sender] += 1 }
   if @states[server] == :receiving(endpoint) {
     @states[server] = :active
-    @states[sender] = @deliver(sender, server, wants_reply, edit contexts)
+    @states[sender] = deliver(sender, server, wants_reply, @calls_made[sender], edit contexts)
     return :delivered(server)
   }
 
@@ -117,7 +137,7 @@ pub inline fn Exchange.receive(
 
   is_call = @states[sender] == :calling(server)
   if not is_call and @states[sender] != :sending(server) { panic("a queued sender isn't waiting") }
-  @states[sender] = @deliver(sender, server, is_call, edit contexts)
+  @states[sender] = deliver(sender, server, is_call, @calls_made[sender], edit contexts)
   if is_call { :call } else { :message(sender) }
 }
 
@@ -211,8 +231,10 @@ fn Exchange.live_server(self, endpoint: Endpoint) -> ProcessId? {
 }
 
 pub fn Exchange.latest_reply_object(self, caller: ProcessId) -> Word {
-  @calls_made[caller] * max_processes + caller
+  name_of(caller, @calls_made[caller])
 }
+
+fn name_of(caller: ProcessId, call_number: Size) -> Word { call_number * max_processes + caller }
 
 // Counts the calls that were made in laps that have been skipped.
 pub fn Exchange.skip_calls(edit self, caller: ProcessId, latest_reply_object: Word) {
@@ -238,15 +260,15 @@ pub inline fn Exchange.is_like(self, other: Exchange, processes: Size) -> Bool {
 }
 
 // Gives the server the message and any reply object, and returns the sender's new state.
-inline fn Exchange.deliver(
-  self,
+inline fn deliver(
   sender: ProcessId,
   server: ProcessId,
   is_call: Bool,
+  call_number: Size,
   edit contexts: Contexts,
 ) -> State {
   copy_message(sender, server, edit contexts)
-  contexts[server].set(reply_object, if is_call { @latest_reply_object(sender) } else { no_reply })
+  contexts[server].set(reply_object, if is_call { name_of(sender, call_number) } else { no_reply })
   if is_call { :awaiting(server) } else { :active }
 }
 
