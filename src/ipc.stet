@@ -59,6 +59,13 @@ pub type Exchange {
     }
   }
 
+  // No message kills a process, or brings one to life.
+  claim every method except [start, kill] {
+    every process in 0..max_processes {
+      (@states[process] is :dead) == ((old @states)[process] is :dead)
+    }
+  }
+
 pub spec fn waits_for(state: State, server: Int) -> Bool {
   state is :sending(other) | :calling(other) | :awaiting(other) and other == server
 }
@@ -130,6 +137,15 @@ pub inline fn Exchange.receive(
 ) -> Received {
   require @states[server] is :active, @servers[endpoint] == server
 
+  // It waits only if nobody is queued at that endpoint.
+  claim (result is :nothing) == ((old @senders)[endpoint].size == 0)
+
+  // Nobody else blocks, and only a one-way sender is released.
+  claim every process in 0..max_processes {
+    Int(@states[process] is :active) - Int((old @states)[process] is :active)
+      == Int(result == :message(process)) - Int(result is :nothing and process == server)
+  }
+
   sender = @senders[endpoint].pop() else {
     @states[server] = :receiving(endpoint)
     return :nothing
@@ -166,7 +182,10 @@ pub inline fn Exchange.reply(edit self, server: ProcessId, edit contexts: Contex
   }
 
   // Any other reaches nobody.
-  claim if result is none { @states == old @states }
+  claim every other in 0..max_processes {
+    @states[other] == if result == other { State.active } else { (old @states)[other] }
+  }
+
   claim every other in 0..max_processes {
     other == server or result == other or contexts[other] == (old contexts)[other]
   }
@@ -195,7 +214,7 @@ pub fn Exchange.kill(
   // Everyone who was waiting for it is woken with an error, and nobody else is disturbed.
   claim every other in 0..max_processes {
     if other == process {
-      true
+      not result[other]
     } else if waits_for((old @states)[other], process) {
       result[other]
         and @states[other] is :active

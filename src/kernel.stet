@@ -4,8 +4,8 @@ part laps
 
 import ./bounded { Full }
 import ./grants { Endpoint, Grants, Word, endpoint_count }
-import ./instructions { Instruction, Syscall, no_reply, reply_object }
-import ./ipc { Contexts, Exchange, State }
+import ./instructions { Instruction, Status, Syscall, no_reply, reply_object, status }
+import ./ipc { Contexts, Exchange, Received, State, waits_for }
 import ./ledger { Bill, Cost, Ledger }
 import ./memory { DeviceAddress, Memory, stays_within }
 import ./policy { Policy }
@@ -42,6 +42,23 @@ pub type Kernel {
   alarms: Queue = Queue.new(),
   cycles_since_trap: [Int; max_processes] = [0; max_processes],
 }
+  // Nobody is lost. A process that isn't waiting for a message is running, ready or asleep, and
+  // just one of those. One that is waiting is none of them, and a dead one can only be due to
+  // restart.
+  claim every process in 0..max_processes {
+    if @exchange.states[process] is :dead {
+      @scheduler.places(process) == 0 and @alarms.places(process) <= 1
+    } else {
+      @scheduler.places(process) + @alarms.places(process)
+        == Int(@exchange.states[process] is :active)
+    }
+  }
+
+  // A process that wasn't booted never starts.
+  claim @images.size <= max_processes
+  claim every process in @images.size..max_processes {
+    @exchange.states[process] is :dead and @alarms.places(process) == 0
+  }
 
 pub fn Kernel.boot(take images: List<Image>, policy: Policy = Policy {}) -> Kernel {
   if images.size > max_processes { fail BootError.too_many_processes }
@@ -153,6 +170,8 @@ fn Kernel.ring_alarm(edit self) -> Event? {
 }
 
 inline fn Kernel.execute(edit self, process: ProcessId, deadline: Int) -> Event? {
+  proved require @scheduler.running == process
+
   started = @ledger.clock
   image = @images[process]
   stop = processor.run(
@@ -183,6 +202,8 @@ inline fn Kernel.execute(edit self, process: ProcessId, deadline: Int) -> Event?
 }
 
 inline fn Kernel.handle(edit self, process: ProcessId, syscall: Syscall) -> Event? {
+  proved require @scheduler.running == process
+
   if ungranted_endpoint(@images[process].grants, syscall) is some(endpoint) {
     return @kill(process, :bad_endpoint(endpoint))
   }
@@ -216,6 +237,8 @@ inline fn ungranted_endpoint(grants: Grants, syscall: Syscall) -> Endpoint? {
 }
 
 inline fn Kernel.send(edit self, sender: ProcessId, endpoint: Endpoint, wants_reply: Bool) {
+  proved require @scheduler.running == sender
+
   @ledger.charge(sender, if wants_reply { :call } else { :send })
   match @exchange.send(sender, endpoint, wants_reply, edit @contexts) {
     :delivered(receiver) => {
@@ -228,20 +251,32 @@ inline fn Kernel.send(edit self, sender: ProcessId, endpoint: Endpoint, wants_re
 }
 
 inline fn Kernel.receive(edit self, server: ProcessId, endpoint: Endpoint) {
+  proved require @scheduler.running == server
+
   @ledger.charge(server, :receive)
-  match @exchange.receive(server, endpoint, edit @contexts) {
-    :nothing => @scheduler.block()
+  reschedule(edit @scheduler, @exchange.receive(server, endpoint, edit @contexts))
+}
+
+// This takes just the scheduler, since `reply` needs it while the caller is yet to be woken.
+inline fn reschedule(edit scheduler: Scheduler, received: Received) {
+  match received {
+    :nothing => scheduler.block()
     :call => {}
-    :message(sender) => @scheduler.wake(sender)
+    :message(sender) => scheduler.wake(sender)
   }
 }
 
 // The caller is woken last, since whether it may have the processor depends on whether the server
 // has found more work.
 inline fn Kernel.reply(edit self, server: ProcessId, then_receive: Endpoint?) -> Event? {
+  proved require @scheduler.running == server
+
   @ledger.charge(server, :reply)
   answered = @exchange.reply(server, edit @contexts)
-  if then_receive is some(endpoint) { @receive(server, endpoint) }
+  if then_receive is some(endpoint) {
+    @ledger.charge(server, :receive)
+    reschedule(edit @scheduler, @exchange.receive(server, endpoint, edit @contexts))
+  }
 
   caller = answered else return :reply_refused(server)
   @round_trips += 1
@@ -250,12 +285,16 @@ inline fn Kernel.reply(edit self, server: ProcessId, then_receive: Endpoint?) ->
 }
 
 fn Kernel.sleep_until(edit self, process: ProcessId, time: Int) {
+  proved require @scheduler.running == process
+
   if time <= @ledger.clock { return }
   @scheduler.block()
   @alarms.add(process, time)
 }
 
 fn Kernel.start(edit self, process: ProcessId) {
+  proved require process < @images.size and @alarms.places(process) == 0
+
   @contexts[process] = Context {}
   @cycles_since_trap[process] = 0
   @exchange.start(process)
@@ -263,6 +302,11 @@ fn Kernel.start(edit self, process: ProcessId) {
 }
 
 fn Kernel.kill(edit self, process: ProcessId, fault: Fault) -> Event {
+  proved require @scheduler.running == process
+
+  // It will be restarted.
+  claim @exchange.states[process] is :dead and @alarms.places(process) == 1
+
   callers_woken = @tear_down(process)
   @alarms.add(process, @ledger.clock + @policy.restart_delay)
   :killed(process, fault, callers_woken)
@@ -270,10 +314,26 @@ fn Kernel.kill(edit self, process: ProcessId, fault: Fault) -> Event {
 
 // Ends the running process, and returns how many were waiting for it.
 fn Kernel.tear_down(edit self, process: ProcessId) -> Int {
+  proved require @scheduler.running == process
+
+  // Everyone who was waiting for it is in the ready queue, with an error.
+  claim @exchange.states[process] is :dead and @scheduler.running is none
+  claim every other in 0..max_processes {
+    if waits_for((old @exchange).states[other], process) {
+      @scheduler.places(other) == 1 and @contexts[other].get(status) == Status.driver_dead.code
+    }
+  }
+
   @ledger.charge(process, :teardown)
   @scheduler.block()
   is_woken = @exchange.kill(process, edit @contexts)
+  spec blocked = @scheduler
   for other in 0..max_processes {
+    invariant @scheduler.running is none
+    invariant every each in 0..max_processes {
+      @scheduler.places(each) == blocked.places(each) + Int(each < other and is_woken[each])
+    }
+
     if is_woken[other] { @scheduler.wake(other) }
   }
 

@@ -48,7 +48,11 @@ pub inline fn Scheduler.is_like(self, other: Scheduler) -> Bool {
 }
 
 // The running process can't go on.
-pub fn Scheduler.block(edit self) { @running = none }
+pub fn Scheduler.block(edit self) {
+  claim (old self).has_gained(self, old @running)
+
+  @running = none
+}
 
 // Makes a process ready. If it's more urgent than the running one, that one loses the processor.
 pub fn Scheduler.wake(edit self, process: ProcessId) {
