@@ -32,6 +32,12 @@ pub fn Grants.new(
       and (result.pages[page] is :denied) == not (reads.has(page) or writes.has(page))
   }
 
+  claim every endpoint in 0..endpoint_count {
+    (result.endpoints[endpoint] is :server) == serves.has(endpoint)
+      and (result.endpoints[endpoint] is :stranger)
+        == not (calls.has(endpoint) or serves.has(endpoint))
+  }
+
   var grants = Grants {}
   for page in reads { grants.pages[page] = :read_only }
   for page in writes { grants.pages[page] = :read_write }

@@ -21,7 +21,7 @@ pub type State =
 
 pub type Exchange {
   priorities: [Priority; max_processes],
-  servers: [ProcessId?; endpoint_count],
+  pub readonly servers: [ProcessId?; endpoint_count],
   senders: [Queue; endpoint_count] = [Queue.new(); endpoint_count],
   pub readonly states: [State; max_processes] = [State.dead; max_processes],
 
@@ -100,6 +100,15 @@ pub inline fn Exchange.send(
   edit contexts: Contexts,
 ) -> Sent {
   require @states[sender] is :active
+  claim result is :driver_dead or @sent_to[sender] == endpoint
+
+  // It makes nobody else wait.
+  claim every process in 0..max_processes {
+    if process != sender {
+      @sent_to[process] == (old @sent_to)[process]
+        and (@states[process] is :active or @states[process] == (old @states)[process])
+    }
+  }
 
   // A message is refused with an error exactly when there's nobody alive to receive it.
   claim (result is :driver_dead)

@@ -3,7 +3,7 @@
 part laps
 
 import ./bounded { Full }
-import ./grants { Endpoint, Grants, Word, endpoint_count }
+import ./grants { Endpoint, Grants, Role, Word, endpoint_count }
 import ./instructions { Instruction, Status, Syscall, no_reply, reply_object, status }
 import ./ipc { Contexts, Exchange, Received, State, waits_for }
 import ./ledger { Bill, Cost, Ledger }
@@ -59,6 +59,27 @@ pub type Kernel {
   claim every process in @images.size..max_processes {
     @exchange.states[process] is :dead and @alarms.places(process) == 0
   }
+
+  // Nobody's grants change.
+  claim every method { @images == old @images }
+
+  // An endpoint's messages go to the process that was granted its serving.
+  claim every endpoint in 0..endpoint_count {
+    every process in 0..max_processes {
+      (@exchange.servers[endpoint] == process) == has_role(@images, process, endpoint, :server)
+    }
+  }
+
+  // Whoever is waiting to be received or answered was granted the endpoint that it used.
+  claim every process, state in @exchange.states {
+    if state is :sending(_) | :calling(_) | :awaiting(_) {
+      has_role(@images, process, @exchange.sent_to[process], :client)
+    }
+  }
+
+spec fn has_role(images: [Image], process: Int, endpoint: Endpoint, role: Role) -> Bool {
+  0 <= process < images.size and images[process].grants.endpoints[endpoint] == role
+}
 
 pub fn Kernel.boot(take images: List<Image>, policy: Policy = Policy {}) -> Kernel {
   if images.size > max_processes { fail BootError.too_many_processes }
@@ -118,13 +139,30 @@ pub fn Kernel.run_a_while(edit self, deadline: Int) -> Event? {
 // Does the one most pressing thing. Which that is never depends on the deadline, so a run goes the
 // same way however it's cut into pieces.
 inline fn Kernel.step(edit self, deadline: Int) -> Event? {
-  // Nobody's grants change, and memory changes only where the running process may write.
-  claim @images == old @images
+  // Memory changes only where the running process may write.
   claim if @memory != old @memory {
     (old @scheduler).running is some(process)
       and @images.get(process) is some(image)
       and stays_within(image.grants, old @memory, @memory)
   }
+
+  // Every load is checked against the running process's own grants.
+  claim before Memory.load(_, grants, _) {
+    (old @scheduler).running is some(process)
+      and (old @images).get(process) is some(image)
+      and grants == image.grants
+  }
+
+  // Only the running process sends, receives or answers, and only in a role that it was granted.
+  claim before Exchange.send(_, sender, endpoint, _, _) {
+    (old @scheduler).running == sender and has_role(old @images, sender, endpoint, :client)
+  }
+
+  claim before Exchange.receive(_, server, endpoint, _) {
+    (old @scheduler).running == server and has_role(old @images, server, endpoint, :server)
+  }
+
+  claim before Exchange.reply(_, server, _) { (old @scheduler).running == server }
 
   now = @ledger.clock
   var until = deadline
@@ -204,6 +242,14 @@ inline fn Kernel.execute(edit self, process: ProcessId, deadline: Int) -> Event?
 inline fn Kernel.handle(edit self, process: ProcessId, syscall: Syscall) -> Event? {
   proved require @scheduler.running == process
 
+  // A trap kills the process exactly when it names an endpoint in a role that it wasn't granted.
+  claim (result is some(:killed(_, _, _))) == match syscall {
+    :call(endpoint) | :send(endpoint) => not has_role(@images, process, endpoint, :client)
+    :receive(endpoint) | :reply_and_receive(endpoint) =>
+      not has_role(@images, process, endpoint, :server)
+    :reply | :sleep_until(_) | :exit => false
+  }
+
   if ungranted_endpoint(@images[process].grants, syscall) is some(endpoint) {
     return @kill(process, :bad_endpoint(endpoint))
   }
@@ -237,7 +283,7 @@ inline fn ungranted_endpoint(grants: Grants, syscall: Syscall) -> Endpoint? {
 }
 
 inline fn Kernel.send(edit self, sender: ProcessId, endpoint: Endpoint, wants_reply: Bool) {
-  proved require @scheduler.running == sender
+  proved require @scheduler.running == sender and has_role(@images, sender, endpoint, :client)
 
   @ledger.charge(sender, if wants_reply { :call } else { :send })
   match @exchange.send(sender, endpoint, wants_reply, edit @contexts) {
