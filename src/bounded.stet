@@ -10,6 +10,9 @@ pub fn Bounded.new<T: Plain, n>(filler: T) -> Bounded<T, n> { Bounded { slots: [
 pub inline fn Bounded.items<T: Plain, n>(self) -> edit [T] { @slots[..@size] }
 
 pub fn Bounded.push<T: Plain, n>(edit self, item: T) {
+  claim fails == (old @size == n)
+  claim identical(@items(), if fails { (old self).items() } else { (old self).items() + [item] })
+
   if @size == n { fail Full {} }
   @slots[@size] = item
   @size += 1

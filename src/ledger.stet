@@ -77,17 +77,33 @@ pub type Bill {
   idle: Int,
   charges: Bounded<Charge, max_processes * cost_count>,
 }
+  claim @length == @idle + @charges.items().sum(charge => charge.cycles)
+
+spec fn owed(charges: [Charge], account: Int) -> Int {
+  charges.sum(charge => if charge.account == account { charge.cycles } else { 0 })
+}
+
+pub spec fn Bill.cycles(self, process: ProcessId, cost: Cost) -> Int {
+  owed(@charges.items(), account(process, cost))
+}
 
 pub fn Ledger.bill_since(self, earlier: Ledger) -> Bill {
-  var bill = Bill {
-    length: @clock - earlier.clock,
-    idle: @idle - earlier.idle,
-    charges: Bounded(Charge {}),
+  claim result.length == @clock - earlier.clock and result.idle == @idle - earlier.idle
+  claim every process: ProcessId, cost: Cost {
+    result.cycles(process, cost) == @cycles(process, cost) - earlier.cycles(process, cost)
   }
 
+  var charges = Bounded<Charge, max_processes * cost_count>(Charge {})
   for account, cycles in @accounts {
+    invariant charges.items().sum(charge => charge.cycles)
+      == @accounts[..account].sum() - earlier.accounts[..account].sum()
+    invariant every other in 0..@accounts.size {
+      owed(charges.items(), other)
+        == if other < account { @accounts[other] - earlier.accounts[other] } else { 0 }
+    }
+
     if cycles == earlier.accounts[account] { continue }
-    bill.charges.push(Charge {
+    charges.push(Charge {
       account: Account(account),
       cycles: cycles - earlier.accounts[account],
     }) catch _ {
@@ -95,11 +111,24 @@ pub fn Ledger.bill_since(self, earlier: Ledger) -> Bill {
     }
   }
 
-  bill
+  Bill { length: @clock - earlier.clock, idle: @idle - earlier.idle, charges }
 }
 
 pub fn Ledger.repeat(edit self, bill: Bill, times: Int) {
-  for charge in bill.charges.items() {
+  // It's the same as making each of the bill's charges that many times.
+  claim @clock == old @clock + times * bill.length and @idle == old @idle + times * bill.idle
+  claim every process: ProcessId, cost: Cost {
+    @cycles(process, cost) == (old self).cycles(process, cost) + times * bill.cycles(process, cost)
+  }
+
+  for done, charge in bill.charges.items() {
+    spec paid = bill.charges.items()[..done]
+
+    invariant @clock == old @clock + times * paid.sum(each => each.cycles)
+    invariant every account in 0..@accounts.size {
+      @accounts[account] == (old @accounts)[account] + times * owed(paid, account)
+    }
+
     cycles = charge.cycles * times
     @accounts[charge.account] += cycles
     @clock += cycles
