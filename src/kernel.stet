@@ -54,8 +54,8 @@ pub type Kernel {
     }
   }
 
-  // A process that wasn't booted never starts.
-  claim @images.size <= max_processes
+  // A process that wasn't booted never starts, and is never charged.
+  claim @images.size <= max_processes and @ledger.charges_only(@images.size)
   claim every process in @images.size..max_processes {
     @exchange.states[process] is :dead and @alarms.places(process) == 0
   }

@@ -149,6 +149,7 @@ pub fn Kernel.load_inputs(self, edit recording: Recording) {
 // Moves on by the laps that the recording has made since `load_inputs`.
 pub fn Kernel.skip(edit self, lap: Lap, recording: Recording, laps: Int) {
   require laps > 0
+  proved require lap.bill.charges_only(@images.size)
 
   for touched in recording.cells.items() {
     writer = touched.writer else continue

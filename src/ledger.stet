@@ -41,6 +41,39 @@ pub fn Ledger.cycles(self, process: ProcessId, cost: Cost) -> Int {
   @accounts[account(process, cost)]
 }
 
+// Whether nobody but the first few processes has been charged.
+pub spec fn Ledger.charges_only(self, processes: Int) -> Bool {
+  every process: ProcessId, cost: Cost { process < processes or @cycles(process, cost) == 0 }
+}
+
+// Then their cycles, as they can be read, are all of the busy time.
+pub proof fn adds_up(ledger: Ledger, processes: Int) {
+  require 0 <= processes <= max_processes, ledger.charges_only(processes)
+  claim range_list(0, processes).sum(process => ledger.spent(process, Cost.all)) + ledger.idle
+    == ledger.clock
+
+  spec used = processes * cost_count
+  prove every process in 0..max_processes {
+    ledger.spent(process, Cost.all)
+      == ledger.accounts[process * cost_count..(process + 1) * cost_count].sum()
+  }
+
+  prove every count in 0..=processes {
+    range_list(0, count).sum(process => ledger.spent(process, Cost.all))
+      == ledger.accounts[..count * cost_count].sum()
+  }
+
+  prove every account in used..ledger.accounts.size { ledger.accounts[account] == 0 } by {
+    prove ledger.cycles(account / cost_count, Cost.all[account % cost_count]) == 0
+  }
+
+  prove ledger.accounts[used..].sum() == 0
+}
+
+pub spec fn Ledger.spent(self, process: ProcessId, kinds: [Cost]) -> Int {
+  kinds.sum(cost => @cycles(process, cost))
+}
+
 pub fn Ledger.times(self, process: ProcessId, cost: Cost) -> Int {
   @cycles(process, cost) / cost.cycles
 }
@@ -85,6 +118,10 @@ spec fn owed(charges: [Charge], account: Int) -> Int {
 
 pub spec fn Bill.cycles(self, process: ProcessId, cost: Cost) -> Int {
   owed(@charges.items(), account(process, cost))
+}
+
+pub spec fn Bill.charges_only(self, processes: Int) -> Bool {
+  every process: ProcessId, cost: Cost { process < processes or @cycles(process, cost) == 0 }
 }
 
 pub fn Ledger.bill_since(self, earlier: Ledger) -> Bill {

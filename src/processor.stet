@@ -48,6 +48,11 @@ pub inline fn run(
   // Whatever the program is, it changes only what it was granted.
   claim stays_within(grants, old memory, memory)
 
+  // Nobody else pays for it.
+  claim every other: ProcessId, cost: Cost {
+    other == process or ledger.cycles(other, cost) == (old ledger).cycles(other, cost)
+  }
+
   // The ledger is written once, at the end, so that the loop's counters stay in registers.
   var executed: Size = 0, device_accesses: Size = 0, now = ledger.clock, stop = Stop.deadline
   while now < deadline {

@@ -3,6 +3,9 @@ import ./columns { Align }
 import ./kernel { Kernel }
 import ./ledger { Cost }
 
+const kinds_of_work = Cost.all.filter(cost => not cost.is_crossing)
+const kinds_of_crossing = Cost.all.filter(cost => cost.is_crossing)
+
 pub fn costs(kernel: Kernel) -> Text {
   [by_process(kernel), by_kind(kernel), summary(kernel)].join("\n")
 }
@@ -37,8 +40,7 @@ fn by_kind(kernel: Kernel) -> Text {
 
 fn summary(kernel: Kernel) -> Text {
   busy = total(kernel, Cost.all)
-  crossings = total(kernel, Cost.all.filter(cost => cost.is_crossing))
-  work = total(kernel, Cost.all.filter(cost => not cost.is_crossing))
+  (work, crossings) = work_and_crossings(kernel)
   (idle, clock) = (kernel.ledger.idle, kernel.ledger.clock)
   table = columns.format(
     [
@@ -59,13 +61,38 @@ fn summary(kernel: Kernel) -> Text {
   "{table}\nRound trips: {trips.with_commas()}\n{verdict}.\n"
 }
 
+fn work_and_crossings(kernel: Kernel) -> (Int, Int) {
+  // The summary's rows add up to the clock.
+  claim result.0 + result.1 + kernel.ledger.idle == kernel.ledger.clock
+
+  prove every process in 0..kernel.images.size {
+    kernel.ledger.spent(process, kinds_of_work) + kernel.ledger.spent(process, kinds_of_crossing)
+      == kernel.ledger.spent(process, Cost.all)
+  }
+
+  proof ledger.adds_up(kernel.ledger, kernel.images.size)
+  (total(kernel, kinds_of_work), total(kernel, kinds_of_crossing))
+}
+
 fn cycles_by_process(kernel: Kernel, kinds: [Cost]) -> List<Int> {
+  claim result
+    == range_list(0, kernel.images.size).map(process => kernel.ledger.spent(process, kinds))
+
   List.filled_by(kernel.images.size, process => {
     kinds.sum(cost => kernel.ledger.cycles(process, cost))
   })
 }
 
-fn total(kernel: Kernel, kinds: [Cost]) -> Int { cycles_by_process(kernel, kinds).sum() }
+fn total(kernel: Kernel, kinds: [Cost]) -> Int {
+  claim result
+    == range_list(0, kernel.images.size).sum(process => kernel.ledger.spent(process, kinds))
+
+  // The table's last row, and the idle time, add up to the clock.
+  claim if kinds == Cost.all { result + kernel.ledger.idle == kernel.ledger.clock }
+
+  proof ledger.adds_up(kernel.ledger, kernel.images.size)
+  cycles_by_process(kernel, kinds).sum()
+}
 
 fn label(cost: Cost) -> Text { cost.name.replace("_", " ") }
 

@@ -41,6 +41,7 @@ pub type Runner {
   // new words, which the first part of the lap mustn't see if the kernel has to run it.
   changes: Bounded<Change, 8> = Bounded(Change {}),
 }
+  claim if @lap is some(lap) { lap.bill.charges_only(@kernel.images.size) }
 
 // Tests turn skipping off, to see that it changes nothing but the speed.
 pub fn Runner.new(take kernel: Kernel, skips_laps: Bool = true) -> Runner {

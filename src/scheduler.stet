@@ -67,6 +67,11 @@ pub fn Scheduler.wake(edit self, process: ProcessId) {
 pub inline fn Scheduler.wake_receiver(edit self, receiver: ProcessId, edit ledger: Ledger) {
   claim @has_gained(old self, receiver)
 
+  // Nobody else pays for it.
+  claim every other: ProcessId, cost: Cost {
+    other == receiver or ledger.cycles(other, cost) == (old ledger).cycles(other, cost)
+  }
+
   // It's a handoff whenever priorities allow one.
   claim if (old self).may_hand_off_to(receiver) {
     @running == receiver
