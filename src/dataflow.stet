@@ -3,6 +3,8 @@
 // A pass reads its inputs, works out other values from them, and leaves the next pass's inputs.
 // Guards say for which values that's right. If each value just grows by its own fixed step from one
 // pass to the next, the first pass to break a guard can be worked out, and those before it skipped.
+part passes
+
 import ./bounded { Bounded, Full }
 import ./grants { Word }
 import ./instructions { Comparison, wrapping_divide }
@@ -48,6 +50,8 @@ pub type Dataflow {
   // Whether anything looks at each node.
   is_used: [Bool; max_nodes] = [false; max_nodes],
 
+  is_sealed: Bool = false,
+
   // This many at the start of those lists depend on nothing that's carried, so they only need to be
   // looked at in the first pass.
   fixed_operations: Size = 0,
@@ -59,6 +63,16 @@ pub type Dataflow {
   values: [Word; max_nodes] = [0; max_nodes],
   steps: [Word; max_nodes] = [0; max_nodes],
 } where node_count <= max_nodes
+  claim @plan().is_well_formed()
+  claim @is_sealed or (@fixed_operations == 0 and @fixed_guards == 0)
+  claim @node_count > 0 and @values[zero] == 0
+  claim every node in 0..max_nodes { @steps[node] == 0 or @plan().may_move(node) }
+
+  // No node is carried or worked out until it has been made.
+  claim every input in @carried.items() { input.node < @node_count }
+  claim every operation in @operations.items() {
+    max(operation.left.node, operation.right.node) < operation.node < @node_count
+  }
 
 pub fn Dataflow.new() -> Dataflow { Dataflow {} }
 
@@ -72,30 +86,72 @@ pub fn Dataflow.keep(edit self, term: Term) { @is_used[term.node] = true }
 // stale words that pass through a message, and are left out so that they don't unsettle the loop.
 pub fn Dataflow.carry(edit self, node: Node, next: Term) {
   require @is_used[next.node]
+  require not @is_sealed, zero < node < @node_count
+  require @is_given(node)
 
   if @is_used[node] { @carried.push(Input { node, next }) }
 }
 
+// Whether the node is neither carried nor worked out.
+fn Dataflow.is_given(self, node: Node) -> Bool {
+  @carried.items().all(input => input.node != node)
+    and @operations.items().all(operation => operation.node != node)
+}
+
 // Sets apart what's the same in every pass. Nothing may be added after this.
 pub fn Dataflow.seal(edit self) {
+  // It only changes the order of the work.
+  claim @carried == old @carried and @values == old @values
+  claim is_permutation(@operations.items(), (old @operations).items())
+  claim is_permutation(@guards.items(), (old @guards).items())
+
   var moves = [false; max_nodes]
   for input in @carried.items() { moves[input.node] = true }
-  for operation in @operations.items() {
+  for done, operation in @operations.items() {
+    invariant every input in @carried.items() { moves[input.node] }
+    invariant every i in 0..done {
+      spec earlier = @operations.items()[i]
+      moves[earlier.node] == (moves[earlier.left.node] or moves[earlier.right.node])
+    }
+
     moves[operation.node] = moves[operation.left.node] or moves[operation.right.node]
   }
 
   @fixed_operations =
     bring_forward(edit @operations.items(), operation => not moves[operation.node])
   @fixed_guards = bring_forward(edit @guards.items(), guard => not moves[guard.node])
+  @steps = [0; max_nodes]
+  @is_sealed = true
 }
 
 // Moves the chosen items to the front, and returns how many there are. Both groups keep their
 // order.
 fn bring_forward<T: Plain>(edit items: [T], is_chosen: fn(T) -> Bool) -> Size {
+  spec chosen = (old items).filter(is_chosen)
+  claim result == chosen.size and is_permutation(items, old items)
+  claim identical(items, chosen + (old items).filter(item => not is_chosen(item)))
+
   var count: Size = 0
   for i in 0..items.size {
+    spec seen = (old items)[..i]
+
+    invariant count == seen.filter(is_chosen).size
+    invariant identical(
+      items,
+      seen.filter(is_chosen) + seen.filter(item => not is_chosen(item)) + (old items)[i..],
+    )
+
     if not is_chosen(items[i]) { continue }
-    for j in reverse count..i { items.swap(j, j + 1) }
+    spec before = items
+    for j in reverse count..i {
+      invariant every k in 0..items.size {
+        identical(items[k], before[if k == j { i } else if j < k <= i { k - 1 } else { k }])
+      }
+
+      items.swap(j, j + 1)
+    }
+
+    prove identical(items, before[..count] + [before[i]] + before[count..i] + before[i + 1..])
     count += 1
   }
 
@@ -169,6 +225,8 @@ fn Dataflow.difference(edit self, left: Node, right: Node) -> Node {
 
 // Doing the same thing again gives the same node.
 fn Dataflow.operation(edit self, left: Term, operator: Operator, right: Term) -> Node {
+  require not @is_sealed, left.node < @node_count, right.node < @node_count
+
   for known in @operations.items() {
     if known == Operation { node: known.node, operator, left, right } { return known.node }
   }
@@ -186,7 +244,11 @@ fn Dataflow.new_node(edit self) -> Node {
 }
 
 // Sets an input of the current pass.
-pub inline fn Dataflow.set(edit self, input: Node, word: Word) { @values[input] = word }
+pub inline fn Dataflow.set(edit self, input: Node, word: Word) {
+  require input != zero
+
+  @values[input] = word
+}
 
 pub inline fn Dataflow.value(self, term: Term) -> Word { @values[term.node] +% term.offset }
 
