@@ -3,7 +3,7 @@
 // A pass reads its inputs, works out other values from them, and leaves the next pass's inputs.
 // Guards say for which values that's right. If each value just grows by its own fixed step from one
 // pass to the next, the first pass to break a guard can be worked out, and those before it skipped.
-part passes
+part passes, proofs/dataflow
 
 import ./bounded { Bounded, Full }
 import ./grants { Word }
@@ -14,6 +14,8 @@ const max_nodes = 64
 // A value that can differ between passes. Node 0 is the exception, and is always 0.
 pub type Node = u8 where it < max_nodes
 const zero: Node = 0
+
+pub type Values = [Word; max_nodes]
 
 // A node plus a constant. Adding constants and copying, which are most of what programs do, make
 // no new nodes, and so cost nothing when a pass is repeated. The sum wraps, as the processor's do.
@@ -59,9 +61,9 @@ pub type Dataflow {
 
   // Each node's value in the last pass that was made, its value in the current one, and how much
   // more it will be in the next.
-  last_values: [Word; max_nodes] = [0; max_nodes],
-  values: [Word; max_nodes] = [0; max_nodes],
-  steps: [Word; max_nodes] = [0; max_nodes],
+  last_values: Values = [0; max_nodes],
+  values: Values = [0; max_nodes],
+  steps: Values = [0; max_nodes],
 } where node_count <= max_nodes
   claim @plan().is_well_formed()
   claim @is_sealed or (@fixed_operations == 0 and @fixed_guards == 0)
@@ -258,6 +260,12 @@ pub inline fn Dataflow.last_value(self, term: Term) -> Word {
 
 // Makes the current pass, unless it would break a guard or divide by zero.
 pub fn Dataflow.make_pass(edit self) -> Bool {
+  spec plan = (old self).plan()
+  spec made = plan.pass(old @values, 0)
+  claim @plan() == plan and result == plan.allows(made)
+  claim @last_values == if result { made } else { old @last_values }
+  claim if result { @values == plan.next_inputs(made) }
+
   if not @evaluate(0, 0) { return false }
   @end_pass()
   true
@@ -272,15 +280,38 @@ pub data Progress {
 
 // Makes passes until it reaches the limit, or the next would break a guard or divide by zero.
 pub inline fn Dataflow.repeat(edit self, limit: Int) -> Progress {
+  spec plan = (old self).plan()
+  spec start = old @values
+
+  // It makes exactly the passes that would be allowed one at a time, up to the limit.
+  claim @plan() == plan and 0 <= result.passes <= max(limit, 0)
+  claim every number in 0..result.passes { plan.allows(plan.pass(start, number)) }
+  claim result.is_next_allowed == plan.allows(plan.pass(start, result.passes))
+  claim result.passes >= limit or not result.is_next_allowed
+
+  // It ends where they would.
+  claim @last_values
+    == if result.passes > 0 { plan.pass(start, result.passes - 1) } else { old @last_values }
+  claim if result.is_next_allowed { @values == plan.pass(start, result.passes) }
+
   var passes = 0, is_next_allowed = @evaluate(0, 0)
   while is_next_allowed and passes < limit {
+    invariant @plan() == plan and 0 <= passes <= max(limit, 0)
+    invariant every number in 0..passes { plan.allows(plan.pass(start, number)) }
+    invariant is_next_allowed == plan.allows(plan.pass(start, passes))
+    invariant @last_values
+      == if passes > 0 { plan.pass(start, passes - 1) } else { old @last_values }
+    invariant if is_next_allowed { @values == plan.pass(start, passes) }
+
     if @find_steps() {
       skipped = @steps_within_guards(limit - passes - 1)
-      for i in 0..@carried.size { @move(@carried.items()[i].node, skipped) }
-      for i in @fixed_operations..@operations.size { @move(@operations.items()[i].node, skipped) }
+      proof skipping(plan, start, passes, @steps, skipped)
+      @take_steps(skipped)
       passes += skipped
     }
 
+    prove @values == plan.pass(start, passes) and plan.allows(@values)
+    proof fixed_part_stays(plan, @values)
     @end_pass()
     passes += 1
     is_next_allowed = @evaluate(@fixed_operations, @fixed_guards)
@@ -289,18 +320,70 @@ pub inline fn Dataflow.repeat(edit self, limit: Int) -> Progress {
   Progress { passes, is_next_allowed }
 }
 
-inline fn Dataflow.move(edit self, node: Node, passes: Int) {
-  @values[node] = @values[node] +% @steps[node] *% passes
+inline fn Dataflow.take_steps(edit self, count: Int) {
+  proved require count >= 0
+  claim identical(self, Dataflow { ..old self, values: @values })
+  claim @values == ahead(old @values, @steps, count)
+
+  spec target = ahead(@values, @steps, count)
+  for done, input in @carried.items() {
+    invariant every node in 0..max_nodes {
+      @values[node]
+        == if any i in 0..done { @carried.items()[i].node == node } {
+          target[node]
+        } else {
+          (old @values)[node]
+        }
+    }
+
+    @values[input.node] +%= @steps[input.node] *% count
+  }
+
+  spec halfway = @values
+  for at in @fixed_operations..@operations.size {
+    invariant every node in 0..max_nodes {
+      @values[node]
+        == if any i in @fixed_operations..at { @operations.items()[i].node == node } {
+          target[node]
+        } else {
+          halfway[node]
+        }
+    }
+
+    node = @operations.items()[at].node
+    @values[node] +%= @steps[node] *% count
+  }
 }
 
 inline fn Dataflow.end_pass(edit self) {
+  claim identical(self, Dataflow { ..old self, values: @values, last_values: old @values })
+  claim @values == @plan().next_inputs(old @values)
+
   @last_values = @values
-  for input in @carried.items() { @values[input.node] = @last_value(input.next) }
+  for done, input in @carried.items() {
+    invariant @values == carried_over(@carried.items(), @last_values, done)
+
+    @values[input.node] = @last_value(input.next)
+  }
 }
 
 // Works out the current pass from its inputs, and returns whether it's allowed.
 fn Dataflow.evaluate(edit self, first_operation: Size, first_guard: Size) -> Bool {
-  for operation in @operations.items()[first_operation..] {
+  proved require @plan().has_settled(@values, first_operation, first_guard)
+  spec plan = (old self).plan()
+  claim identical(self, Dataflow { ..old self, values: @values })
+  claim result == plan.allows(plan.work_out(old @values))
+  claim if result { @values == plan.work_out(old @values) }
+
+  proof redoing_changes_nothing(plan.operations, @values, first_operation)
+  proof working_out(plan.operations, @values, plan.operations.size)
+  for at in first_operation..@operations.size {
+    invariant @values == worked_out(plan.operations, old @values, at)
+    invariant every i in 0..at { plan.operations[i].holds(@values) }
+    invariant every i in 0..first_guard { plan.guards[i].holds(@values) }
+
+    operation = @operations.items()[at]
+    proof operands_stay(plan.operations, old @values, at, plan.operations.size)
     @values[operation.node] =
       operation.operator.apply(@value(operation.left), @value(operation.right)) else return false
   }
@@ -312,11 +395,24 @@ fn Dataflow.evaluate(edit self, first_operation: Size, first_guard: Size) -> Boo
 // from now on. By induction it will, if the operations are linear in what's moving, and each
 // input's next value moves as fast as the input does. That's so even if values wrap.
 inline fn Dataflow.find_steps(edit self) -> Bool {
-  for input in @carried.items() {
+  claim identical(self, Dataflow { ..old self, steps: @steps })
+  claim if result { @plan().is_steady(@values, @steps) }
+
+  for done, input in @carried.items() {
+    invariant every i in 0..done {
+      spec earlier = @carried.items()[i]
+      earlier.next.at(@values) == @values[earlier.node] +% @steps[earlier.node]
+    }
+
     @steps[input.node] = @value(input.next) -% @values[input.node]
   }
 
-  for operation in @operations.items()[@fixed_operations..] {
+  spec of_inputs = @steps
+  for at in @fixed_operations..@operations.size {
+    invariant every input in @carried.items() { @steps[input.node] == of_inputs[input.node] }
+    invariant every i in 0..at { @operations.items()[i].is_linear(@values, @steps) }
+
+    operation = @operations.items()[at]
     (left, right) = (@steps[operation.left.node], @steps[operation.right.node])
     @steps[operation.node] = match operation.operator {
       :add => left +% right
@@ -333,8 +429,16 @@ inline fn Dataflow.find_steps(edit self) -> Bool {
 
 // Returns how many steps every node can take, up to the limit, and still keep to its guard.
 inline fn Dataflow.steps_within_guards(self, limit: Int) -> Int {
+  proved require limit >= 0 and @plan().allows(@values)
+  claim 0 <= result <= limit
+  claim every guard in @guards.items() { guard.has_room(@values, @steps, result) }
+
   var count = limit
-  for guard in @guards.items()[@fixed_guards..] {
+  for at in @fixed_guards..@guards.size {
+    invariant 0 <= count <= limit
+    invariant every i in 0..at { @guards.items()[i].has_room(@values, @steps, count) }
+
+    guard = @guards.items()[at]
     step = @steps[guard.node]
     if step == 0 { continue }
 

@@ -20,6 +20,88 @@ pub spec fn Dataflow.plan(self) -> Plan {
   }
 }
 
+// The values in the pass with this number, counting from 0, if passes are made one at a time.
+pub spec fn Plan.pass(self, inputs: Values, number: Int) -> Values {
+  @work_out(if number <= 0 { inputs } else { @next_inputs(@pass(inputs, number - 1)) })
+}
+
+// Whether a pass may have these values. They never divide by zero, and they keep to every guard.
+pub spec fn Plan.allows(self, values: Values) -> Bool {
+  values[zero] == 0
+    and (every operation in @operations { operation.holds(values) })
+    and every guard in @guards { guard.holds(values) }
+}
+
+pub spec fn Term.at(self, values: Values) -> Word { values[@node] +% @offset }
+
+spec fn Operation.result(self, values: Values) -> Word? {
+  @operator.apply(@left.at(values), @right.at(values))
+}
+
+spec fn Operation.holds(self, values: Values) -> Bool { @result(values) == values[@node] }
+
+spec fn Guard.holds(self, values: Values) -> Bool { @low <= values[@node] <= @high }
+
+spec fn Plan.work_out(self, inputs: Values) -> Values {
+  worked_out(@operations, inputs, @operations.size)
+}
+
+spec fn worked_out(operations: [Operation], inputs: Values, count: Int) -> Values {
+  require 0 <= count <= operations.size
+
+  if count == 0 { return inputs }
+  (last, values) = (operations[count - 1], worked_out(operations, inputs, count - 1))
+  values.with_item_at(last.node, last.result(values) else 0)
+}
+
+spec fn Plan.next_inputs(self, values: Values) -> Values {
+  carried_over(@carried, values, @carried.size)
+}
+
+spec fn carried_over(carried: [Input], values: Values, count: Int) -> Values {
+  require 0 <= count <= carried.size
+
+  if count == 0 { return values }
+  last = carried[count - 1]
+  carried_over(carried, values, count - 1).with_item_at(last.node, last.next.at(values))
+}
+
+// Whether the first few operations and guards hold already, and needn't be looked at.
+spec fn Plan.has_settled(self, values: Values, operations: Int, guards: Int) -> Bool {
+  0 <= operations <= @operations.size
+    and 0 <= guards <= @guards.size
+    and (every i in 0..operations { @operations[i].holds(values) })
+    and every i in 0..guards {
+      @guards[i].holds(values)
+        and every j in operations..@operations.size { @operations[j].node != @guards[i].node }
+    }
+}
+
+// Whether each node will grow by its step in every pass from these values on.
+spec fn Plan.is_steady(self, values: Values, steps: Values) -> Bool {
+  (every input in @carried {
+    input.next.at(values) == values[input.node] +% steps[input.node]
+      and steps[input.next.node] == steps[input.node]
+  })
+    and (every operation in @operations { operation.is_linear(values, steps) })
+    and every node in 0..max_nodes { steps[node] == 0 or @may_move(node) }
+}
+
+spec fn Operation.is_linear(self, values: Values, steps: Values) -> Bool {
+  (left, right, step) = (steps[@left.node], steps[@right.node], steps[@node])
+  match @operator {
+    :add => step == left +% right
+    :subtract => step == left -% right
+    :multiply => (right == 0 and step == left *% @right.at(values))
+      or (left == 0 and step == right *% @left.at(values))
+    :divide => left == 0 and right == 0 and step == 0
+  }
+}
+
+spec fn Guard.has_room(self, values: Values, steps: Values, count: Int) -> Bool {
+  @low <= values[@node] + steps[@node] * count <= @high
+}
+
 spec fn Plan.is_well_formed(self) -> Bool {
   are_in_order(@operations) and @carries_only_inputs() and @fixes_only_constants()
 }
