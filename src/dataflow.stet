@@ -76,6 +76,13 @@ pub type Dataflow {
     max(operation.left.node, operation.right.node) < operation.node < @node_count
   }
 
+  // No guard is ever dropped or loosened.
+  claim every method {
+    every values: Values {
+      if @plan().allows(values) { (old self).plan().allows(values) }
+    }
+  }
+
 pub fn Dataflow.new() -> Dataflow { Dataflow {} }
 
 // Returns a new input, which is the same in every pass unless it's given to `carry`.
@@ -161,6 +168,13 @@ fn bring_forward<T: Plain>(edit items: [T], is_chosen: fn(T) -> Bool) -> Size {
 }
 
 pub fn Dataflow.combine(edit self, left: Term, operator: Operator, right: Term) -> Term {
+  // In every pass that's allowed, the term has the value that the operator gives.
+  claim every values: Values {
+    if succeeds and @plan().allows(values) {
+      operator.apply(left.at(values), right.at(values)) == result.at(values)
+    }
+  }
+
   if left.node == zero
       and right.node == zero
       and operator.apply(left.offset, right.offset) is some(word) {
@@ -180,6 +194,9 @@ pub fn Dataflow.combine(edit self, left: Term, operator: Operator, right: Term) 
 // Allows only the passes in which the comparison holds.
 pub fn Dataflow.guard(edit self, left: Term, comparison: Comparison, right: Term) {
   require comparison is not :not_equal  // A guard allows one range, so choose a side.
+  claim every values: Values {
+    if succeeds and @plan().allows(values) { comparison.holds(left.at(values), right.at(values)) }
+  }
 
   is_fixed = left == right or (left.node == zero and right.node == zero)
   if is_fixed and comparison.holds(left.offset, right.offset) { return }
@@ -205,6 +222,10 @@ pub fn Dataflow.guard(edit self, left: Term, comparison: Comparison, right: Term
 
 // However often a node is compared, it has one guard.
 fn Dataflow.narrow(edit self, guard: Guard) {
+  claim every values: Values {
+    if succeeds and @plan().allows(values) { guard.holds(values) }
+  }
+
   @is_used[guard.node] = true
   edit known =
     @guards.items().first_where(known => known.node == guard.node) else return @guards.push(guard)
@@ -214,12 +235,20 @@ fn Dataflow.narrow(edit self, guard: Guard) {
 }
 
 fn Dataflow.sum(edit self, left: Node, right: Node) -> Node {
+  claim every values: Values {
+    if succeeds and @plan().allows(values) { values[result] == values[left] +% values[right] }
+  }
+
   if left == zero { return right }
   if right == zero { return left }
   @operation(Term { node: left }, :add, Term { node: right })
 }
 
 fn Dataflow.difference(edit self, left: Node, right: Node) -> Node {
+  claim every values: Values {
+    if succeeds and @plan().allows(values) { values[result] == values[left] -% values[right] }
+  }
+
   if left == right { return zero }
   if right == zero { return left }
   @operation(Term { node: left }, :subtract, Term { node: right })
@@ -228,6 +257,11 @@ fn Dataflow.difference(edit self, left: Node, right: Node) -> Node {
 // Doing the same thing again gives the same node.
 fn Dataflow.operation(edit self, left: Term, operator: Operator, right: Term) -> Node {
   require not @is_sealed, left.node < @node_count, right.node < @node_count
+  claim every values: Values {
+    if succeeds and @plan().allows(values) {
+      operator.apply(left.at(values), right.at(values)) == values[result]
+    }
+  }
 
   for known in @operations.items() {
     if known == Operation { node: known.node, operator, left, right } { return known.node }
@@ -452,7 +486,7 @@ inline fn Dataflow.steps_within_guards(self, limit: Int) -> Int {
 }
 
 // Returns none for a division by zero.
-inline fn Operator.apply(self, left: Word, right: Word) -> Word? {
+pub inline fn Operator.apply(self, left: Word, right: Word) -> Word? {
   match self {
     :add => left +% right
     :subtract => left -% right
