@@ -1,8 +1,10 @@
 // Follows one lap of the machine, and writes down what it does to registers and memory, as a
 // dataflow. Wherever a value decides what happens next, it adds a guard, so any lap that starts
 // from the same place and keeps to the guards takes the same path, at the same pace.
+part replays
+
 import ./bounded { Bounded, Full }
-import ./dataflow { Operator, Term, constant }
+import ./dataflow { Operator, Term, Values, constant }
 import ./grants { Word }
 import ./instructions {
   Comparison, Instruction, Operand, Register, Status, message_size, no_reply, r, register_count,
@@ -16,6 +18,7 @@ import ./recording { Cell, Load, Recording, Store, Touched, max_device_accesses 
 
 const first_register_cell = 1 + max_processes
 const first_word_cell = first_register_cell + max_processes * register_count
+const cell_count = first_word_cell + word_count
 
 fn number_of(cell: Cell) -> Int {
   match cell {
@@ -27,15 +30,29 @@ fn number_of(cell: Cell) -> Int {
 }
 
 pub type Recorder {
-  pub recording: Recording = Recording.new(),
+  pub readonly recording: Recording = Recording.new(),
   started: Int,
   loads: Bounded<Load, max_device_accesses> = Bounded(Load {}),
 
   // Where each cell is in the recording's list, counting from 1.
-  positions: [u8; first_word_cell + word_count] = [0; first_word_cell + word_count],
+  positions: [u8; cell_count] = [0; cell_count],
 }
+  claim every number, position in @positions {
+    position == 0
+      or (position <= @recording.cells.size
+        and number_of(@recording.cells.items()[position - 1].cell) == number)
+  }
+
+  // A lap that has been ruled out stays ruled out.
+  claim every method except [playback, touched] {
+    @started == old @started and every replay: Replay {
+      if @covers(replay) { (old self).covers(replay) }
+    }
+  }
 
 pub fn Recorder.new(now: Int) -> Recorder { Recorder { started: now } }
+
+pub inline fn Recorder.playback(self) -> edit Recording { @recording }
 
 // Records an instruction that didn't fault. The context is as it was before, and the time is when
 // the instruction began.
@@ -87,11 +104,26 @@ pub fn Recorder.received(edit self, sender: ProcessId, server: ProcessId, is_cal
 }
 
 pub fn Recorder.answered(edit self, server: ProcessId, caller: ProcessId) {
+  // No lap is skipped unless its answer names the caller's latest call.
+  claim every replay: Replay {
+    if succeeds and @covers(replay) {
+      spec before = (old self).cells_in(replay)
+      before.get(:register(server, reply_object)) == before.get(:latest_call(caller))
+    }
+  }
+
   @recording.flow.guard(@get(server, reply_object), :equal, @read(:latest_call(caller)))
   @copy_message(server, caller)
 }
 
 pub fn Recorder.had_nobody_to_answer(edit self, server: ProcessId) {
+  // No lap is skipped in which the server would have tried to answer.
+  claim every replay: Replay {
+    if succeeds and @covers(replay) {
+      (old self).cells_in(replay).get(:register(server, reply_object)) == no_reply
+    }
+  }
+
   @recording.flow.guard(@get(server, reply_object), :equal, constant(no_reply))
 }
 
@@ -154,6 +186,14 @@ fn Recorder.arithmetic(
 
 // Every lap has to use the same address, so it has the same grant and takes as long.
 fn Recorder.address(edit self, process: ProcessId, operand: Operand, context: Context) -> Address {
+  claim if succeeds { result == context.value(operand) }
+  claim every replay: Replay {
+    if succeeds and @covers(replay) {
+      spec before = (old self).cells_in(replay)
+      @cells_in(replay) == before and before.value(process, operand) == result
+    }
+  }
+
   address = context.value(operand)
   @recording.flow.guard(@operand(process, operand), :equal, constant(address))
   address
@@ -198,6 +238,13 @@ fn Recorder.current(self, cell: Cell) -> Term? {
 }
 
 fn Recorder.read(edit self, cell: Cell) -> Term {
+  claim every replay: Replay {
+    if succeeds and @covers(replay) {
+      spec before = (old self).cells_in(replay)
+      @cells_in(replay) == before and result.at(replay.values) == before.get(cell)
+    }
+  }
+
   if @current(cell) is some(term) { return term }
 
   node = @recording.flow.input()
@@ -206,6 +253,12 @@ fn Recorder.read(edit self, cell: Cell) -> Term {
 }
 
 fn Recorder.write(edit self, cell: Cell, writer: ProcessId, term: Term) {
+  claim every replay: Replay {
+    if succeeds {
+      @cells_in(replay) == (old self).cells_in(replay).with_word(cell, term.at(replay.values))
+    }
+  }
+
   if @positions[number_of(cell)] == 0 { return @touch(Touched { cell, writer, term }) }
 
   edit touched = @touched(cell)

@@ -9,7 +9,7 @@ fn repeat(edit recorder: Recorder, now: Int, start: [(Cell, Word)]) -> (Int, Lis
   inputs = cells.filter_map(touched => touched.input.map(node => (touched.cell, node)))
   expect inputs.map(((cell, _)) => cell) == start.map(((cell, _)) => cell)
 
-  edit flow = recorder.recording.flow
+  edit flow = recorder.playback().flow
   for i, (_, word) in start { flow.set(inputs[i].1, word) }
   laps = flow.repeat(1000).passes
   written = cells.filter(touched => touched.writer is not none)

@@ -130,7 +130,7 @@ fn Runner.coast_until(edit self, deadline: Int) -> Bool {
   if deadline <= coast.lap_starts + coast.elapsed { return true }
 
   lap = @lap else panic("it only coasts on a lap")
-  edit recording = @recorder.recording
+  edit recording = @recorder.playback()
   (length, until) = (lap.bill.length, min(deadline, coast.alarm))
   if @changes.size > 0 {
     // This lap reads some sensors before they changed, and some after.
@@ -228,7 +228,7 @@ fn Runner.start_coasting(edit self, moving_alarms: Size, deadline: Int) -> Bool 
   if moving_alarms != lap.moving_alarms { return false }
   if alarm - now < lap.bill.length or deadline <= now { return true }
 
-  @kernel.load_inputs(edit @recorder.recording)
+  @kernel.load_inputs(edit @recorder.playback())
   @coast = Coast { lap_starts: now, alarm }
   @coast_until(deadline) or @now() > now
 }
