@@ -76,7 +76,7 @@ pub inline fn run(
   stop
 }
 
-type Effect = done | used_device | stopped(Stop)
+pub type Effect = done | used_device | stopped(Stop)
 
 inline fn execute_next(
   program: [Instruction],
@@ -140,9 +140,9 @@ pub proof fn reads_only_what_is_granted(
   claim look_alike(grants, first.memory, second.memory)
 }
 
-data After { effect: Effect, context: Context, memory: Memory }
+pub data After { effect: Effect, context: Context, memory: Memory }
 
-fn after_next(
+pub fn after_next(
   program: [Instruction],
   grants: Grants,
   now: Int,

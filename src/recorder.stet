@@ -5,15 +5,15 @@ part replays
 
 import ./bounded { Bounded, Full }
 import ./dataflow { Operator, Term, Values, constant }
-import ./grants { Word }
+import ./grants { Grants, Word }
 import ./instructions {
   Comparison, Instruction, Operand, Register, Status, message_size, no_reply, r, register_count,
   reply_object, status,
 }
 import ./ledger { Cost }
-import ./memory { Address, is_device, word_count }
+import ./memory { Address, Memory, is_device, word_count }
 import ./process { ProcessId, max_processes }
-import ./processor { Context }
+import ./processor { Context, after_next }
 import ./recording { Cell, Load, Recording, Store, Touched, max_device_accesses }
 
 const first_register_cell = 1 + max_processes
@@ -50,6 +50,8 @@ pub type Recorder {
     }
   }
 
+  claim every method except [playback, touched, instruction, load] { @loads == old @loads }
+
 pub fn Recorder.new(now: Int) -> Recorder { Recorder { started: now } }
 
 pub inline fn Recorder.playback(self) -> edit Recording { @recording }
@@ -63,6 +65,18 @@ pub fn Recorder.instruction(
   context: Context,
   now: Int,
 ) {
+  // Every lap that can be skipped goes the same way here, and has the right words afterward.
+  claim every replay: Replay {
+    if succeeds and @covers(replay) {
+      spec before = (old self).cells_in(replay)
+      before.goes_like(process, instruction, context)
+        and if @has_steady_sensors(replay) {
+          @cells_in(replay)
+            == before.after(process, instruction, now + Cost.instruction.cycles - @started)
+        }
+    }
+  }
+
   match instruction {
     :move(to, operand) => @set(process, to, @operand(process, operand))
     :add(to, operand) => @arithmetic(process, to, :add, operand)
@@ -83,6 +97,19 @@ pub fn Recorder.instruction(
 
 // A sleep has to be as long in every lap, unless it's over before it starts.
 pub fn Recorder.sleep(edit self, process: ProcessId, register: Register, time: Word, now: Int) {
+  claim every replay: Replay {
+    if succeeds and @covers(replay) {
+      spec before = (old self).cells_in(replay)
+      spec wakes = before.get(:register(process, register))
+      @cells_in(replay) == before
+        and if time > now {
+          wakes == before.time(time - @started)
+        } else {
+          wakes <= before.time(now - @started)
+        }
+    }
+  }
+
   if time > now {
     @recording.flow.guard(@get(process, register), :equal, @time(time))
   } else {
@@ -154,6 +181,16 @@ pub fn Recorder.finish(edit self, now: Int) {
 
 // A device may change its register at any time, so each load of one is a new input.
 fn Recorder.load(edit self, address: Address, now: Int) -> Term {
+  claim every replay: Replay {
+    if succeeds and @covers(replay) {
+      spec before = (old self).cells_in(replay)
+      @cells_in(replay) == before
+        and if @has_steady_sensors(replay) {
+          result.at(replay.values) == before.get(:word(address))
+        }
+    }
+  }
+
   if not is_device(address) or @current(:word(address)) is not none { return @read(:word(address)) }
 
   node = @recording.flow.input()
@@ -162,6 +199,13 @@ fn Recorder.load(edit self, address: Address, now: Int) -> Term {
 }
 
 fn Recorder.store(edit self, process: ProcessId, address: Address, term: Term, now: Int) {
+  claim every replay: Replay {
+    if succeeds {
+      @cells_in(replay)
+        == (old self).cells_in(replay).with_word(:word(address), term.at(replay.values))
+    }
+  }
+
   @write(:word(address), process, term)
   if is_device(address) {
     @recording.add_store(Store { address, time: now - @started, term })
@@ -180,6 +224,14 @@ fn Recorder.arithmetic(
   operator: Operator,
   operand: Operand,
 ) {
+  claim every replay: Replay {
+    if succeeds and @covers(replay) {
+      spec before = (old self).cells_in(replay)
+      @cells_in(replay) == before.after_arithmetic(process, to, operator, operand)
+        and (operator is not :divide or before.value(process, operand) != 0)
+    }
+  }
+
   (left, right) = (@get(process, to), @operand(process, operand))
   @set(process, to, @recording.flow.combine(left, operator, right))
 }
@@ -218,6 +270,13 @@ fn outcome_of(left: Word, comparison: Comparison, right: Word) -> Comparison {
 fn Recorder.time(edit self, now: Int) -> Term { @read(:clock).plus(now - @started) }
 
 fn Recorder.operand(edit self, process: ProcessId, operand: Operand) -> Term {
+  claim every replay: Replay {
+    if succeeds and @covers(replay) {
+      spec before = (old self).cells_in(replay)
+      @cells_in(replay) == before and result.at(replay.values) == before.value(process, operand)
+    }
+  }
+
   match operand {
     :register(register) => @get(process, register)
     :constant(word) => constant(word)

@@ -54,3 +54,90 @@ spec fn word_in(touched: Touched?, number: Int, replay: Replay) -> Word {
 
   if touched is some(known) { known.term.at(replay.values) } else { replay.start.words[number] }
 }
+
+// Whether each load of a device in that lap has read what was there when the lap began.
+pub spec fn Recorder.has_steady_sensors(self, replay: Replay) -> Bool {
+  every load in @loads.items() {
+    replay.values[load.node] == replay.start.get(:word(load.address))
+  }
+}
+
+// Whether the instruction goes the same way on these cells as it did in the recorded context.
+pub spec fn Cells.goes_like(
+  self,
+  process: ProcessId,
+  instruction: Instruction,
+  context: Context,
+) -> Bool {
+  match instruction {
+    :divide(_, divisor) => @value(process, divisor) != 0
+    :load(_, address) | :store(address, _) => @value(process, address) == context.value(address)
+    :jump_unless(left, comparison, right, _) => comparison.holds(
+      @get(:register(process, left)),
+      @value(process, right),
+    ) == comparison.holds(context.get(left), context.value(right))
+    :move(_, _)
+      | :add(_, _)
+      | :subtract(_, _)
+      | :multiply(_, _)
+      | :read_clock(_)
+      | :jump(_)
+      | :trap(_) => true
+  }
+}
+
+// The cells after an instruction that ends this far into the lap.
+pub spec fn Cells.after(self, process: ProcessId, instruction: Instruction, elapsed: Int) -> Cells {
+  match instruction {
+    :move(to, operand) => @with_word(:register(process, to), @value(process, operand))
+    :add(to, operand) => @after_arithmetic(process, to, :add, operand)
+    :subtract(to, operand) => @after_arithmetic(process, to, :subtract, operand)
+    :multiply(to, operand) => @after_arithmetic(process, to, :multiply, operand)
+    :divide(to, operand) => @after_arithmetic(process, to, :divide, operand)
+    :load(to, operand) => {
+      address = Address.of(@value(process, operand)) else return self
+      @with_word(:register(process, to), @get(:word(address)))
+    }
+    :store(operand, from) => {
+      address = Address.of(@value(process, operand)) else return self
+      @with_word(:word(address), @value(process, from))
+    }
+    :read_clock(to) => @with_word(:register(process, to), @time(elapsed))
+    :jump(_) | :jump_unless(_, _, _, _) | :trap(_) => self
+  }
+}
+
+spec fn Cells.after_arithmetic(
+  self,
+  process: ProcessId,
+  to: Register,
+  operator: Operator,
+  operand: Operand,
+) -> Cells {
+  word = operator.apply(@get(:register(process, to)), @value(process, operand)) else return self
+  @with_word(:register(process, to), word)
+}
+
+spec fn Cells.time(self, elapsed: Int) -> Word { @get(:clock) +% Int.wrap(elapsed) }
+
+spec fn Cells.describe(self, process: ProcessId, context: Context, memory: Memory) -> Bool {
+  (every register: Register { @get(:register(process, register)) == context.get(register) })
+    and every address: Address { @get(:word(address)) == memory.words[address] }
+}
+
+// `Cells.after` is what the processor does, so the recorder and the processor can't drift apart.
+pub proof fn after_matches_processor(
+  cells: Cells,
+  process: ProcessId,
+  program: [Instruction],
+  grants: Grants,
+  context: Context,
+  memory: Memory,
+  elapsed: Int,
+) {
+  require cells.describe(process, context, memory), 0 <= context.next_instruction < program.size
+
+  spec real = after_next(program, grants, cells.time(elapsed), context, memory)
+  spec after = cells.after(process, program[context.next_instruction], elapsed)
+  claim real.effect is :stopped(:fault(_)) or after.describe(process, real.context, real.memory)
+}
