@@ -1,18 +1,18 @@
 // The microkernel. It runs processes, handles their traps and faults, and charges for all of it.
 // It can't be interrupted, so each of its steps is atomic.
-part laps
+part laps, rules
 
 import ./bounded { Full }
 import ./grants { Endpoint, Grants, Role, Word, endpoint_count }
 import ./instructions { Instruction, Status, Syscall, no_reply, reply_object, status }
 import ./ipc { Contexts, Exchange, Received, State, waits_for }
 import ./ledger { Bill, Cost, Ledger }
-import ./memory { DeviceAddress, Memory, stays_within }
+import ./memory { DeviceAddress, Memory, may_read, may_write, stays_within }
 import ./policy { Policy }
 import ./process { Priority, ProcessId, max_processes }
-import ./processor { Context, Fault }
+import ./processor { Context, Fault, is_granted }
 import ./queue { Queue }
-import ./recorder { Recorder }
+import ./recorder { Cells, Recorder, Replay }
 import ./recording { Recording }
 import ./scheduler { Scheduler }
 
@@ -63,6 +63,9 @@ pub type Kernel {
   // Nobody's grants change.
   claim every method { @images == old @images }
 
+  // The clock never goes back. `skip` moves it by its lap's length.
+  claim every method except [skip] { @ledger.clock >= (old @ledger).clock }
+
   // An endpoint's messages go to the process that was granted its serving.
   claim every endpoint in 0..endpoint_count {
     every process in 0..max_processes {
@@ -76,10 +79,6 @@ pub type Kernel {
       has_role(@images, process, @exchange.sent_to[process], :client)
     }
   }
-
-spec fn has_role(images: [Image], process: Int, endpoint: Endpoint, role: Role) -> Bool {
-  0 <= process < images.size and images[process].grants.endpoints[endpoint] == role
-}
 
 pub fn Kernel.boot(take images: List<Image>, policy: Policy = Policy {}) -> Kernel {
   if images.size > max_processes { fail BootError.too_many_processes }
@@ -128,7 +127,21 @@ pub fn Kernel.is_between_processes(self) -> Bool { @scheduler.running is none }
 
 // Takes steps until there's an event, or the deadline, or nobody is running.
 pub fn Kernel.run_a_while(edit self, deadline: Int) -> Event? {
+  // A lap is recorded a cycle at a time, which is one step.
+  spec is_one_step = deadline == (old @ledger).clock + 1
+  claim if is_one_step and result is none and @worker_since(old self) is some(process) {
+    @was_lawful(old self, process)
+  }
+
   while @ledger.clock < deadline {
+    invariant if is_one_step and (old @scheduler).running is not none and @ledger.clock < deadline {
+      identical(self, old self)
+    }
+
+    invariant if is_one_step and @worker_since(old self) is some(process) {
+      @was_lawful(old self, process)
+    }
+
     if @step(deadline) is some(event) { return event }
     if @scheduler.running is none { break }
   }
@@ -139,6 +152,8 @@ pub fn Kernel.run_a_while(edit self, deadline: Int) -> Event? {
 // Does the one most pressing thing. Which that is never depends on the deadline, so a run goes the
 // same way however it's cut into pieces.
 inline fn Kernel.step(edit self, deadline: Int) -> Event? {
+  proved require @ledger.clock < deadline
+
   // Memory changes only where the running process may write.
   claim if @memory != old @memory {
     (old @scheduler).running is some(process)
@@ -163,6 +178,13 @@ inline fn Kernel.step(edit self, deadline: Int) -> Event? {
   }
 
   claim before Exchange.reply(_, server, _) { (old @scheduler).running == server }
+
+  // There's an event if the next instruction breaks a rule.
+  claim if result is none and @worker_since(old self) is some(process) {
+    @was_lawful(old self, process)
+  }
+
+  claim (old @scheduler).running is none or @ledger.clock > (old @ledger).clock
 
   now = @ledger.clock
   var until = deadline
@@ -209,6 +231,9 @@ fn Kernel.ring_alarm(edit self) -> Event? {
 
 inline fn Kernel.execute(edit self, process: ProcessId, deadline: Int) -> Event? {
   proved require @scheduler.running == process
+  proved require @ledger.clock < deadline
+  claim @ledger.clock > (old @ledger).clock
+  claim if result is none { @was_lawful(old self, process) }
 
   started = @ledger.clock
   image = @images[process]
@@ -243,12 +268,8 @@ inline fn Kernel.handle(edit self, process: ProcessId, syscall: Syscall) -> Even
   proved require @scheduler.running == process
 
   // A trap kills the process exactly when it names an endpoint in a role that it wasn't granted.
-  claim (result is some(:killed(_, _, _))) == match syscall {
-    :call(endpoint) | :send(endpoint) => not has_role(@images, process, endpoint, :client)
-    :receive(endpoint) | :reply_and_receive(endpoint) =>
-      not has_role(@images, process, endpoint, :server)
-    :reply | :sleep_until(_) | :exit => false
-  }
+  claim (result is some(:killed(_, _, _))) == not may_use(@images, process, syscall)
+  claim if result is none { @was_lawful_trap(old self, process, syscall) }
 
   if ungranted_endpoint(@images[process].grants, syscall) is some(endpoint) {
     return @kill(process, :bad_endpoint(endpoint))
@@ -316,6 +337,9 @@ inline fn reschedule(edit scheduler: Scheduler, received: Received) {
 // has found more work.
 inline fn Kernel.reply(edit self, server: ProcessId, then_receive: Endpoint?) -> Event? {
   proved require @scheduler.running == server
+  claim if result is none {
+    @has_answered(old self, server, (old @contexts)[server].get(reply_object))
+  }
 
   @ledger.charge(server, :reply)
   answered = @exchange.reply(server, edit @contexts)

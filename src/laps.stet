@@ -72,6 +72,15 @@ pub inline fn Kernel.visit(self, landmark: Landmark) -> Size? {
 // Takes one step, which is one instruction at most, and tells the recorder what it did. It fails if
 // the lap has become too long or too intricate to record.
 pub fn Kernel.record_step(edit self, edit recorder: Recorder, deadline: Int) -> Event? {
+  // In every lap that the recording lets be skipped, this instruction keeps to the rules.
+  claim if succeeds and result is none and @worker_since(old self) is some(process) {
+    every replay: Replay {
+      if recorder.covers(replay) {
+        (old self).would_allow(process, (old recorder).cells_in(replay))
+      }
+    }
+  }
+
   if @is_idle() { return @run_a_while(deadline) }
   process = @scheduler.running else return @run_a_while(@ledger.clock + 1)
   if @cycles_since_trap[process] > longest_recorded_stretch { fail Full {} }
@@ -99,6 +108,21 @@ fn Kernel.record_trap(
   context: Context,
   states: [State],
 ) {
+  spec name = context.get(reply_object)
+  spec named = ProcessId(name.floor_mod(max_processes))
+  proved require states.size == max_processes
+  proved require if is_answer(syscall, name) {
+    states[named] is :awaiting(_) and @exchange.states[named] is :active
+  }
+
+  claim every replay: Replay {
+    if succeeds and recorder.covers(replay) and syscall is :reply | :reply_and_receive(_) {
+      spec before = (old recorder).cells_in(replay)
+      before.get(:register(process, reply_object))
+        == if is_answer(syscall, name) { before.get(:latest_call(named)) } else { no_reply }
+    }
+  }
+
   after = @exchange.states[..@images.size]
   match syscall {
     :call(_) | :send(_) => {
@@ -116,13 +140,30 @@ fn Kernel.record_trap(
         recorder.had_nobody_to_answer(process)
       }
 
+      spec unanswered = recorder
       for caller in 0..after.size {
+        invariant every replay: Replay {
+          if recorder.covers(replay) {
+            spec before = (old recorder).cells_in(replay)
+            unanswered.covers(replay)
+              and recorder.cells_in(replay).has_names_of(before)
+              and if is_answer(syscall, name) and named < caller {
+                before.get(:register(process, reply_object)) == before.get(:latest_call(named))
+              }
+          }
+        }
+
         if states[caller] is :awaiting(_) and after[caller] is :active {
           recorder.answered(process, caller)
         }
       }
 
+      spec answered = recorder
       for sender in 0..after.size {
+        invariant every replay: Replay {
+          if recorder.covers(replay) { answered.covers(replay) }
+        }
+
         if states[sender] is :calling(_) | :sending(_) and after[sender] != states[sender] {
           recorder.received(sender, process, is_call: after[sender] is :awaiting(_))
         }

@@ -2,7 +2,7 @@
 import ./grants { Endpoint, Grants, Word }
 import ./instructions { Instruction, Operand, Register, Syscall, register_count, wrapping_divide }
 import ./ledger { Cost, Ledger }
-import ./memory { Memory, is_device, look_alike, stays_within }
+import ./memory { Memory, is_device, look_alike, may_read, may_write, stays_within }
 import ./process { ProcessId }
 
 pub data Context {
@@ -48,7 +48,18 @@ pub inline fn run(
   // Whatever the program is, it changes only what it was granted.
   claim stays_within(grants, old memory, memory)
 
-  // Nobody else pays for it.
+  // It stops at once if its next instruction is a trap, or touches what it wasn't granted.
+  claim if (old ledger).clock < deadline
+      and program.get((old context).next_instruction) is some(next) {
+    if next is :trap(syscall) {
+      result == :trap(syscall) and context.registers == (old context).registers
+    } else {
+      is_granted(next, grants, old context) or result is :fault(_)
+    }
+  }
+
+  // It takes time, and nobody else pays for that.
+  claim if (old ledger).clock < deadline { ledger.clock > (old ledger).clock }
   claim every other: ProcessId, cost: Cost {
     other == process or ledger.cycles(other, cost) == (old ledger).cycles(other, cost)
   }
@@ -56,6 +67,14 @@ pub inline fn run(
   // The ledger is written once, at the end, so that the loop's counters stay in registers.
   var executed: Size = 0, device_accesses: Size = 0, now = ledger.clock, stop = Stop.deadline
   while now < deadline {
+    invariant if executed == 0 {
+      context == old context and now == ledger.clock
+    } else {
+      if program.get((old context).next_instruction) is some(next) {
+        next is not :trap(_) and is_granted(next, grants, old context)
+      }
+    }
+
     executed += 1
     now += Cost.instruction.cycles
     match execute_next(program, grants, now, edit context, edit memory) {
@@ -74,6 +93,14 @@ pub inline fn run(
   ledger.charge(process, :instruction, executed)
   ledger.charge(process, :device, device_accesses)
   stop
+}
+
+pub spec fn is_granted(instruction: Instruction, grants: Grants, context: Context) -> Bool {
+  match instruction {
+    :load(_, address) => may_read(grants, context.value(address))
+    :store(address, _) => may_write(grants, context.value(address))
+    else => true
+  }
 }
 
 pub type Effect = done | used_device | stopped(Stop)

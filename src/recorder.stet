@@ -136,6 +136,7 @@ pub fn Recorder.answered(edit self, server: ProcessId, caller: ProcessId) {
     if succeeds and @covers(replay) {
       spec before = (old self).cells_in(replay)
       before.get(:register(server, reply_object)) == before.get(:latest_call(caller))
+        and @cells_in(replay).has_names_of(before)
     }
   }
 
@@ -213,6 +214,10 @@ fn Recorder.store(edit self, process: ProcessId, address: Address, term: Term, n
 }
 
 fn Recorder.copy_message(edit self, from: ProcessId, to: ProcessId) {
+  claim every replay: Replay {
+    if succeeds and @covers(replay) { @cells_in(replay).has_names_of((old self).cells_in(replay)) }
+  }
+
   for i in 0..message_size { @set(to, r(u8(i)), @get(from, r(u8(i)))) }
   for process in [from, to] { @set(process, status, constant(Status.ok.code)) }
 }

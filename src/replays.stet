@@ -17,6 +17,14 @@ pub spec fn Cells.value(self, process: ProcessId, operand: Operand) -> Word {
   }
 }
 
+// Whether every reply object, and every process's latest call, is the same in both.
+pub spec fn Cells.has_names_of(self, other: Cells) -> Bool {
+  every process: ProcessId {
+    @get(:latest_call(process)) == other.get(:latest_call(process))
+      and @get(:register(process, reply_object)) == other.get(:register(process, reply_object))
+  }
+}
+
 // Another lap, as what the cells held when it began, and the values that its dataflow has.
 pub data Replay { start: Cells, values: Values }
 

@@ -1,0 +1,71 @@
+// What a process may do, in the words that the kernel's claims use.
+part of kernel
+
+spec fn has_role(images: [Image], process: Int, endpoint: Endpoint, role: Role) -> Bool {
+  0 <= process < images.size and images[process].grants.endpoints[endpoint] == role
+}
+
+spec fn may_use(images: [Image], process: ProcessId, syscall: Syscall) -> Bool {
+  match syscall {
+    :call(endpoint) | :send(endpoint) => has_role(images, process, endpoint, :client)
+    :receive(endpoint) | :reply_and_receive(endpoint) =>
+      has_role(images, process, endpoint, :server)
+    :reply | :sleep_until(_) | :exit => true
+  }
+}
+
+spec fn Kernel.next_instruction(self, process: ProcessId) -> Instruction? {
+  (try @images.get(process)).program.get(@contexts[process].next_instruction)
+}
+
+// The process that was running, if it has run an instruction since.
+spec fn Kernel.worker_since(self, before: Kernel) -> ProcessId? {
+  process = try before.scheduler.running
+  if @ledger.cycles(process, :instruction) == before.ledger.cycles(process, :instruction) {
+    none
+  } else {
+    process
+  }
+}
+
+// Whether the process's next instruction kept to its grants, and any answer that it gave got
+// through.
+spec fn Kernel.was_lawful(self, before: Kernel, process: ProcessId) -> Bool {
+  if before.next_instruction(process) is some(instruction) {
+    is_granted(instruction, before.images[process].grants, before.contexts[process])
+      and if instruction is :trap(syscall) { @was_lawful_trap(before, process, syscall) }
+  }
+}
+
+spec fn Kernel.was_lawful_trap(self, before: Kernel, process: ProcessId, syscall: Syscall) -> Bool {
+  name = before.contexts[process].get(reply_object)
+  may_use(before.images, process, syscall)
+    and if is_answer(syscall, name) { @has_answered(before, process, name) }
+}
+
+spec fn is_answer(syscall: Syscall, name: Word) -> Bool {
+  syscall is :reply or (syscall is :reply_and_receive(_) and name != no_reply)
+}
+
+spec fn Kernel.has_answered(self, before: Kernel, server: ProcessId, name: Word) -> Bool {
+  caller = name.floor_mod(max_processes)
+  before.exchange.states[caller] == :awaiting(server) and @exchange.states[caller] is :active
+}
+
+// Whether the process's next instruction would keep to the rules, if the cells held these words. It
+// has to keep to its grants, and an answer has to name an open call that this process received.
+spec fn Kernel.would_allow(self, process: ProcessId, cells: Cells) -> Bool {
+  instruction = @next_instruction(process) else return false
+  name = cells.get(:register(process, reply_object))
+  match instruction {
+    :load(_, address) => may_read(@images[process].grants, cells.value(process, address))
+    :store(address, _) => may_write(@images[process].grants, cells.value(process, address))
+    :trap(syscall) => may_use(@images, process, syscall)
+      and if is_answer(syscall, name) {
+        any caller, state in @exchange.states {
+          state == :awaiting(process) and name == cells.get(:latest_call(caller))
+        }
+      }
+    else => true
+  }
+}
