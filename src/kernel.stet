@@ -7,7 +7,7 @@ import ./grants { Endpoint, Grants, Role, Word, endpoint_count }
 import ./instructions { Instruction, Status, Syscall, no_reply, reply_object, status }
 import ./ipc { Contexts, Exchange, Received, State, waits_for }
 import ./ledger { Bill, Cost, Ledger }
-import ./memory { DeviceAddress, Memory, may_read, may_write, stays_within }
+import ./memory { Address, DeviceAddress, Memory, may_read, may_write, stays_within }
 import ./policy { Policy }
 import ./process { Priority, ProcessId, max_processes }
 import ./processor { Context, Fault, is_granted }

@@ -192,6 +192,16 @@ pub fn Kernel.skip(edit self, lap: Lap, recording: Recording, laps: Int) {
   require laps > 0
   proved require lap.bill.charges_only(@images.size)
 
+  // It wakes, blocks and kills nobody, and takes as long as the laps did.
+  claim @scheduler == old @scheduler and @exchange.states == (old @exchange).states
+  claim @ledger.clock == (old @ledger).clock + laps * lap.bill.length
+
+  // Memory changes only where the lap's writer may write.
+  claim every address: Address {
+    @memory.words[address] == (old @memory).words[address]
+      or may_be_stored(@images, recording, address)
+  }
+
   for touched in recording.cells.items() {
     writer = touched.writer else continue
     word = recording.flow.last_value(touched.term)

@@ -69,3 +69,12 @@ spec fn Kernel.would_allow(self, process: ProcessId, cells: Cells) -> Bool {
     else => true
   }
 }
+
+spec fn may_be_stored(images: [Image], recording: Recording, address: Address) -> Bool {
+  any touched in recording.cells.items() {
+    touched.cell == :word(address)
+      and touched.writer is some(writer)
+      and images.get(writer) is some(image)
+      and may_write(image.grants, address)
+  }
+}
