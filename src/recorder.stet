@@ -118,14 +118,39 @@ pub fn Recorder.sleep(edit self, process: ProcessId, register: Register, time: W
 }
 
 pub fn Recorder.call_made(edit self, caller: ProcessId) {
+  // In every lap, each call has the caller's next reply object.
+  claim every replay: Replay {
+    if succeeds and @covers(replay) {
+      spec before = (old self).cells_in(replay)
+      spec latest = Cell.latest_call(caller)
+      @cells_in(replay) == before.with_word(latest, before.get(latest) +% max_processes)
+    }
+  }
+
   @write(:latest_call(caller), caller, @read(:latest_call(caller)).plus(max_processes))
 }
 
 pub fn Recorder.call_refused(edit self, caller: ProcessId) {
+  claim every replay: Replay {
+    if succeeds and @covers(replay) {
+      spec before = (old self).cells_in(replay)
+      @cells_in(replay) == before.with_word(:register(caller, status), Status.driver_dead.code)
+    }
+  }
+
   @set(caller, status, constant(Status.driver_dead.code))
 }
 
 pub fn Recorder.received(edit self, sender: ProcessId, server: ProcessId, is_call: Bool) {
+  claim every replay: Replay {
+    if succeeds and @covers(replay) {
+      spec before = (old self).cells_in(replay)
+      spec name = if is_call { before.get(:latest_call(sender)) } else { no_reply }
+      @cells_in(replay)
+        == before.after_message(sender, server).with_word(:register(server, reply_object), name)
+    }
+  }
+
   @copy_message(sender, server)
   @set(server, reply_object, if is_call { @read(:latest_call(sender)) } else { constant(no_reply) })
 }
@@ -136,7 +161,7 @@ pub fn Recorder.answered(edit self, server: ProcessId, caller: ProcessId) {
     if succeeds and @covers(replay) {
       spec before = (old self).cells_in(replay)
       before.get(:register(server, reply_object)) == before.get(:latest_call(caller))
-        and @cells_in(replay).has_names_of(before)
+        and @cells_in(replay) == before.after_message(server, caller)
     }
   }
 
@@ -215,10 +240,22 @@ fn Recorder.store(edit self, process: ProcessId, address: Address, term: Term, n
 
 fn Recorder.copy_message(edit self, from: ProcessId, to: ProcessId) {
   claim every replay: Replay {
-    if succeeds and @covers(replay) { @cells_in(replay).has_names_of((old self).cells_in(replay)) }
+    if succeeds and @covers(replay) {
+      @cells_in(replay) == (old self).cells_in(replay).after_message(from, to)
+    }
   }
 
-  for i in 0..message_size { @set(to, r(u8(i)), @get(from, r(u8(i)))) }
+  for i in 0..message_size {
+    invariant every replay: Replay {
+      if @covers(replay) {
+        (old self).covers(replay)
+          and @cells_in(replay) == (old self).cells_in(replay).after_copying(from, to, i)
+      }
+    }
+
+    @set(to, r(u8(i)), @get(from, r(u8(i))))
+  }
+
   for process in [from, to] { @set(process, status, constant(Status.ok.code)) }
 }
 

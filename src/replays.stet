@@ -126,6 +126,24 @@ spec fn Cells.after_arithmetic(
   @with_word(:register(process, to), word)
 }
 
+// The cells after a message has crossed.
+pub spec fn Cells.after_message(self, from: ProcessId, to: ProcessId) -> Cells {
+  claim result.has_names_of(self)
+
+  @after_copying(from, to, message_size)
+    .with_word(:register(from, status), Status.ok.code)
+    .with_word(:register(to, status), Status.ok.code)
+}
+
+spec fn Cells.after_copying(self, from: ProcessId, to: ProcessId, count: Int) -> Cells {
+  require 0 <= count <= message_size
+  claim result.has_names_of(self)
+
+  if count == 0 { return self }
+  (last, cells) = (r(u8(count - 1)), @after_copying(from, to, count - 1))
+  cells.with_word(:register(to, last), cells.get(:register(from, last)))
+}
+
 spec fn Cells.time(self, elapsed: Int) -> Word { @get(:clock) +% Int.wrap(elapsed) }
 
 spec fn Cells.describe(self, process: ProcessId, context: Context, memory: Memory) -> Bool {
