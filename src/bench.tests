@@ -1,5 +1,3 @@
-import ./skipping
-
 test "a round trip costs 366 cycles, or 586 without handoffs" {
   (allows_handoff, cycles) = each((true, 366), (false, 586))
   policy = Policy { allows_handoff }
@@ -20,7 +18,7 @@ test "skipping laps changes nothing" {
   (count, allows_handoff) = (each(1, 136, 137, 138, 5000, 12_345), each(true, false))
   var plain = Kernel.boot([server(), client(count)], Policy { allows_handoff })
   expect plain.run_until(Int.max_value()) == :exited(client_id)
-  skipping.expect_alike(run(count, Policy { allows_handoff }).kernel(), plain)
+  kernel.expect_alike(run(count, Policy { allows_handoff }).kernel(), plain)
 }
 
 test "it makes the largest number of round trips" {

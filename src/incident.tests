@@ -1,5 +1,3 @@
-import ./skipping
-
 fn play_with(chosen: [Emergency], seed: u64 = 1) -> Incident {
   play(10, Policy {}, emergencies.plan(chosen, seed))
 }
@@ -82,5 +80,5 @@ test "skipping laps changes nothing, through every emergency" {
   })
 
   expect incidents[0].story.text == incidents[1].story.text
-  skipping.expect_alike(incidents[0].kernel(), incidents[1].kernel())
+  kernel.expect_alike(incidents[0].kernel(), incidents[1].kernel())
 }

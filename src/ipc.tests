@@ -36,6 +36,11 @@ fn Bench.answer(edit self, name: Word, server: ProcessId = driver) -> ProcessId?
   @exchange.reply(server, edit @contexts)
 }
 
+pub fn expect_alike(one: Exchange, another: Exchange) {
+  expect one.states == another.states and one.calls_made == another.calls_made
+  for endpoint, senders in one.senders { queue.expect_alike(senders, another.senders[endpoint]) }
+}
+
 test "four registers cross each way, and no others" {
   var bench = Bench.new()
   bench.contexts[ann].registers[..6].copy_from([1, 2, 3, 4, 5, 6])

@@ -258,6 +258,7 @@ inline fn Kernel.execute(edit self, process: ProcessId, deadline: Int) -> Event?
       @handle(process, syscall)
     }
     :fault(fault) => {
+      @cycles_since_trap[process] = 0
       @ledger.charge(process, :trap)
       @kill(process, fault)
     }

@@ -34,6 +34,16 @@ fn Kernel.events_until(edit self, deadline: Int) -> List<Event> {
   events
 }
 
+// Compares all that can change after boot, so a difference shows before it has had any effect.
+pub fn expect_alike(one: Kernel, another: Kernel) {
+  expect one.ledger == another.ledger and one.round_trips == another.round_trips
+  expect one.contexts == another.contexts and one.memory == another.memory
+  expect one.cycles_since_trap == another.cycles_since_trap
+  ipc.expect_alike(one.exchange, another.exchange)
+  scheduler.expect_alike(one.scheduler, another.scheduler)
+  queue.expect_alike(one.alarms, another.alarms)
+}
+
 test "one round trip, costed by hand" {
   var kernel = Kernel.boot([adder(2), caller(1)])
   expect kernel.run_until(10_000) == :exited(1)

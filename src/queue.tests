@@ -1,3 +1,7 @@
+pub fn expect_alike(one: Queue, another: Queue) {
+  expect one.entries[..one.size] == another.entries[..another.size]
+}
+
 test "processes leave in the order of a stable sort" (priorities: [Priority; max_processes]) {
   var queue = Queue.new()
   for process, priority in priorities { queue.add(process, by_urgency(priority % 4)) }

@@ -13,6 +13,13 @@ fn started(edit ledger: Ledger, allows_handoff: Bool = true) -> Scheduler {
   scheduler
 }
 
+// A slice's end only counts while someone is running.
+pub fn expect_alike(one: Scheduler, another: Scheduler) {
+  expect one.running == another.running and one.loaded == another.loaded
+  expect one.running is none or one.slice_ends == another.slice_ends
+  queue.expect_alike(one.ready, another.ready)
+}
+
 test "only a more urgent process takes the processor by waking" {
   var ledger = Ledger.new()
   var scheduler = started(edit ledger)

@@ -4,7 +4,7 @@ import random { Rng }
 import ./assembler { Assembler, assemble }
 import ./grants { Endpoint, Grants }
 import ./instructions { Comparison, Instruction, Register, r, r0, reply_object }
-import ./kernel { Event, Image, Kernel }
+import ./kernel { Event, Image, Kernel, expect_alike }
 import ./kernel_model
 import ./memory { first_device_page, start_of }
 import ./policy { Policy }
@@ -103,11 +103,6 @@ fn any_looping_images(edit rng: Rng) -> List<Image> {
 
     Image { name: "p{process}", priority: u8(rng.below(3)), grants, program }
   })
-}
-
-pub fn expect_alike(fast: Kernel, plain: Kernel) {
-  expect fast.ledger == plain.ledger and fast.round_trips == plain.round_trips
-  expect fast.contexts == plain.contexts and fast.memory == plain.memory
 }
 
 // Returns how many laps were skipped.
