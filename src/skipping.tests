@@ -287,6 +287,76 @@ test "an address that leaves its page in the middle of a loop is refused" {
     == [:killed(0, fault, 0)]
 }
 
+// Runs the body once every 400 cycles, with a device to itself.
+fn timed_driver(body: fn(edit Assembler)) -> Kernel {
+  program = assemble((edit start) => start.forever((edit code) => {
+    body(edit code)
+    code.add(wake_time, 400)
+    code.sleep_until(wake_time)
+  }))
+
+  grants = Grants(writes: [first_device_page])
+  Kernel.boot([Image { name: "driver", priority: 1, grants, program }])
+}
+
+// Runs both ways to each deadline in turn, and only looks at the device until the last.
+fn watch_device(take plain: Kernel, deadlines: [Int]) {
+  var fast = Runner(plain)
+  for deadline in deadlines {
+    expect plain.run_until(deadline) is none and fast.run_until(deadline) is none
+    expect fast.device_register(sensor) == plain.memory.words[sensor]
+  }
+
+  fast.catch_up()
+  expect_alike(fast.kernel(), plain)
+  expect fast.laps_skipped > 20
+}
+
+fn device_counter() -> Kernel {
+  timed_driver((edit code) => {
+    code.load(r0, sensor)
+    code.add(r0, 3)
+    code.store(sensor, r0)
+  })
+}
+
+test "a lap reads back what the last one stored in a device" {
+  watch_device(device_counter(), [100_000, 200_300])
+}
+
+test "a deadline that has passed doesn't take the machine back" {
+  watch_device(device_counter(), [100_300, each(100_300, 100_100, 50_000, 0, Int.min_value())])
+}
+
+test "a device shows a word that the same lap goes on to overwrite" {
+  flasher = timed_driver((edit code) => {
+    code.store(sensor, r0)
+    code.store(sensor, 0)
+    code.move(r0, wake_time)
+  })
+
+  watch_device(flasher, List.filled_by(400, tick => tick * 2001))
+}
+
+test "a deadline may fall at any point while a loop is being found and recorded" {
+  // Every other lap is longer, so a recording can run into a deadline that it had expected to beat.
+  uneven = timed_driver((edit code) => {
+    code.multiply(r0, -1)
+    code.add(r0, 1)
+    code.when(r0, :equal, each(0, 1), (edit slow) => {
+      for _ in 0..10 { slow.load(r(1), sensor) }
+      slow.add(wake_time, 300)
+    })
+  })
+
+  for deadline in 0..3000 {
+    var plain = copy uneven, fast = Runner(uneven)
+    expect plain.run_until(deadline) is none and fast.run_until(deadline) is none
+    fast.catch_up()
+    expect_alike(fast.kernel(), plain)
+  }
+}
+
 // With the timer and the ready queue a lap takes 273 cycles, so each gains one on the timetable.
 test "a process that's catching up with its timetable sleeps as soon as it's one cycle early" {
   program = assemble((edit start) => {
