@@ -29,6 +29,8 @@ pub data Lap {
 }
 
 pub fn Kernel.landmark(self) -> Landmark {
+  proved require @is_between_processes()
+
   var next_instructions = [0; max_processes]
   for process, context in @contexts { next_instructions[process] = context.next_instruction }
   Landmark {
@@ -57,6 +59,18 @@ pub fn Kernel.alarm_after(self, ahead: Size) -> Int {
 
 // If the machine is at the landmark, returns how many alarms have moved along with the clock.
 pub inline fn Kernel.visit(self, landmark: Landmark) -> Size? {
+  proved require @is_between_processes()
+
+  // Everyone is at the same instruction, and waiting for the same thing.
+  claim if result is not none {
+    every process in 0..@images.size {
+      @contexts[process].next_instruction == landmark.next_instructions[process]
+        and @cycles_since_trap[process] == landmark.cycles_since_trap[process]
+        and @exchange.states[process] == landmark.exchange.states[process]
+        and @scheduler.places(process) == landmark.scheduler.places(process)
+    }
+  }
+
   if not @scheduler.is_like(landmark.scheduler) { return none }
   for process in 0..@images.size {
     if @contexts[process].next_instruction != landmark.next_instructions[process]
@@ -72,6 +86,8 @@ pub inline fn Kernel.visit(self, landmark: Landmark) -> Size? {
 // Takes one step, which is one instruction at most, and tells the recorder what it did. It fails if
 // the lap has become too long or too intricate to record.
 pub fn Kernel.record_step(edit self, edit recorder: Recorder, deadline: Int) -> Event? {
+  proved require @ledger.clock < deadline
+
   // In every lap that the recording lets be skipped, this instruction keeps to the rules.
   claim if succeeds and result is none and @worker_since(old self) is some(process) {
     every replay: Replay {

@@ -87,6 +87,13 @@ pub fn Queue.rank_after(self, ahead: Size) -> Int? {
 // If this is like the earlier queue, except that some at the front have had the amount added to
 // their ranks, returns how many have.
 pub fn Queue.count_moved(self, earlier: Queue, amount: Int) -> Size? {
+  claim if result is some(count) {
+    count <= @size and @size == earlier.size and every i, entry in @waiting() {
+      entry.process == earlier.entries[i].process
+        and entry.rank == earlier.entries[i].rank + if i < @size - count { 0 } else { amount }
+    }
+  }
+
   if @size != earlier.size { return none }
 
   var moved: Size = 0

@@ -168,6 +168,8 @@ inline fn Coast.go_round(edit self, laps: Int, length: Int) {
 // Looks for the landmark, and coasts or records a lap from there. Recording runs the machine, so it
 // may end in an event.
 inline fn Runner.watch(edit self, deadline: Int) -> Event? {
+  proved require @kernel.is_between_processes()
+
   moving_alarms = @visit() else {
     // A loop is best entered as it wakes, since that's where deadlines tend to fall.
     is_better = @kernel.is_waking() and not (@landmark is some(landmark) and landmark.is_waking)
@@ -183,9 +185,15 @@ inline fn Runner.watch(edit self, deadline: Int) -> Event? {
   event
 }
 
-inline fn Runner.visit(self) -> Size? { @kernel.visit(try @landmark) }
+inline fn Runner.visit(self) -> Size? {
+  proved require @kernel.is_between_processes()
+
+  @kernel.visit(try @landmark)
+}
 
 fn Runner.set_landmark(edit self) {
+  proved require @kernel.is_between_processes()
+
   @lap = none
   @landmark = @kernel.landmark()
   @pacer.start_lap(@now())
@@ -194,6 +202,8 @@ fn Runner.set_landmark(edit self) {
 // Runs the machine a step at a time until it's back at the landmark. It keeps no lap if it meets an
 // event or the deadline first, or loses its way, or the lap is too intricate.
 fn Runner.record_lap(edit self, deadline: Int) -> Event? {
+  require @kernel.is_between_processes()
+
   @set_landmark()
   (before, round_trips_before) = (copy @kernel.ledger, @kernel.round_trips)
   @recorder = Recorder.new(@kernel.ledger.clock)
