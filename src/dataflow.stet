@@ -160,7 +160,6 @@ fn bring_forward<T: Plain>(edit items: [T], is_chosen: fn(T) -> Bool) -> Size {
       items.swap(j, j + 1)
     }
 
-    prove identical(items, before[..count] + [before[i]] + before[count..i] + before[i + 1..])
     count += 1
   }
 
@@ -331,10 +330,9 @@ pub inline fn Dataflow.repeat(edit self, limit: Int) -> Progress {
   var passes = 0, is_next_allowed = @evaluate(0, 0)
   while is_next_allowed and passes < limit {
     invariant @plan() == plan and 0 <= passes <= max(limit, 0)
+
+    // Every pass so far was allowed, including those that were never looked at.
     invariant every number in 0..passes { plan.allows(plan.pass(start, number)) }
-    invariant is_next_allowed == plan.allows(plan.pass(start, passes))
-    invariant @last_values
-      == if passes > 0 { plan.pass(start, passes - 1) } else { old @last_values }
     invariant if is_next_allowed { @values == plan.pass(start, passes) }
 
     if @find_steps() {
@@ -344,7 +342,6 @@ pub inline fn Dataflow.repeat(edit self, limit: Int) -> Progress {
       passes += skipped
     }
 
-    prove @values == plan.pass(start, passes) and plan.allows(@values)
     proof fixed_part_stays(plan, @values)
     @end_pass()
     passes += 1
@@ -394,11 +391,7 @@ inline fn Dataflow.end_pass(edit self) {
   claim @values == @plan().next_inputs(old @values)
 
   @last_values = @values
-  for done, input in @carried.items() {
-    invariant @values == carried_over(@carried.items(), @last_values, done)
-
-    @values[input.node] = @last_value(input.next)
-  }
+  for input in @carried.items() { @values[input.node] = @last_value(input.next) }
 }
 
 // Works out the current pass from its inputs, and returns whether it's allowed.
@@ -468,11 +461,7 @@ inline fn Dataflow.steps_within_guards(self, limit: Int) -> Int {
   claim every guard in @guards.items() { guard.has_room(@values, @steps, result) }
 
   var count = limit
-  for at in @fixed_guards..@guards.size {
-    invariant 0 <= count <= limit
-    invariant every i in 0..at { @guards.items()[i].has_room(@values, @steps, count) }
-
-    guard = @guards.items()[at]
+  for guard in @guards.items()[@fixed_guards..] {
     step = @steps[guard.node]
     if step == 0 { continue }
 

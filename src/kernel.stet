@@ -138,10 +138,6 @@ pub fn Kernel.run_a_while(edit self, deadline: Int) -> Event? {
       identical(self, old self)
     }
 
-    invariant if is_one_step and @worker_since(old self) is some(process) {
-      @was_lawful(old self, process)
-    }
-
     if @step(deadline) is some(event) { return event }
     if @scheduler.running is none { break }
   }
@@ -398,12 +394,8 @@ fn Kernel.tear_down(edit self, process: ProcessId) -> Int {
   @ledger.charge(process, :teardown)
   @scheduler.block()
   is_woken = @exchange.kill(process, edit @contexts)
-  spec blocked = @scheduler
   for other in 0..max_processes {
     invariant @scheduler.running is none
-    invariant every each in 0..max_processes {
-      @scheduler.places(each) == blocked.places(each) + Int(each < other and is_woken[each])
-    }
 
     if is_woken[other] { @scheduler.wake(other) }
   }

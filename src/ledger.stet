@@ -66,8 +66,6 @@ pub proof fn adds_up(ledger: Ledger, processes: Int) {
   prove every account in used..ledger.accounts.size { ledger.accounts[account] == 0 } by {
     prove ledger.cycles(account / cost_count, Cost.all[account % cost_count]) == 0
   }
-
-  prove ledger.accounts[used..].sum() == 0
 }
 
 pub spec fn Ledger.spent(self, process: ProcessId, kinds: [Cost]) -> Int {

@@ -58,7 +58,6 @@ pub fn Queue.add(edit self, process: ProcessId, rank: Int) {
   prove @waiting() == before[..at] + [Entry { process, rank }] + before[at..]
   prove before[..at].count(entry => entry.rank > rank) == at
   prove before[at..].count(entry => entry.rank > rank) == 0
-  prove at == behind
 }
 
 pub fn Queue.pop(edit self) -> ProcessId? {

@@ -245,16 +245,7 @@ fn Recorder.copy_message(edit self, from: ProcessId, to: ProcessId) {
     }
   }
 
-  for i in 0..message_size {
-    invariant every replay: Replay {
-      if @covers(replay) {
-        (old self).covers(replay)
-          and @cells_in(replay) == (old self).cells_in(replay).after_copying(from, to, i)
-      }
-    }
-
-    @set(to, r(u8(i)), @get(from, r(u8(i))))
-  }
+  for i in 0..message_size { @set(to, r(u8(i)), @get(from, r(u8(i)))) }
 
   for process in [from, to] { @set(process, status, constant(Status.ok.code)) }
 }

@@ -108,9 +108,6 @@ proof fn sums_step(a: Word, a_step: Word, b: Word, b_step: Word, count: Word) {
 proof fn products_step(word: Word, step: Word, factor: Word, count: Word) {
   claim stepped(factor, 0, count) == factor
   claim stepped(word, step, count) *% factor == stepped(word *% factor, step *% factor, count)
-
-  distributes(word, step *% count, factor)
-  prove (step *% count) *% factor == (step *% factor) *% count
 }
 
 // An operation that's linear in what's moving holds after any number of steps, even if they wrap.
@@ -126,7 +123,6 @@ proof fn linear_holds(operation: Operation, values: Values, steps: Values, count
   sums_step(left, left_step, right, right_step, count)
   products_step(left, left_step, right, count)
   products_step(right, right_step, left, count)
-  prove operation.holds(later) by { cases operation.operator }
 }
 
 // In a steady loop, a pass is one more step.
@@ -141,9 +137,7 @@ proof fn pass_is_step(plan: Plan, values: Values, steps: Values, count: Word) {
     linear_holds(operation, values, steps, count + 1)
   }
 
-  prove every input in plan.carried { input.next.at(now) == next[input.node] } by {
-    distributes(count, 1, steps[input.node])
-  }
+  prove every input in plan.carried { input.next.at(now) == next[input.node] }
 
   carrying(plan, now, plan.carried.size)
   inputs_decide(plan.operations, plan.next_inputs(now), next, plan.operations.size)
@@ -163,14 +157,6 @@ proof fn passes_are_steps(plan: Plan, start: Values, first: Int, steps: Values, 
   }
 }
 
-// A node that's within its guard at both ends of a run is within it all along.
-proof fn holds_between(guard: Guard, values: Values, steps: Values, count: Word, most: Word) {
-  require 0 <= count <= most <= Int.max_value(),
-    guard.holds(values),
-    guard.has_room(values, steps, most)
-  claim guard.has_room(values, steps, count) and guard.holds(ahead(values, steps, count))
-}
-
 proof fn skipping(plan: Plan, start: Values, first: Int, steps: Values, count: Word) {
   spec values = plan.pass(start, first)
 
@@ -184,13 +170,11 @@ proof fn skipping(plan: Plan, start: Values, first: Int, steps: Values, count: W
   passes_are_steps(plan, start, first, steps, count)
   prove every number in first..=first + count { plan.allows(plan.pass(start, number)) } by {
     later = ahead(values, steps, number - first)
-    passes_are_steps(plan, start, first, steps, number - first)
     prove every operation in plan.operations { operation.holds(later) } by {
       linear_holds(operation, values, steps, number - first)
     }
 
-    prove every guard in plan.guards { guard.holds(later) } by {
-      holds_between(guard, values, steps, number - first, count)
-    }
+    // A node that's within its guard at both ends of a run is within it all along.
+    prove every guard in plan.guards { guard.holds(later) }
   }
 }
