@@ -6,14 +6,15 @@
   that was still queued, and one that calls before the driver has been restarted.
 
 ## Rules that must always hold
-1. No process reads or changes memory or a device that it wasn't granted.
+1. No process reads or changes memory or a device, or uses an endpoint, that it wasn't granted.
 2. A call is answered at most once, and only by the driver that received it.
 3. A caller whose driver dies is woken with an error. Nobody is left waiting on a dead driver.
-4. The cycles charged add up exactly to the machine's clock.
+4. The cycles charged add up exactly to the machine's clock, and the report shows them all.
 5. No process runs while a more urgent one is ready, and a waiting receiver gets the processor
    directly whenever that allows.
 6. Passing a message never allocates.
 7. Skipping the laps of a loop changes nothing but the speed.
+8. No process is lost. A live one is running, ready, asleep or waiting on a message.
 
 ## Other rules
 - A process pays for its own traps, for getting the processor, and for its own alarm, death and

@@ -66,7 +66,7 @@ pub type Kernel {
   // The clock never goes back. `skip` moves it by its lap's length.
   claim every method except [skip] { @ledger.clock >= (old @ledger).clock }
 
-  // An endpoint's messages go to the process that was granted its serving.
+  // An endpoint's messages go to the one process that may serve it.
   claim every endpoint in 0..endpoint_count {
     every process in 0..max_processes {
       (@exchange.servers[endpoint] == process) == has_role(@images, process, endpoint, :server)

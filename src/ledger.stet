@@ -46,7 +46,7 @@ pub spec fn Ledger.charges_only(self, processes: Int) -> Bool {
   every process: ProcessId, cost: Cost { process < processes or @cycles(process, cost) == 0 }
 }
 
-// Then their cycles, as they can be read, are all of the busy time.
+// If only the first few processes have been charged, their cycles are all of the busy time.
 pub proof fn adds_up(ledger: Ledger, processes: Int) {
   require 0 <= processes <= max_processes, ledger.charges_only(processes)
   claim range_list(0, processes).sum(process => ledger.spent(process, Cost.all)) + ledger.idle
