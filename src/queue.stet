@@ -14,6 +14,9 @@ pub type Queue {
     every j in i..@size { @entries[j].rank <= @entries[i].rank }
   }
 
+  // Nobody is in it twice, so there's always room for one that isn't in it.
+  claim every process in 0..max_processes { @places(process) <= 1 }
+
 pub spec fn Queue.waiting(self) -> [Entry] { @entries[..@size] }
 
 // How many times the process is in the queue.
@@ -31,7 +34,8 @@ pub fn Queue.first(self) -> Entry? {
 }
 
 pub fn Queue.add(edit self, process: ProcessId, rank: Int) {
-  require @size < max_processes
+  proved require @places(process) == 0
+  claim never panics
   claim @size == old @size + 1
   claim every entry in @waiting() {
     entry == Entry { process, rank } or (old self).waiting().has(entry)
@@ -47,6 +51,7 @@ pub fn Queue.add(edit self, process: ProcessId, rank: Int) {
   spec behind = before.count(entry => entry.rank > rank)
   claim @waiting() == before[..behind] + [Entry { process, rank }] + before[behind..]
 
+  proof has_room(before, process, max_processes)
   var at = @size
   while at > 0 and @entries[at - 1].rank <= rank {
     @entries[at] = @entries[at - 1]
@@ -58,6 +63,23 @@ pub fn Queue.add(edit self, process: ProcessId, rank: Int) {
   prove @waiting() == before[..at] + [Entry { process, rank }] + before[at..]
   prove before[..at].count(entry => entry.rank > rank) == at
   prove before[at..].count(entry => entry.rank > rank) == 0
+}
+
+// Below any limit, there's at most one entry for each id, and none for the absent one.
+proof fn has_room(waiting: [Entry], absent: ProcessId, limit: Int) {
+  require 0 <= limit <= max_processes
+  require every process in 0..max_processes {
+    waiting.count(entry => entry.process == process) <= Int(process != absent)
+  }
+
+  claim waiting.count(entry => entry.process < limit) <= limit - Int(absent < limit)
+
+  if limit > 0 {
+    has_room(waiting, absent, limit - 1)
+    prove waiting.count(entry => entry.process < limit)
+      == waiting.count(entry => entry.process < limit - 1)
+        + waiting.count(entry => entry.process == limit - 1)
+  }
 }
 
 pub fn Queue.pop(edit self) -> ProcessId? {

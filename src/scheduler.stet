@@ -17,6 +17,9 @@ pub type Scheduler {
 }
   claim every entry in @ready.waiting() { entry.rank == -Int(@priorities[entry.process]) }
 
+  // Nobody is ready twice, or both running and ready.
+  claim every process in 0..max_processes { @places(process) <= 1 }
+
   // No process runs while a more urgent one is ready.
   claim if @running is some(current) {
     every entry in @ready.waiting() { @priorities[entry.process] <= @priorities[current] }
@@ -56,6 +59,7 @@ pub fn Scheduler.block(edit self) {
 
 // Makes a process ready. If it's more urgent than the running one, that one loses the processor.
 pub fn Scheduler.wake(edit self, process: ProcessId) {
+  proved require @places(process) == 0
   claim @has_gained(old self, process)
 
   if @running is some(current) and @rank(process) < @rank(current) { @preempt() }
@@ -65,6 +69,7 @@ pub fn Scheduler.wake(edit self, process: ProcessId) {
 // Wakes a process that has just been given a message. Unless someone more urgent could run, it
 // skips the ready queue, and runs on what's left of the sender's time slice.
 pub inline fn Scheduler.wake_receiver(edit self, receiver: ProcessId, edit ledger: Ledger) {
+  proved require @places(receiver) == 0
   claim @has_gained(old self, receiver)
 
   // Nobody else pays for it.
@@ -116,6 +121,7 @@ pub inline fn Scheduler.preempt(edit self) {
 }
 
 inline fn Scheduler.switch_to(edit self, process: ProcessId, way: Cost, edit ledger: Ledger) {
+  proved require @ready.places(process) == 0
   proved require every entry in @ready.waiting() {
     @priorities[entry.process] <= @priorities[process]
   }
