@@ -11,6 +11,9 @@ import ./queue { Queue, by_urgency }
 
 pub type Contexts = [Context; max_processes]
 
+// This leaves room in a word for the caller's id.
+pub type CallNumber = Int where 0 <= it <= Int.max_value() / max_processes
+
 pub type State =
   | active                       // It's running, ready or asleep.
   | sending(server: ProcessId)   // It's queued, and will be active once it has been received.
@@ -26,7 +29,7 @@ pub type Exchange {
   pub readonly states: [State; max_processes] = [State.dead; max_processes],
 
   // A restart doesn't reset this, so no reply object's name is ever used again.
-  calls_made: [Size; max_processes] = [0; max_processes],
+  pub readonly calls_made: [CallNumber; max_processes] = [0; max_processes],
 
   // The endpoint of each process's latest message.
   pub readonly sent_to: ProofOnly<[Endpoint; max_processes]> =
@@ -262,7 +265,9 @@ pub fn Exchange.latest_reply_object(self, caller: ProcessId) -> Word {
   name_of(caller, @calls_made[caller])
 }
 
-fn name_of(caller: ProcessId, call_number: Size) -> Word { call_number * max_processes + caller }
+fn name_of(caller: ProcessId, call_number: CallNumber) -> Word {
+  call_number * max_processes + caller
+}
 
 // Counts the calls that were made in laps that have been skipped.
 pub fn Exchange.skip_calls(edit self, caller: ProcessId, latest_reply_object: Word) {
@@ -292,7 +297,7 @@ inline fn deliver(
   sender: ProcessId,
   server: ProcessId,
   is_call: Bool,
-  call_number: Size,
+  call_number: CallNumber,
   edit contexts: Contexts,
 ) -> State {
   copy_message(sender, server, edit contexts)

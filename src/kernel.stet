@@ -6,7 +6,7 @@ import ./bounded { Full }
 import ./grants { Endpoint, Grants, Role, Word, endpoint_count }
 import ./instructions { Instruction, Status, Syscall, no_reply, reply_object, status }
 import ./ipc { Contexts, Exchange, Received, State, waits_for }
-import ./ledger { Bill, Cost, Ledger }
+import ./ledger { Bill, Cost, Cycles, Ledger }
 import ./memory { Address, DeviceAddress, Memory, may_read, may_write, stays_within }
 import ./policy { Policy }
 import ./process { Priority, ProcessId, max_processes }
@@ -40,7 +40,7 @@ pub type Kernel {
 
   // Those that are asleep or due to be restarted, ranked by the time.
   alarms: Queue = Queue.new(),
-  cycles_since_trap: [Int; max_processes] = [0; max_processes],
+  cycles_since_trap: [Cycles; max_processes] = [0; max_processes],
 }
   // Nobody is lost. A process that isn't waiting for a message is running, ready or asleep, and
   // just one of those. One that is waiting is none of them, and a dead one can only be due to
@@ -59,6 +59,10 @@ pub type Kernel {
   claim every process in @images.size..max_processes {
     @exchange.states[process] is :dead and @alarms.places(process) == 0
   }
+
+  // Calls and answers take time, so their counts can't overflow before the clock does.
+  claim @round_trips <= @ledger.clock
+  claim every calls in @exchange.calls_made { calls * max_processes <= @ledger.clock }
 
   // Nobody's grants change.
   claim every method { @images == old @images }

@@ -13,7 +13,7 @@ pub type Landmark {
   pub readonly is_waking: Bool,
   clock: Int,
   next_instructions: [Int; max_processes],
-  cycles_since_trap: [Int; max_processes],
+  cycles_since_trap: [Cycles; max_processes],
   exchange: Exchange,
   scheduler: Scheduler,
   alarms: Queue,
@@ -26,7 +26,7 @@ pub data Lap {
 
   // This many alarms ring and are set again in each lap. The others are for some time after it.
   moving_alarms: Size,
-}
+} where 0 <= round_trips <= bill.length
 
 pub fn Kernel.landmark(self) -> Landmark {
   proved require @is_between_processes()
@@ -218,12 +218,19 @@ pub fn Kernel.skip(edit self, lap: Lap, recording: Recording, laps: Int) {
       or may_be_stored(@images, recording, address)
   }
 
+  @ledger.repeat(lap.bill, laps)
   for touched in recording.cells.items() {
     writer = touched.writer else continue
     word = recording.flow.last_value(touched.term)
     match touched.cell {
       :clock => panic("only the ledger moves the clock")
-      :latest_call(process) => @exchange.skip_calls(process, latest_reply_object: word)
+      :latest_call(process) => {
+        if word > @ledger.clock {
+          panic("reply objects' names grow more slowly than the clock")
+        }
+
+        @exchange.skip_calls(process, latest_reply_object: word)
+      }
       :register(process, register) => @contexts[process].set(register, word)
       :word(address) => if not @memory.store(@images[writer].grants, address, word) {
         panic("the same store was allowed when it was recorded")
@@ -231,7 +238,6 @@ pub fn Kernel.skip(edit self, lap: Lap, recording: Recording, laps: Int) {
     }
   }
 
-  @ledger.repeat(lap.bill, laps)
   @round_trips += laps * lap.round_trips
   @alarms.postpone(lap.moving_alarms, laps * lap.bill.length)
 }

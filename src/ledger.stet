@@ -4,6 +4,8 @@ import ./process { ProcessId, max_processes }
 
 pub const cycles_per_second = 10_000_000
 
+pub type Cycles = Int where it >= 0
+
 // Everything that a process can be charged for. A crossing is anything that the kernel does, as
 // against the process's own work.
 pub table Cost | cycles: Size | is_crossing: Bool | meaning: Str {
@@ -26,9 +28,9 @@ const cost_count = Cost.all.size
 
 // Time passes only through `charge`, `idle_until` and `repeat`.
 pub type Ledger {
-  pub readonly clock: Int = 0,
-  pub readonly idle: Int = 0,
-  accounts: [Int; max_processes * cost_count] = [0; max_processes * cost_count],
+  pub readonly clock: Cycles = 0,
+  pub readonly idle: Cycles = 0,
+  accounts: [Cycles; max_processes * cost_count] = [0; max_processes * cost_count],
 }
   // The cycles charged add up exactly to the clock.
   claim @clock == @idle + @accounts.sum()
