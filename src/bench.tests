@@ -26,3 +26,12 @@ test "it makes the largest number of round trips" {
   kernel = run(most, Policy { allows_handoff: each(true, false) }).kernel()
   expect kernel.round_trips == most and kernel.contexts[client_id].get(r0) == most
 }
+
+test "a client that never stops can't crash the runner" {
+  endless = assemble((edit start) => start.forever((edit code) => code.call(endpoint)))
+  policy = Policy { allows_handoff: each(true, false) }
+  var runner = Runner(Kernel.boot([server(), Image { ..client(1), program: endless }], policy))
+  expect runner.run_until(Int.max_value()) is none
+  runner.catch_up()
+  expect runner.kernel().round_trips > 15_000_000_000_000_000
+}

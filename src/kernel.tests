@@ -165,3 +165,17 @@ test "a process that exits isn't restarted" {
   expect kernel.events_until(3 * defaults.restart_delay) == [:exited(0), :exited(1)]
   expect kernel.contexts[1].get(status) == Status.driver_dead.code
 }
+
+test "a process that asks to wake at the top of the clock's range can't crash the kernel" {
+  sleeper = client(1, (edit code) => {
+    code.move(r0, 1 << 30)
+    code.multiply(r0, r0)
+    code.multiply(r0, 8)
+    code.subtract(r0, each(1, 2, 1000))
+    code.sleep_until(r0)
+  })
+
+  var kernel = Kernel.boot([sleeper])
+  expect kernel.run_until(Int.max_value()) is none
+  expect kernel.ledger.times(0, :instruction) == 5
+}
