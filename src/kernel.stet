@@ -105,7 +105,12 @@ pub fn Kernel.boot(take images: List<Image>, policy: Policy = Policy {}) -> Kern
     scheduler: Scheduler.new(priorities, policy),
   }
 
-  for process in 0..kernel.images.size { kernel.start(process) }
+  for process in 0..kernel.images.size {
+    invariant every later in process..max_processes { kernel.exchange.states[later] is :dead }
+
+    kernel.start(process)
+  }
+
   kernel
 }
 
@@ -119,6 +124,9 @@ pub fn Kernel.run_until(edit self, deadline: Int) -> Event? {
   // Nothing that happens after boot uses the heap.
   claim never allocates
   claim never frees
+
+  // No program can crash the kernel, however long it runs.
+  claim never panics
 
   while @ledger.clock < deadline {
     if @run_a_while(deadline) is some(event) { return event }
@@ -365,6 +373,7 @@ fn Kernel.sleep_until(edit self, process: ProcessId, time: Int) {
 
 fn Kernel.start(edit self, process: ProcessId) {
   proved require process < @images.size and @alarms.places(process) == 0
+  proved require @exchange.states[process] is :dead
 
   @contexts[process] = Context {}
   @cycles_since_trap[process] = 0
