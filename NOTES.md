@@ -15,6 +15,7 @@
 6. Passing a message never allocates.
 7. Skipping the laps of a loop changes nothing but the speed.
 8. No process is lost. A live one is running, ready, asleep or waiting on a message.
+9. No program can crash the simulator.
 
 ## Other rules
 - A process pays for its own traps, for getting the processor, and for its own alarm, death and
@@ -29,6 +30,8 @@
   for good. The engine's drivers have neither.
 - A server doesn't inherit its caller's priority. After a handoff it uses the rest of the caller's
   time slice, and a process that loses the processor goes behind its equals.
+- The machine stops for good at cycle 9 × 10^18, after 28,000 years, so an alarm for a later time
+  never rings.
 - There's room for 16 processes and 16 endpoints.
 - The same options always give the same output. A run exits with 0 even if the house is lost, with 2
   for a bad command line, and with 3 if its output was lost.

@@ -6,7 +6,7 @@ import ./bounded { Full }
 import ./grants { Endpoint, Grants, Role, Word, endpoint_count }
 import ./instructions { Instruction, Status, Syscall, no_reply, reply_object, status }
 import ./ipc { Contexts, Exchange, Received, State, waits_for }
-import ./ledger { Bill, Cost, Cycles, Ledger }
+import ./ledger { Bill, Cost, Cycles, Ledger, end_of_time }
 import ./memory { Address, DeviceAddress, Memory, may_read, may_write, stays_within }
 import ./policy { Policy }
 import ./process { Priority, ProcessId, max_processes }
@@ -118,8 +118,8 @@ pub fn Kernel.set_device_register(edit self, address: DeviceAddress, word: Word)
   @memory.set_device_register(address, word)
 }
 
-// Runs until there's an event, or else until the clock reaches the deadline. The last step may take
-// it a little further.
+// Runs until there's an event, or else until the clock reaches the deadline or the end of time. The
+// last step may take it a little further.
 pub fn Kernel.run_until(edit self, deadline: Int) -> Event? {
   // Nothing that happens after boot uses the heap.
   claim never allocates
@@ -128,8 +128,9 @@ pub fn Kernel.run_until(edit self, deadline: Int) -> Event? {
   // No program can crash the kernel, however long it runs.
   claim never panics
 
-  while @ledger.clock < deadline {
-    if @run_a_while(deadline) is some(event) { return event }
+  until = min(deadline, end_of_time)
+  while @ledger.clock < until {
+    if @run_a_while(until) is some(event) { return event }
   }
 
   none
@@ -139,6 +140,8 @@ pub fn Kernel.is_between_processes(self) -> Bool { @scheduler.running is none }
 
 // Takes steps until there's an event, or the deadline, or nobody is running.
 pub fn Kernel.run_a_while(edit self, deadline: Int) -> Event? {
+  proved require deadline <= end_of_time
+
   // A lap is recorded a cycle at a time, which is one step.
   spec is_one_step = deadline == (old @ledger).clock + 1
   claim if is_one_step and result is none and @worker_since(old self) is some(process) {
@@ -160,7 +163,7 @@ pub fn Kernel.run_a_while(edit self, deadline: Int) -> Event? {
 // Does the one most pressing thing. Which that is never depends on the deadline, so a run goes the
 // same way however it's cut into pieces.
 inline fn Kernel.step(edit self, deadline: Int) -> Event? {
-  proved require @ledger.clock < deadline
+  proved require @ledger.clock < deadline <= end_of_time
 
   // Memory changes only where the running process may write.
   claim if @memory != old @memory {
@@ -239,7 +242,9 @@ fn Kernel.ring_alarm(edit self) -> Event? {
 
 inline fn Kernel.execute(edit self, process: ProcessId, deadline: Int) -> Event? {
   proved require @scheduler.running == process
-  proved require @ledger.clock < deadline
+  proved require @ledger.clock < deadline <= end_of_time
+  proved require deadline - @ledger.clock <= @policy.watchdog_limit - @cycles_since_trap[process]
+  claim never panics
   claim @ledger.clock > (old @ledger).clock
   claim if result is none { @was_lawful(old self, process) }
 
@@ -274,7 +279,8 @@ inline fn Kernel.execute(edit self, process: ProcessId, deadline: Int) -> Event?
 }
 
 inline fn Kernel.handle(edit self, process: ProcessId, syscall: Syscall) -> Event? {
-  proved require @scheduler.running == process
+  proved require @scheduler.running == process and @has_room_on_clock()
+  claim never panics
 
   // A trap kills the process exactly when it names an endpoint in a role that it wasn't granted.
   claim (result is some(:killed(_, _, _))) == not may_use(@images, process, syscall)
@@ -382,7 +388,7 @@ fn Kernel.start(edit self, process: ProcessId) {
 }
 
 fn Kernel.kill(edit self, process: ProcessId, fault: Fault) -> Event {
-  proved require @scheduler.running == process
+  proved require @scheduler.running == process and @has_room_on_clock()
 
   // It will be restarted.
   claim @exchange.states[process] is :dead and @alarms.places(process) == 1
@@ -394,7 +400,8 @@ fn Kernel.kill(edit self, process: ProcessId, fault: Fault) -> Event {
 
 // Ends the running process, and returns how many were waiting for it.
 fn Kernel.tear_down(edit self, process: ProcessId) -> Int {
-  proved require @scheduler.running == process
+  proved require @scheduler.running == process and @has_room_on_clock()
+  claim @ledger.clock == (old @ledger).clock + Cost.teardown.cycles
 
   // Everyone who was waiting for it is in the ready queue, with an error.
   claim @exchange.states[process] is :dead and @scheduler.running is none

@@ -86,7 +86,7 @@ pub inline fn Kernel.visit(self, landmark: Landmark) -> Size? {
 // Takes one step, which is one instruction at most, and tells the recorder what it did. It fails if
 // the lap has become too long or too intricate to record.
 pub fn Kernel.record_step(edit self, edit recorder: Recorder, deadline: Int) -> Event? {
-  proved require @ledger.clock < deadline
+  proved require @ledger.clock < deadline <= end_of_time
 
   // In every lap that the recording lets be skipped, this instruction keeps to the rules.
   claim if succeeds and result is none and @worker_since(old self) is some(process) {

@@ -6,6 +6,10 @@ pub const cycles_per_second = 10_000_000
 
 pub type Cycles = Int where it >= 0
 
+// The machine stops here, after 28,000 years. That leaves room in a word for its last step, and for
+// the timers that the step sets.
+pub const end_of_time = 9_000_000_000_000_000_000
+
 // Everything that a process can be charged for. A crossing is anything that the kernel does, as
 // against the process's own work.
 pub table Cost | cycles: Size | is_crossing: Bool | meaning: Str {

@@ -1,7 +1,9 @@
 // The kernel's settings. The times are in cycles.
 import ./ledger { cycles_per_second }
 
-type Span = Int where 1 <= it <= 3600 * cycles_per_second
+pub const longest_span = 3600 * cycles_per_second
+
+type Span = Int where 1 <= it <= longest_span
 
 pub data Policy {
   allows_handoff: Bool = true,

@@ -1,8 +1,9 @@
 // Runs one process's instructions until it needs the kernel or its time is up.
 import ./grants { Endpoint, Grants, Word }
 import ./instructions { Instruction, Operand, Register, Syscall, register_count, wrapping_divide }
-import ./ledger { Cost, Ledger }
+import ./ledger { Cost, Ledger, end_of_time }
 import ./memory { Memory, is_device, look_alike, may_read, may_write, stays_within }
+import ./policy { longest_span }
 import ./process { ProcessId }
 
 pub data Context {
@@ -45,6 +46,9 @@ pub inline fn run(
   edit ledger: Ledger,
   deadline: Int,
 ) -> Stop {
+  proved require deadline <= end_of_time and deadline - ledger.clock <= longest_span
+  claim never panics
+
   // Whatever the program is, it changes only what it was granted.
   claim stays_within(grants, old memory, memory)
 
@@ -58,6 +62,9 @@ pub inline fn run(
     }
   }
 
+  // It stops within one instruction of the deadline.
+  claim ledger.clock <= max((old ledger).clock, deadline + Cost.device.cycles)
+
   // It takes time, and nobody else pays for that.
   claim if (old ledger).clock < deadline { ledger.clock > (old ledger).clock }
   claim every other: ProcessId, cost: Cost {
@@ -67,6 +74,7 @@ pub inline fn run(
   // The ledger is written once, at the end, so that the loop's counters stay in registers.
   var executed: Size = 0, device_accesses: Size = 0, now = ledger.clock, stop = Stop.deadline
   while now < deadline {
+    invariant now == ledger.clock + executed + device_accesses * Cost.device.cycles
     invariant if executed == 0 {
       context == old context and now == ledger.clock
     } else {

@@ -78,3 +78,6 @@ spec fn may_be_stored(images: [Image], recording: Recording, address: Address) -
       and may_write(image.grants, address)
   }
 }
+
+// A step begins before the end of time, and reaches any trap or death well within 1,000 cycles.
+spec fn Kernel.has_room_on_clock(self) -> Bool { @ledger.clock <= end_of_time + 1000 }

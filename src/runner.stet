@@ -7,6 +7,7 @@
 import ./bounded { Bounded, Full }
 import ./grants { Word }
 import ./kernel { Event, Kernel, Landmark, Lap }
+import ./ledger { end_of_time }
 import ./memory { DeviceAddress, word_count }
 import ./pacer { Pacer }
 import ./recorder { Recorder }
@@ -101,14 +102,15 @@ pub fn Runner.run_until(edit self, deadline: Int) -> Event? {
   claim never allocates
   claim never frees
 
-  if @coast_until(deadline) { return none }
-  while @now() < deadline {
+  until = min(deadline, end_of_time)
+  if @coast_until(until) { return none }
+  while @now() < until {
     if @should_watch() {
-      if @watch(deadline) is some(event) { return event }
+      if @watch(until) is some(event) { return event }
       if @coast is not none { break }
     }
 
-    if @kernel.run_a_while(deadline) is some(event) { return event }
+    if @kernel.run_a_while(until) is some(event) { return event }
   }
 
   none
@@ -168,7 +170,7 @@ inline fn Coast.go_round(edit self, laps: Int, length: Int) {
 // Looks for the landmark, and coasts or records a lap from there. Recording runs the machine, so it
 // may end in an event.
 inline fn Runner.watch(edit self, deadline: Int) -> Event? {
-  proved require @kernel.is_between_processes()
+  proved require @kernel.is_between_processes() and deadline <= end_of_time
 
   moving_alarms = @visit() else {
     // A loop is best entered as it wakes, since that's where deadlines tend to fall.
@@ -203,6 +205,7 @@ fn Runner.set_landmark(edit self) {
 // event or the deadline first, or loses its way, or the lap is too intricate.
 fn Runner.record_lap(edit self, deadline: Int) -> Event? {
   require @kernel.is_between_processes()
+  proved require deadline <= end_of_time
 
   @set_landmark()
   (before, round_trips_before) = (copy @kernel.ledger, @kernel.round_trips)
