@@ -408,3 +408,22 @@ test "a loop that starts far in the future doesn't either" {
   fast.catch_up()
   expect_alike(fast.kernel(), plain)
 }
+
+// The 16th pause would end at 1 << 63, which wraps, so that one and the rest don't wait at all.
+test "a pause whose end has wrapped isn't slept through" {
+  program = assemble((edit start) => start.forever((edit code) => {
+    code.move(r(1), 1 << 30)
+    code.multiply(r(1), 1 << 29)
+    code.read_clock(wake_time)
+    code.add(wake_time, r(1))
+    code.sleep_until(wake_time)
+    code.add(r0, 1)
+    code.when(r0, :equal, 20, (edit last) => last.exit())
+  }))
+
+  var plain = Kernel.boot(alone(program))
+  var fast = Runner(plain)
+  expect plain.run_until(Int.max_value()) == :exited(0)
+  expect fast.run_until(Int.max_value()) == :exited(0)
+  expect_alike(fast.kernel(), plain)
+}
