@@ -97,16 +97,15 @@ pub fn Recorder.instruction(
 
 // A sleep has to be as long in every lap, unless it's over before it starts.
 pub fn Recorder.sleep(edit self, process: ProcessId, register: Register, time: Word, now: Int) {
+  // In every lap that can be skipped, the kernel would choose to wait just if it did in this one.
   claim every replay: Replay {
     if succeeds and @covers(replay) {
       spec before = (old self).cells_in(replay)
       spec wakes = before.get(:register(process, register))
+      spec sleeps = wakes > before.time(now - @started)
       @cells_in(replay) == before
-        and if time > now {
-          wakes == before.time(time - @started)
-        } else {
-          wakes <= before.time(now - @started)
-        }
+        and sleeps == (time > now)
+        and if sleeps { wakes == before.time(time - @started) }
     }
   }
 
