@@ -109,10 +109,13 @@ pub fn Recorder.sleep(edit self, process: ProcessId, register: Register, time: W
     }
   }
 
+  wake_time = @get(process, register)
   if time > now {
-    @recording.flow.guard(@get(process, register), :equal, @time(time))
+    // The second guard doesn't imply the first, since both of its sides can wrap.
+    @recording.flow.guard(wake_time, :greater, @time(now))
+    @recording.flow.guard(wake_time, :equal, @time(time))
   } else {
-    @recording.flow.guard(@get(process, register), :less_or_equal, @time(now))
+    @recording.flow.guard(wake_time, :less_or_equal, @time(now))
   }
 }
 
