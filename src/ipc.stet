@@ -23,7 +23,7 @@ pub type State =
   | dead
 
 pub type Exchange {
-  priorities: [Priority; max_processes],
+  pub readonly priorities: [Priority; max_processes],
   pub readonly servers: [ProcessId?; endpoint_count],
   senders: [Queue; endpoint_count] = [Queue.new(); endpoint_count],
   pub readonly states: [State; max_processes] = [State.dead; max_processes],

@@ -64,8 +64,12 @@ pub type Kernel {
   claim @round_trips <= @ledger.clock
   claim every calls in @exchange.calls_made { calls * max_processes <= @ledger.clock }
 
-  // Nobody's grants change.
-  claim every method { @images == old @images }
+  // Nobody's grants change, and nor do the settings.
+  claim every method { @images == old @images and @policy == old @policy }
+
+  // The scheduler and the endpoints go by those settings, and by the images' own priorities.
+  claim @scheduler.policy == @policy and @exchange.priorities == @scheduler.priorities
+  claim every process, image in @images { @scheduler.priorities[process] == image.priority }
 
   // The clock never goes back. `skip` moves it by its lap's length.
   claim every method except [skip] { @ledger.clock >= (old @ledger).clock }
@@ -85,6 +89,8 @@ pub type Kernel {
   }
 
 pub fn Kernel.boot(take images: List<Image>, policy: Policy = Policy {}) -> Kernel {
+  claim if succeeds { result.images == old images and result.policy == policy }
+
   if images.size > max_processes { fail BootError.too_many_processes }
 
   var priorities = [Priority(0); max_processes]
@@ -190,6 +196,10 @@ inline fn Kernel.step(edit self, deadline: Int) -> Event? {
 
   claim before Exchange.reply(_, server, _) { (old @scheduler).running == server }
 
+  // Whoever was waiting for a message or an answer, and gets it, has the processor at once, unless
+  // handoffs are off or someone more urgent can run.
+  claim result is some(:killed(_, _, _) | :exited(_)) or @has_handed_off(old self)
+
   // There's an event if the next instruction breaks a rule.
   claim if result is none and @worker_since(old self) is some(process) {
     @was_lawful(old self, process)
@@ -247,6 +257,7 @@ inline fn Kernel.execute(edit self, process: ProcessId, deadline: Int) -> Event?
   claim never panics
   claim @ledger.clock > (old @ledger).clock
   claim if result is none { @was_lawful(old self, process) }
+  claim result is some(:killed(_, _, _) | :exited(_)) or @has_handed_off(old self)
 
   started = @ledger.clock
   image = @images[process]
@@ -285,6 +296,7 @@ inline fn Kernel.handle(edit self, process: ProcessId, syscall: Syscall) -> Even
   // A trap kills the process exactly when it names an endpoint in a role that it wasn't granted.
   claim (result is some(:killed(_, _, _))) == not may_use(@images, process, syscall)
   claim if result is none { @was_lawful_trap(old self, process, syscall) }
+  claim result is some(:killed(_, _, _) | :exited(_)) or @has_handed_off(old self)
 
   if ungranted_endpoint(@images[process].grants, syscall) is some(endpoint) {
     return @kill(process, :bad_endpoint(endpoint))

@@ -81,3 +81,13 @@ spec fn may_be_stored(images: [Image], recording: Recording, address: Address) -
 
 // A step begins before the end of time, and reaches any trap or death well within 1,000 cycles.
 spec fn Kernel.has_room_on_clock(self) -> Bool { @ledger.clock <= end_of_time + 1000 }
+
+spec fn Kernel.has_handed_off(self, before: Kernel) -> Bool {
+  every process in 0..max_processes {
+    if before.exchange.states[process] is :receiving(_) | :awaiting(_)
+        and @exchange.states[process] is :active
+        and @scheduler.may_hand_off_to(process) {
+      @scheduler.running == process
+    }
+  }
+}

@@ -6,8 +6,8 @@ import ./process { Priority, ProcessId, max_processes }
 import ./queue { Queue, by_urgency }
 
 pub type Scheduler {
-  priorities: [Priority; max_processes],
-  policy: Policy,
+  pub readonly priorities: [Priority; max_processes],
+  pub readonly policy: Policy,
   pub readonly running: ProcessId? = none,
   pub readonly slice_ends: Int = 0,
   ready: Queue = Queue.new(),
@@ -132,7 +132,7 @@ inline fn Scheduler.switch_to(edit self, process: ProcessId, way: Cost, edit led
   @running = process
 }
 
-spec fn Scheduler.may_hand_off_to(self, receiver: ProcessId) -> Bool {
+pub spec fn Scheduler.may_hand_off_to(self, receiver: ProcessId) -> Bool {
   @policy.allows_handoff
     and not (@running is some(current) and @priorities[current] > @priorities[receiver])
     and every entry in @ready.waiting() { @priorities[entry.process] <= @priorities[receiver] }
