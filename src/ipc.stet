@@ -50,6 +50,13 @@ pub type Exchange {
     }
   }
 
+  // A server never waits at an endpoint where a sender is waiting too.
+  claim every server, state in @states {
+    if state is :receiving(endpoint) {
+      @servers[endpoint] == server and @senders[endpoint].size == 0
+    }
+  }
+
   // Nobody is ever left waiting on a dead process.
   claim every state in @states {
     every server in 0..max_processes { not (waits_for(state, server) and @states[server] is :dead) }
@@ -74,7 +81,7 @@ pub spec fn waits_for(state: State, server: Int) -> Bool {
 }
 
 // Whether the caller's call with this number has been answered, or has failed.
-spec fn Exchange.is_over(self, caller: ProcessId, number: Int) -> Bool {
+pub spec fn Exchange.is_over(self, caller: ProcessId, number: Int) -> Bool {
   number < @calls_made[caller]
     or (number == @calls_made[caller] and @states[caller] is not :calling(_) | :awaiting(_))
 }

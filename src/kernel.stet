@@ -71,6 +71,13 @@ pub type Kernel {
   claim @scheduler.policy == @policy and @exchange.priorities == @scheduler.priorities
   claim every process, image in @images { @scheduler.priorities[process] == image.priority }
 
+  // Nothing that the kernel does opens a call again, once it's over.
+  claim every method {
+    every caller: ProcessId, number: Int {
+      if (old @exchange).is_over(caller, number) { @exchange.is_over(caller, number) }
+    }
+  }
+
   // The clock never goes back. `skip` moves it by its lap's length.
   claim every method except [skip] { @ledger.clock >= (old @ledger).clock }
 
