@@ -86,6 +86,34 @@ pub spec fn Exchange.is_over(self, caller: ProcessId, number: Int) -> Bool {
     or (number == @calls_made[caller] and @states[caller] is not :calling(_) | :awaiting(_))
 }
 
+// Whether the server has the sender's message, and the reply object if it's a call, and nobody
+// else's registers have changed.
+spec fn Exchange.has_delivered(
+  self,
+  sender: ProcessId,
+  server: ProcessId,
+  before: Contexts,
+  after: Contexts,
+) -> Bool {
+  is_call = @states[sender] == :awaiting(server)
+  after[server].registers[..message_size] == before[sender].registers[..message_size]
+    and after[server].get(reply_object)
+      == (if is_call { @calls_made[sender] * max_processes + sender } else { no_reply })
+    and every other in 0..max_processes {
+      other == sender or other == server or after[other] == before[other]
+    }
+}
+
+// Whether everyone's r4 to r13, and its place in its program, are as they were.
+spec fn keeps_private_words(before: Contexts, after: Contexts) -> Bool {
+  every process in 0..max_processes {
+    after[process].next_instruction == before[process].next_instruction
+      and every i in message_size..Int(status.number) {
+        after[process].registers[i] == before[process].registers[i]
+      }
+  }
+}
+
 // Every process is dead until it's started.
 pub fn Exchange.new(
   priorities: [Priority; max_processes],
@@ -111,6 +139,7 @@ pub inline fn Exchange.send(
 ) -> Sent {
   require @states[sender] is :active
   claim result is :driver_dead or @sent_to[sender] == endpoint
+  claim keeps_private_words(old contexts, contexts)
 
   // It makes nobody else wait.
   claim every process in 0..max_processes {
@@ -118,6 +147,15 @@ pub inline fn Exchange.send(
       @sent_to[process] == (old @sent_to)[process]
         and (@states[process] is :active or @states[process] == (old @states)[process])
     }
+  }
+
+  // The endpoint's server gets the message, or else nobody does.
+  claim if result is :delivered(receiver) {
+    @servers[endpoint] == receiver
+      and (@states[sender] is :awaiting(_)) == wants_reply
+      and @has_delivered(sender, receiver, old contexts, contexts)
+  } else {
+    every other in 0..max_processes { other == sender or contexts[other] == (old contexts)[other] }
   }
 
   // A message is refused with an error exactly when there's nobody alive to receive it.
@@ -155,9 +193,17 @@ pub inline fn Exchange.receive(
   edit contexts: Contexts,
 ) -> Received {
   require @states[server] is :active, @servers[endpoint] == server
+  claim keeps_private_words(old contexts, contexts)
 
   // It waits only if nobody is queued at that endpoint.
   claim (result is :nothing) == ((old @senders)[endpoint].size == 0)
+
+  // It gets the message of the sender at the front of that queue.
+  claim if (old @senders)[endpoint].first() is some(front) {
+    @has_delivered(front.process, server, old contexts, contexts)
+  } else {
+    contexts == old contexts
+  }
 
   // Nobody else blocks, and only a one-way sender is released.
   claim every process in 0..max_processes {
@@ -180,6 +226,7 @@ pub inline fn Exchange.receive(
 // put any word there, so this returns none unless that call is open and this server received it.
 pub inline fn Exchange.reply(edit self, server: ProcessId, edit contexts: Contexts) -> ProcessId? {
   spec named = (old contexts)[server].get(reply_object)
+  claim keeps_private_words(old contexts, contexts)
 
   // An answer goes to a call that wasn't over and that this server received, and it ends that call.
   claim if result is some(caller) {

@@ -185,6 +185,9 @@ inline fn Kernel.step(edit self, deadline: Int) -> Event? {
       and stays_within(image.grants, old @memory, @memory)
   }
 
+  // Another process's registers change only if it's restarted, or its wait ends or moves on.
+  claim @has_spared_bystanders(old self)
+
   // Every load is checked against the running process's own grants.
   claim before Memory.load(_, grants, _) {
     (old @scheduler).running is some(process)
@@ -264,6 +267,7 @@ inline fn Kernel.execute(edit self, process: ProcessId, deadline: Int) -> Event?
   claim never panics
   claim @ledger.clock > (old @ledger).clock
   claim if result is none { @was_lawful(old self, process) }
+  claim @has_spared_bystanders(old self)
   claim result is some(:killed(_, _, _) | :exited(_)) or @has_handed_off(old self)
 
   started = @ledger.clock
@@ -303,6 +307,7 @@ inline fn Kernel.handle(edit self, process: ProcessId, syscall: Syscall) -> Even
   // A trap kills the process exactly when it names an endpoint in a role that it wasn't granted.
   claim (result is some(:killed(_, _, _))) == not may_use(@images, process, syscall)
   claim if result is none { @was_lawful_trap(old self, process, syscall) }
+  claim @has_spared_bystanders(old self)
   claim result is some(:killed(_, _, _) | :exited(_)) or @has_handed_off(old self)
 
   if ungranted_endpoint(@images[process].grants, syscall) is some(endpoint) {
@@ -408,6 +413,7 @@ fn Kernel.start(edit self, process: ProcessId) {
 
 fn Kernel.kill(edit self, process: ProcessId, fault: Fault) -> Event {
   proved require @scheduler.running == process and @has_room_on_clock()
+  claim @has_spared_bystanders(old self)
 
   // It will be restarted.
   claim @exchange.states[process] is :dead and @alarms.places(process) == 1
@@ -421,6 +427,7 @@ fn Kernel.kill(edit self, process: ProcessId, fault: Fault) -> Event {
 fn Kernel.tear_down(edit self, process: ProcessId) -> Int {
   proved require @scheduler.running == process and @has_room_on_clock()
   claim @ledger.clock == (old @ledger).clock + Cost.teardown.cycles
+  claim @has_spared_bystanders(old self)
 
   // Everyone who was waiting for it is in the ready queue, with an error.
   claim @exchange.states[process] is :dead and @scheduler.running is none

@@ -91,3 +91,11 @@ spec fn Kernel.has_handed_off(self, before: Kernel) -> Bool {
     }
   }
 }
+
+spec fn Kernel.has_spared_bystanders(self, before: Kernel) -> Bool {
+  every process in 0..max_processes {
+    before.scheduler.running == process
+      or @exchange.states[process] != before.exchange.states[process]
+      or @contexts[process] == before.contexts[process]
+  }
+}
