@@ -34,6 +34,13 @@ fn Kernel.events_until(edit self, deadline: Int) -> List<Event> {
   events
 }
 
+// Boots a machine that has been idle until that time.
+pub fn boot_at(time: Int, images: List<Image>, policy: Policy) -> Kernel {
+  var kernel = Kernel.boot(images, policy)
+  kernel.ledger.idle_until(time)
+  kernel
+}
+
 // Compares all that can change after boot, so a difference shows before it has had any effect.
 pub fn expect_alike(one: Kernel, another: Kernel) {
   expect one.ledger == another.ledger and one.round_trips == another.round_trips

@@ -69,6 +69,10 @@ pub fn any_images(edit rng: Rng) -> List<Image> {
 fn compare(seed: u64) -> Kernel {
   var rng = random.new(seed)
   images = any_images(edit rng)
+  compare_runs(edit rng, images)
+}
+
+pub fn compare_runs(edit rng: Rng, images: List<Image>) -> Kernel {
   policy = Policy {
     allows_handoff: rng.chance(0.8),
     time_slice: 1 + rng.below(2000),

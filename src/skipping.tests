@@ -4,7 +4,7 @@ import random { Rng }
 import ./assembler { Assembler, assemble }
 import ./grants { Endpoint, Grants }
 import ./instructions { Comparison, Instruction, Register, r, r0, reply_object }
-import ./kernel { Event, Image, Kernel, expect_alike }
+import ./kernel { Event, Image, Kernel, boot_at, expect_alike }
 import ./kernel_model
 import ./memory { first_device_page, start_of }
 import ./policy { Policy }
@@ -12,13 +12,13 @@ import ./process { max_processes }
 import ./processor { Fault }
 import ./runner { Runner }
 
-const sensor = start_of(first_device_page)
-const wake_time = r(5)
+pub const sensor = start_of(first_device_page)
+pub const wake_time = r(5)
 
-fn any_register(edit rng: Rng) -> Register { r([u8(0), 0, 1, 3, 4, 4, 6, 14][rng.below(8)]) }
+pub fn any_register(edit rng: Rng) -> Register { r([u8(0), 0, 1, 3, 4, 4, 6, 14][rng.below(8)]) }
 
 // Most of these keep a loop steady. The rest bend it, or break it after a while.
-fn any_work(edit rng: Rng, edit code: Assembler, process: Int, servers: Int) {
+pub fn any_work(edit rng: Rng, edit code: Assembler, process: Int, servers: Int) {
   (to, from) = (any_register(edit rng), any_register(edit rng))
   word = 64 * rng.below(2) + rng.below(2)
   match rng.below(32) {
@@ -114,6 +114,11 @@ fn compare(seed: u64) -> Int {
     kernel_model.any_images(edit rng)
   }
 
+  compare_runs(edit rng, images, from: 0)
+}
+
+// The machine is booted at that time.
+pub fn compare_runs(edit rng: Rng, images: List<Image>, from: Int) -> Int {
   policy = Policy {
     allows_handoff: rng.chance(0.6),
     time_slice: 1 + rng.below(3000),
@@ -121,9 +126,9 @@ fn compare(seed: u64) -> Int {
     restart_delay: 1 + rng.below(200_000),
   }
 
-  var fast = Runner(Kernel.boot(images, policy))
-  var plain = Kernel.boot(images, policy)
-  var deadline = 0
+  var fast = Runner(boot_at(from, images, policy))
+  var plain = boot_at(from, images, policy)
+  var deadline = from
   for _ in 0..16 {
     deadline += [rng.below(1500), rng.below(100_000), 50_000][rng.below(3)]
     loop {
