@@ -36,7 +36,7 @@ pub type Fault =
 pub type Stop = deadline | trap(Syscall) | fault(Fault)
 
 // An instruction that starts before the deadline always finishes. One that faults is charged for,
-// and changes nothing.
+// and changes no register or word of memory.
 pub inline fn run(
   process: ProcessId,
   program: [Instruction],
