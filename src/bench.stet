@@ -12,8 +12,9 @@ pub type RoundTrips = Int where 1 <= it <= 1_000_000_000_000_000
 const endpoint = 0
 const client_id = 1
 
-pub fn run(round_trips: RoundTrips, policy: Policy) -> Runner {
-  kernel = Kernel.boot([server(), client(round_trips)], policy) catch _ {
+pub fn run(round_trips: RoundTrips, policy: Policy, is_server_in_kernel: Bool = false) -> Runner {
+  adder = if is_server_in_kernel { server().in_kernel() } else { server() }
+  kernel = Kernel.boot([adder, client(round_trips)], policy) catch _ {
     panic("two processes fit, and only one is a server")
   }
 

@@ -21,9 +21,19 @@ test "skipping laps changes nothing" {
   kernel.expect_alike(run(count, Policy { allows_handoff }).kernel(), plain)
 }
 
+test "nor does it with the server in the kernel" {
+  (count, allows_handoff) = (each(1, 300, 301, 302, 5000, 12_345), each(true, false))
+  var plain = Kernel.boot([server().in_kernel(), client(count)], Policy { allows_handoff })
+  expect plain.run_until(Int.max_value()) == :exited(client_id)
+  kernel.expect_alike(
+    run(count, Policy { allows_handoff }, is_server_in_kernel: true).kernel(),
+    plain,
+  )
+}
+
 test "it makes the largest number of round trips" {
   most = 1_000_000_000_000_000
-  kernel = run(most, Policy { allows_handoff: each(true, false) }).kernel()
+  kernel = run(most, Policy { allows_handoff: each(true, false) }, each(false, true)).kernel()
   expect kernel.round_trips == most and kernel.contexts[client_id].get(r0) == most
 }
 

@@ -3,7 +3,7 @@
 part laps, rules
 
 import ./bounded { Full }
-import ./grants { Endpoint, Grants, Role, Word, endpoint_count }
+import ./grants { Access, Endpoint, Grants, Role, Word, endpoint_count, page_count }
 import ./instructions { Instruction, Status, Syscall, no_reply, reply_object, status }
 import ./ipc { Contexts, Exchange, Received, State, waits_for }
 import ./ledger { Bill, Cost, Cycles, Ledger, end_of_time }
@@ -17,7 +17,19 @@ import ./recording { Recording }
 import ./scheduler { Scheduler }
 
 // All that's needed to start a process. Its position in the list at boot is its id.
-pub data Image { name: Text, priority: Priority, grants: Grants, program: List<Instruction> }
+pub data Image {
+  name: Text,
+  priority: Priority,
+  grants: Grants,
+  program: List<Instruction>,
+  is_in_kernel: Bool = false,
+} where not is_in_kernel or grants.pages.all(access => access is :read_write)
+
+// The same driver without isolation. It's granted every page, but no more endpoints than it had.
+pub fn Image.in_kernel(take self) -> Image {
+  grants = Grants { ..@grants, pages: [Access.read_write; page_count] }
+  Image { ..self, grants, is_in_kernel: true }
+}
 
 pub type BootError = too_many_processes | two_servers(Endpoint)
 
@@ -100,10 +112,11 @@ pub fn Kernel.boot(take images: List<Image>, policy: Policy = Policy {}) -> Kern
 
   if images.size > max_processes { fail BootError.too_many_processes }
 
-  var priorities = [Priority(0); max_processes]
+  var priorities = [Priority(0); max_processes], is_in_kernel = [false; max_processes]
   var servers: [ProcessId?; endpoint_count] = [none; endpoint_count]
   for process, image in images {
     priorities[process] = image.priority
+    is_in_kernel[process] = image.is_in_kernel
     for endpoint, role in image.grants.endpoints {
       if role is not :server { continue }
       if servers[endpoint] is not none { fail BootError.two_servers(endpoint) }
@@ -115,7 +128,7 @@ pub fn Kernel.boot(take images: List<Image>, policy: Policy = Policy {}) -> Kern
     images,
     policy,
     exchange: Exchange.new(priorities, servers),
-    scheduler: Scheduler.new(priorities, policy),
+    scheduler: Scheduler.new(priorities, is_in_kernel, policy),
   }
 
   for process in 0..kernel.images.size {
@@ -288,16 +301,21 @@ inline fn Kernel.execute(edit self, process: ProcessId, deadline: Int) -> Event?
       none
     }
     :trap(syscall) => {
-      @cycles_since_trap[process] = 0
-      @ledger.charge(process, :trap)
+      @enter(process)
       @handle(process, syscall)
     }
     :fault(fault) => {
-      @cycles_since_trap[process] = 0
-      @ledger.charge(process, :trap)
+      @enter(process)
       @kill(process, fault)
     }
   }
+}
+
+// A driver in the kernel is there already, but the watchdog takes it as a sign of life all the
+// same.
+inline fn Kernel.enter(edit self, process: ProcessId) {
+  @cycles_since_trap[process] = 0
+  if not @scheduler.is_in_kernel[process] { @ledger.charge(process, :trap) }
 }
 
 inline fn Kernel.handle(edit self, process: ProcessId, syscall: Syscall) -> Event? {

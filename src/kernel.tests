@@ -186,3 +186,32 @@ test "a process that asks to wake at the top of the clock's range can't crash th
   expect kernel.run_until(Int.max_value()) is none
   expect kernel.ledger.times(0, :instruction) == 5
 }
+
+test "one round trip to a server in the kernel, costed by hand" {
+  var kernel = Kernel.boot([adder(2).in_kernel(), caller(1)])
+  expect kernel.run_until(10_000) == :exited(1) and kernel.contexts[1].get(r0) == 1
+
+  server_waits = 130 + 1 + 10
+  client_calls = 130 + 70 + 1 + 60 + 30
+  server_answers = 20 + 2 + 20 + 10
+  client_exits = 20 + 1 + 60 + 500
+  expect kernel.ledger.clock == server_waits + client_calls + server_answers + client_exits
+}
+
+test "a driver in the kernel may touch any page" {
+  address = each(0, 64, 1536, 2047)
+  stray = server(1, (edit code) => {
+    code.store(address, 9)
+    code.load(r0, address)
+  })
+
+  var kernel = Kernel.boot([stray.in_kernel()])
+  expect kernel.run_until(10_000) == :exited(0)
+  expect kernel.memory.words[address] == 9 and kernel.contexts[0].get(r0) == 9
+}
+
+test "the watchdog counts the system calls of a driver in the kernel" {
+  poller = server(1, (edit code) => code.forever((edit again) => again.sleep_until(r0)))
+  var kernel = Kernel.boot([poller.in_kernel()])
+  expect kernel.run_until(3 * defaults.watchdog_limit) is none
+}

@@ -65,6 +65,11 @@ pub fn any_images(edit rng: Rng) -> List<Image> {
   })
 }
 
+pub fn with_some_in_kernel(edit rng: Rng, images: [Image]) -> List<Image> {
+  share = [0.1, 0.4, 1.0][rng.below(3)]
+  images.map(image => if rng.chance(share) { image.in_kernel() } else { image })
+}
+
 // Returns the kernel as it ended, for the caller to see what the run covered.
 fn compare(seed: u64) -> Kernel {
   var rng = random.new(seed)
@@ -114,3 +119,12 @@ test "the random programs make round trips, and meet every kind of cost" {
 
   expect round_trips > 5000 and costs.size == Cost.all.size
 }
+
+fn compare_in_kernel(seed: u64) -> Kernel {
+  var rng = random.new(seed)
+  images = any_images(edit rng)
+  moved = with_some_in_kernel(edit rng, images)
+  compare_runs(edit rng, moved)
+}
+
+test "it agrees with drivers in the kernel too" (seed: u64) { _ = compare_in_kernel(seed) }

@@ -24,11 +24,17 @@ data Run {
 data Bench {
   round_trips: RoundTrips = 1_000_000,  // how many calls to make
   no_handoff: Bool,                     // always go through the ready queue
+  in_kernel: List<BenchDriver>,         // move the server into the kernel
 }
+
+type BenchDriver = | server
 
 Command is cli.Cli
 Run is cli.Cli { only as "--only", rate as "--rate HZ" }
-Bench is cli.Cli { round_trips as "-n --round-trips N" }
+
+Bench is cli.Cli {
+  round_trips as "-n --round-trips N", in_kernel as "--in-kernel"
+}
 
 fn Run.chosen_emergencies(self) -> [Emergency] {
   if @calm or not @only.is_empty() { @only } else { Emergency.all }
@@ -44,7 +50,7 @@ fn output(command: Command) -> Text {
     }
     :bench(options) => {
       policy = Policy { allows_handoff: not options.no_handoff }
-      report.costs(bench.run(options.round_trips, policy).kernel())
+      report.costs(bench.run(options.round_trips, policy, options.in_kernel.has(:server)).kernel())
     }
   }
 }

@@ -1,6 +1,7 @@
 // A slow and plain version of the whole machine, for kernel_model.tests to compare with. It shares
 // the kernel's types and its price list, and none of its logic. It runs one instruction at a time,
 // keeps its queues as lists in order of arrival, and has real reply objects.
+import ./grants { Access }
 import ./instructions { Operand, Syscall }
 import ./kernel { Event, Image }
 import ./ledger { Cost }
@@ -27,7 +28,7 @@ pub data Model {
   ready: List<Int>,
   words: List<Int> = List.filled(2048, 0),
   running: Int? = none,
-  last_to_run: Int? = none,
+  last_isolated: Int? = none,
   slice_ends: Int = 0,
   senders: List<Sender> = [],
   replies: List<Reply> = [],
@@ -68,9 +69,14 @@ fn Model.pay(edit self, process: Int, cost: Cost) {
 
 fn Model.give_processor(edit self, process: Int, way: Cost) {
   @pay(process, way)
-  if @last_to_run != process { @pay(process, :space_switch) }
   @running = process
-  @last_to_run = process
+  if @images[process].is_in_kernel { return }
+  if @last_isolated != process { @pay(process, :space_switch) }
+  @last_isolated = process
+}
+
+fn Model.pay_for_trap(edit self, process: Int) {
+  if not @images[process].is_in_kernel { @pay(process, :trap) }
 }
 
 fn Model.step_aside(edit self) {
@@ -124,7 +130,7 @@ fn Model.value(self, process: Int, operand: Operand) -> Int {
 }
 
 fn Model.fault(edit self, process: Int, fault: Fault) -> Fault {
-  @pay(process, :trap)
+  @pay_for_trap(process)
   fault
 }
 
@@ -134,7 +140,12 @@ fn Model.execute(edit self, process: Int) {
     else fail @fault(process, :past_the_end)
 
   @threads[process].position += 1
-  pages = @images[process].grants.pages
+  pages = if @images[process].is_in_kernel {
+    [Access.read_write; 32]
+  } else {
+    @images[process].grants.pages
+  }
+
   before = @threads[process].registers
   match instruction {
     :move(to, x) => @set(process, to.number, @value(process, x))
@@ -182,7 +193,7 @@ fn Model.set(edit self, process: Int, register: Int, exact: i128) {
 }
 
 fn Model.trap(edit self, process: Int, syscall: Syscall) {
-  @pay(process, :trap)
+  @pay_for_trap(process)
   @threads[process].spent_since_trap = 0
   registers = @threads[process].registers
   match syscall {

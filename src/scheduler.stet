@@ -7,12 +7,14 @@ import ./queue { Queue, by_urgency }
 
 pub type Scheduler {
   pub readonly priorities: [Priority; max_processes],
+  pub readonly is_in_kernel: [Bool; max_processes],
   pub readonly policy: Policy,
   pub readonly running: ProcessId? = none,
   pub readonly slice_ends: Int = 0,
   ready: Queue = Queue.new(),
 
-  // The process whose grants the processor is enforcing. Being idle doesn't change it.
+  // The process whose grants the processor is enforcing. Being idle doesn't change it, and nor does
+  // running a driver that's in the kernel.
   loaded: ProcessId? = none,
 }
   claim every entry in @ready.waiting() { entry.rank == -Int(@priorities[entry.process]) }
@@ -39,8 +41,12 @@ pub spec fn Scheduler.has_gained(self, before: Scheduler, woken: ProcessId?) -> 
   }
 }
 
-pub fn Scheduler.new(priorities: [Priority; max_processes], policy: Policy) -> Scheduler {
-  Scheduler { priorities, policy }
+pub fn Scheduler.new(
+  priorities: [Priority; max_processes],
+  is_in_kernel: [Bool; max_processes],
+  policy: Policy,
+) -> Scheduler {
+  Scheduler { priorities, is_in_kernel, policy }
 }
 
 pub fn Scheduler.is_idle(self) -> Bool { @running is none and @ready.size == 0 }
@@ -127,8 +133,11 @@ inline fn Scheduler.switch_to(edit self, process: ProcessId, way: Cost, edit led
   }
 
   ledger.charge(process, way)
-  if @loaded != process { ledger.charge(process, :space_switch) }
-  @loaded = process
+  if @loaded != process and not @is_in_kernel[process] {
+    ledger.charge(process, :space_switch)
+    @loaded = process
+  }
+
   @running = process
 }
 

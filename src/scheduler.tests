@@ -7,7 +7,8 @@ const high = 3
 fn started(edit ledger: Ledger, allows_handoff: Bool = true) -> Scheduler {
   var priorities = [Priority(0); max_processes]
   priorities[..4].copy_from([1, 2, 2, 3])
-  var scheduler = Scheduler.new(priorities, Policy { allows_handoff, time_slice: 1000 })
+  var scheduler =
+    Scheduler.new(priorities, [false; max_processes], Policy { allows_handoff, time_slice: 1000 })
   scheduler.wake(middle)
   scheduler.dispatch(edit ledger)
   scheduler
