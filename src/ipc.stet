@@ -28,7 +28,8 @@ pub type Exchange {
   senders: [Queue; endpoint_count] = [Queue.new(); endpoint_count],
   pub readonly states: [State; max_processes] = [State.dead; max_processes],
 
-  // A restart doesn't reset this, so no reply object's name is ever used again.
+  // A restart doesn't reset this, so no reply object's name is used again. A panic does, since it
+  // leaves no word in which an old name could be kept.
   pub readonly calls_made: [CallNumber; max_processes] = [0; max_processes],
 
   // The endpoint of each process's latest message.

@@ -39,6 +39,8 @@ pub type Event =
   | killed(ProcessId, Fault, callers_woken: Int)
   | restarted(ProcessId)
   | reply_refused(ProcessId)
+  | panicked(ProcessId, Fault)
+  | rebooted
 
 pub type Kernel {
   pub readonly images: List<Image>,
@@ -46,6 +48,7 @@ pub type Kernel {
   pub readonly memory: Memory = Memory.new(),
   pub readonly ledger: Ledger = Ledger.new(),
   pub readonly round_trips: Int = 0,
+  pub readonly panics: Int = 0,
   policy: Policy,
   exchange: Exchange,
   scheduler: Scheduler,
@@ -53,6 +56,9 @@ pub type Kernel {
   // Those that are asleep or due to be restarted, ranked by the time.
   alarms: Queue = Queue.new(),
   cycles_since_trap: [Cycles; max_processes] = [0; max_processes],
+
+  // This is set while the machine is down after a panic.
+  reboots_at: Int? = none,
 }
   // Nobody is lost. A process that isn't waiting for a message is running, ready or asleep, and
   // just one of those. One that is waiting is none of them, and a dead one can only be due to
@@ -131,12 +137,7 @@ pub fn Kernel.boot(take images: List<Image>, policy: Policy = Policy {}) -> Kern
     scheduler: Scheduler.new(priorities, is_in_kernel, policy),
   }
 
-  for process in 0..kernel.images.size {
-    invariant every later in process..max_processes { kernel.exchange.states[later] is :dead }
-
-    kernel.start(process)
-  }
-
+  kernel.start_all()
   kernel
 }
 
@@ -239,14 +240,13 @@ inline fn Kernel.step(edit self, deadline: Int) -> Event? {
 
   process = @scheduler.running else {
     @scheduler.dispatch(edit @ledger)
-    if @scheduler.running is none { @ledger.idle_until(until) }
-    return none
+    return if @scheduler.running is none { @wait(until) } else { none }
   }
 
   patience = @policy.watchdog_limit - @cycles_since_trap[process]
   if patience <= 0 {
     @ledger.charge(process, :timer)
-    return @kill(process, :hung)
+    return @kill_or_panic(process, :hung)
   }
 
   if now >= @scheduler.slice_ends {
@@ -256,6 +256,18 @@ inline fn Kernel.step(edit self, deadline: Int) -> Event? {
   }
 
   @execute(process, min(until, min(@scheduler.slice_ends, now + patience)))
+}
+
+// Nobody can run, so the machine is idle until that time, or until it's due to reboot.
+fn Kernel.wait(edit self, until: Int) -> Event? {
+  var ends = until
+  if @reboots_at is some(time) {
+    if time <= @ledger.clock { return @reboot() }
+    ends = min(ends, time)
+  }
+
+  @ledger.idle_until(ends)
+  none
 }
 
 // Wakes the first sleeper, or restarts it if it's dead. Its memory and its devices are as it left
@@ -306,7 +318,7 @@ inline fn Kernel.execute(edit self, process: ProcessId, deadline: Int) -> Event?
     }
     :fault(fault) => {
       @enter(process)
-      @kill(process, fault)
+      @kill_or_panic(process, fault)
     }
   }
 }
@@ -329,7 +341,7 @@ inline fn Kernel.handle(edit self, process: ProcessId, syscall: Syscall) -> Even
   claim result is some(:killed(_, _, _) | :exited(_)) or @has_handed_off(old self)
 
   if ungranted_endpoint(@images[process].grants, syscall) is some(endpoint) {
-    return @kill(process, :bad_endpoint(endpoint))
+    return @kill_or_panic(process, :bad_endpoint(endpoint))
   }
 
   match syscall {
@@ -429,6 +441,20 @@ fn Kernel.start(edit self, process: ProcessId) {
   @scheduler.wake(process)
 }
 
+fn Kernel.start_all(edit self) {
+  for process in 0..@images.size {
+    invariant every later in process..max_processes { @exchange.states[later] is :dead }
+
+    @start(process)
+  }
+}
+
+fn Kernel.kill_or_panic(edit self, process: ProcessId, fault: Fault) -> Event {
+  if not @images[process].is_in_kernel { return @kill(process, fault) }
+  @go_down()
+  :panicked(process, fault)
+}
+
 fn Kernel.kill(edit self, process: ProcessId, fault: Fault) -> Event {
   proved require @scheduler.running == process and @has_room_on_clock()
   claim @has_spared_bystanders(old self)
@@ -465,4 +491,25 @@ fn Kernel.tear_down(edit self, process: ProcessId) -> Int {
   }
 
   is_woken.count(woken => woken)
+}
+
+// Ends every process, and drops all that they had stored or were waiting for. Nobody is woken.
+fn Kernel.go_down(edit self) {
+  for process in 0..@images.size {
+    if @exchange.states[process] is not :dead { @ledger.charge(process, :teardown) }
+  }
+
+  @exchange = Exchange.new(@exchange.priorities, @exchange.servers)
+  @scheduler = Scheduler.new(@scheduler.priorities, @scheduler.is_in_kernel, @policy)
+  @alarms = Queue.new()
+  @memory = Memory.new()
+  @panics += 1
+  @reboots_at = @ledger.clock + @policy.reboot_delay
+}
+
+fn Kernel.reboot(edit self) -> Event {
+  for process in 0..@images.size { @ledger.charge(process, :restart) }
+  @reboots_at = none
+  @start_all()
+  :rebooted
 }

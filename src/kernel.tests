@@ -46,6 +46,7 @@ pub fn expect_alike(one: Kernel, another: Kernel) {
   expect one.ledger == another.ledger and one.round_trips == another.round_trips
   expect one.contexts == another.contexts and one.memory == another.memory
   expect one.cycles_since_trap == another.cycles_since_trap
+  expect one.panics == another.panics and one.reboots_at == another.reboots_at
   ipc.expect_alike(one.exchange, another.exchange)
   scheduler.expect_alike(one.scheduler, another.scheduler)
   queue.expect_alike(one.alarms, another.alarms)
@@ -214,4 +215,50 @@ test "the watchdog counts the system calls of a driver in the kernel" {
   poller = server(1, (edit code) => code.forever((edit again) => again.sleep_until(r0)))
   var kernel = Kernel.boot([poller.in_kernel()])
   expect kernel.run_until(3 * defaults.watchdog_limit) is none
+}
+
+test "whatever would kill a driver in the kernel panics the machine" {
+  (instruction, fault) = each(
+    (Instruction.load(r0, :constant(2048)), Fault.bad_read(2048)),
+    (:store(:constant(-1), :constant(0)), :bad_write(-1)),
+    (:trap(:call(0)), :bad_endpoint(0)),
+    (:divide(r0, :constant(0)), :divide_by_zero),
+    (:jump(9), :past_the_end),
+    (:jump(0), :hung),
+  )
+
+  var kernel = Kernel.boot([Image { ..adder(2), program: [instruction] }.in_kernel(), caller(1)])
+  expect kernel.events_until(defaults.reboot_delay) == [:panicked(0, fault)]
+  expect kernel.ledger.times(0, :trap) == 0 and kernel.ledger.times(1, :instruction) == 0
+}
+
+test "an isolated process is still killed alone" {
+  var kernel =
+    Kernel.boot([adder(2).in_kernel(), client(1, (edit code) => code.store(0, 9)), caller(1)])
+  expect kernel.events_until(10_000) == [:killed(1, :bad_write(0), 0), :exited(2)]
+  expect kernel.contexts[2].get(r0) == 1
+}
+
+test "a panic ends the living, wakes nobody, and is followed by a reboot of everyone" {
+  // By the time the server faults, one has exited, one has been killed, and one is asleep.
+  quitter = client(3, (edit code) => code.store(64, 7))
+  stray = client(3, (edit code) => code.store(0, 7))
+  sleeper = client(3, (edit code) => {
+    code.move(r0, 50_000)
+    code.sleep_until(r0)
+  })
+
+  faulty = server(1, (edit code) => code.serve(0, (edit request) => request.divide(r0, 0)))
+  var kernel = Kernel.boot([faulty.in_kernel(), quitter, stray, sleeper, caller(2), caller(2)])
+  kernel.set_device_register(2047, 5)
+  expect kernel.events_until(10_000)
+    == [:exited(1), :killed(2, :bad_write(0), 0), :panicked(0, :divide_by_zero)]
+  expect kernel.memory == Memory.new()
+
+  busy = kernel.ledger.clock - kernel.ledger.idle
+  expect kernel.run_until(Int.max_value()) == :rebooted
+  expect kernel.ledger.idle == defaults.reboot_delay
+  expect kernel.ledger.clock == busy + defaults.reboot_delay + 6 * 20_000
+  expect [Cost.teardown, :restart, :timer].map(cost => kernel.ledger.times(each(0..6), cost))
+    == [1, 1, 0]
 }

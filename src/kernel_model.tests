@@ -7,8 +7,6 @@ import ./ledger { Cost }
 import ./model { Model }
 import ./policy { Policy }
 
-const run_cycles = 100_000
-
 fn any_register(edit rng: Rng) -> Register { r([u8(0), 1, 3, 4, 14, 15][rng.below(6)]) }
 
 fn any_operand(edit rng: Rng) -> Operand {
@@ -77,12 +75,13 @@ fn compare(seed: u64) -> Kernel {
   compare_runs(edit rng, images)
 }
 
-pub fn compare_runs(edit rng: Rng, images: List<Image>) -> Kernel {
+pub fn compare_runs(edit rng: Rng, images: List<Image>, run_cycles: Int = 100_000) -> Kernel {
   policy = Policy {
     allows_handoff: rng.chance(0.8),
     time_slice: 1 + rng.below(2000),
     watchdog_limit: 1 + rng.below(1000),
     restart_delay: 1 + rng.below(30_000),
+    reboot_delay: 1 + rng.below(30_000),
   }
 
   var model = Model.new(images, policy)
@@ -120,11 +119,19 @@ test "the random programs make round trips, and meet every kind of cost" {
   expect round_trips > 5000 and costs.size == Cost.all.size
 }
 
+// The run is longer, since a reboot takes 20,000 cycles for each process.
 fn compare_in_kernel(seed: u64) -> Kernel {
   var rng = random.new(seed)
   images = any_images(edit rng)
   moved = with_some_in_kernel(edit rng, images)
-  compare_runs(edit rng, moved)
+  compare_runs(edit rng, moved, run_cycles: 400_000)
 }
 
 test "it agrees with drivers in the kernel too" (seed: u64) { _ = compare_in_kernel(seed) }
+
+test "many of those runs panic more than once" {
+  expect List
+      .filled_by(100, seed => compare_in_kernel(u64(seed)))
+      .count(kernel => kernel.panics > 1)
+    > 15
+}

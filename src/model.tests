@@ -34,6 +34,7 @@ pub data Model {
   replies: List<Reply> = [],
   alarms: List<Alarm> = [],
   clock: Int = 0,
+  down_until: Int? = none,
   charges: Map<(Int, Cost), Int> = Map(),
   events: List<(Int, Event)> = [],
 }
@@ -45,7 +46,9 @@ pub fn Model.new(images: [Image], policy: Policy) -> Model {
 
 pub fn Model.run_until(edit self, deadline: Int) {
   while @clock < deadline {
-    if @alarms.find_min_by(alarm => alarm.time) is some(at) and @alarms[at].time <= @clock {
+    if @down_until is some(time) {
+      if @clock < time { @clock = min(time, deadline) } else { @reboot() }
+    } else if @alarms.find_min_by(alarm => alarm.time) is some(at) and @alarms[at].time <= @clock {
       @ring(@alarms.remove(at).process)
     } else if @running is some(process) {
       @continue_with(process)
@@ -286,6 +289,8 @@ fn Model.finish_reply(edit self, server: Int, caller: Int?) {
 }
 
 fn Model.end(edit self, process: Int, fault: Fault?) {
+  if fault is some(cause) and @images[process].is_in_kernel { return @crash(process, cause) }
+
   @pay(process, :teardown)
   @threads[process].is_dead = true
   @running = none
@@ -303,4 +308,21 @@ fn Model.end(edit self, process: Int, fault: Fault?) {
   reason = fault else return @note(:exited(process))
   @alarms.push(Alarm { process, time: @clock + @policy.restart_delay })
   @note(:killed(process, reason, waiters.size))
+}
+
+fn Model.crash(edit self, culprit: Int, fault: Fault) {
+  for process in 0..@threads.size {
+    if not @threads[process].is_dead { @pay(process, :teardown) }
+  }
+
+  @words = List.filled(2048, 0)
+  @down_until = @clock + @policy.reboot_delay
+  @note(:panicked(culprit, fault))
+}
+
+// It's a new machine, apart from the record of the run.
+fn Model.reboot(edit self) {
+  for process in 0..@threads.size { @pay(process, :restart) }
+  self = Model { ..Model.new(@images, @policy), clock: @clock, charges: @charges, events: @events }
+  @note(:rebooted)
 }

@@ -14,4 +14,7 @@ pub data Policy {
 
   // How long a process that was killed stays dead.
   restart_delay: Span = cycles_per_second / 4,
+
+  // How long the machine is idle after a panic.
+  reboot_delay: Span = 10 * cycles_per_second,
 }

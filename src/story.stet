@@ -41,6 +41,9 @@ pub fn Story.tell_event(edit self, kernel: Kernel, event: Event) {
       "killed {kernel.images[process].name}, which {describe(fault)}, "
         + "and woke {woken.with_noun("caller", "callers")} with an error."
     }
+    :panicked(process, fault) =>
+      "panicked, because {kernel.images[process].name} {describe(fault)}."
+    :rebooted => "rebooted."
   }
 
   @tell(kernel, "Kernel: {news}")
