@@ -53,11 +53,12 @@ pub type Kernel {
   exchange: Exchange,
   scheduler: Scheduler,
 
-  // Those that are asleep or due to be restarted, ranked by the time.
+  // Those that are asleep or due to be restarted, ranked by the uptime.
   alarms: Queue = Queue.new(),
   cycles_since_trap: [Cycles; max_processes] = [0; max_processes],
 
-  // This is set while the machine is down after a panic.
+  // When the processes last started, and when they next will if the machine is down after a panic.
+  booted_at: Cycles = 0,
   reboots_at: Int? = none,
 }
   // Nobody is lost. A process that isn't waiting for a message is running, ready or asleep, and
@@ -140,6 +141,9 @@ pub fn Kernel.boot(take images: List<Image>, policy: Policy = Policy {}) -> Kern
   kernel.start_all()
   kernel
 }
+
+// The clock that programs read and sleep by. The ledger's covers the whole run.
+pub fn Kernel.uptime(self) -> Int { @ledger.clock - @booted_at }
 
 pub fn Kernel.set_device_register(edit self, address: DeviceAddress, word: Word) {
   @memory.set_device_register(address, word)
@@ -234,8 +238,8 @@ inline fn Kernel.step(edit self, deadline: Int) -> Event? {
   now = @ledger.clock
   var until = deadline
   if @alarms.first() is some(alarm) {
-    if alarm.rank <= now { return @ring_alarm() }
-    until = min(until, alarm.rank)
+    if alarm.rank <= @uptime() { return @ring_alarm() }
+    until = @booted_at + min(until - @booted_at, alarm.rank)
   }
 
   process = @scheduler.running else {
@@ -305,6 +309,7 @@ inline fn Kernel.execute(edit self, process: ProcessId, deadline: Int) -> Event?
     edit @memory,
     edit @ledger,
     deadline,
+    @booted_at,
   )
 
   match stop {
@@ -426,7 +431,7 @@ inline fn Kernel.reply(edit self, server: ProcessId, then_receive: Endpoint?) ->
 fn Kernel.sleep_until(edit self, process: ProcessId, time: Int) {
   proved require @scheduler.running == process
 
-  if time <= @ledger.clock { return }
+  if time <= @uptime() { return }
   @scheduler.block()
   @alarms.add(process, time)
 }
@@ -463,7 +468,7 @@ fn Kernel.kill(edit self, process: ProcessId, fault: Fault) -> Event {
   claim @exchange.states[process] is :dead and @alarms.places(process) == 1
 
   callers_woken = @tear_down(process)
-  @alarms.add(process, @ledger.clock + @policy.restart_delay)
+  @alarms.add(process, @uptime() + @policy.restart_delay)
   :killed(process, fault, callers_woken)
 }
 
@@ -509,6 +514,7 @@ fn Kernel.go_down(edit self) {
 
 fn Kernel.reboot(edit self) -> Event {
   for process in 0..@images.size { @ledger.charge(process, :restart) }
+  @booted_at = @ledger.clock
   @reboots_at = none
   @start_all()
   :rebooted

@@ -1,5 +1,7 @@
+import random
 import ./assembler { Assembler, assemble }
 import ./instructions { Status, r, r0, status }
+import ./kernel_model
 
 const defaults = Policy {}
 
@@ -46,7 +48,8 @@ pub fn expect_alike(one: Kernel, another: Kernel) {
   expect one.ledger == another.ledger and one.round_trips == another.round_trips
   expect one.contexts == another.contexts and one.memory == another.memory
   expect one.cycles_since_trap == another.cycles_since_trap
-  expect one.panics == another.panics and one.reboots_at == another.reboots_at
+  expect one.panics == another.panics
+  expect one.booted_at == another.booted_at and one.reboots_at == another.reboots_at
   ipc.expect_alike(one.exchange, another.exchange)
   scheduler.expect_alike(one.scheduler, another.scheduler)
   queue.expect_alike(one.alarms, another.alarms)
@@ -261,4 +264,67 @@ test "a panic ends the living, wakes nobody, and is followed by a reboot of ever
   expect kernel.ledger.clock == busy + defaults.reboot_delay + 6 * 20_000
   expect [Cost.teardown, :restart, :timer].map(cost => kernel.ledger.times(each(0..6), cost))
     == [1, 1, 0]
+}
+
+// Boots with a driver that panics the machine the first time, and returns it just after the reboot.
+pub fn rebooted(take images: List<Image>, time: Int = 0) -> Kernel {
+  fuse = assemble((edit code) => {
+    code.load(r0, 2047)
+    code.when(r0, :not_equal, 0, (edit blown) => blown.divide(r0, 0))
+  })
+
+  images.push(Image { name: "fuse", priority: 9, grants: Grants(), program: fuse }.in_kernel())
+  var kernel = boot_at(time, images, defaults)
+  kernel.set_device_register(2047, 1)
+  expect kernel.run_until(Int.max_value()) == :panicked(images.size - 1, :divide_by_zero)
+  expect kernel.run_until(Int.max_value()) == :rebooted
+  expect kernel.run_until(Int.max_value()) == :exited(images.size - 1)
+  kernel
+}
+
+test "after a reboot, programs read and sleep by a clock that counts from 0" {
+  sleeper = client(1, (edit code) => {
+    code.move(r0, 5000)
+    code.sleep_until(r0)
+    code.read_clock(r0)
+  })
+
+  var kernel = rebooted([sleeper])
+  expect kernel.run_until(Int.max_value()) == :exited(0)
+  expect kernel.contexts[0].get(r0) == 5000 + 80 + 130 + 1
+  expect kernel.ledger.idle > defaults.reboot_delay
+}
+
+test "after a reboot, an alarm that's too late for the machine's clock never rings" {
+  sleeper = client(1, (edit code) => {
+    code.move(r0, -1)
+    code.move(r(1), 1 << 30)
+    code.multiply(r(1), r(1))
+    code.multiply(r(1), each(1, 8))
+    code.add(r0, r(1))
+    code.sleep_until(r0)
+  })
+
+  var kernel = rebooted([sleeper], time: 8_500_000_000_000_000_000)
+  expect kernel.run_until(Int.max_value()) is none and kernel.ledger.clock == end_of_time
+  expect kernel.is_idle()
+}
+
+test "a rebooted machine runs just as a new one does, whatever came before" (seed: u64) {
+  var rng = random.new(seed)
+  drawn = kernel_model.any_images(edit rng)
+  images = kernel_model.with_some_in_kernel(edit rng, drawn)
+  var used = Kernel.boot(images), fresh = Kernel.boot(images)
+  for address in 1536..2048 { used.set_device_register(address, rng.below(3)) }
+  loop {
+    event = used.run_until(if used.panics == 0 { 500_000 } else { Int.max_value() }) else return
+    if event is :rebooted { break }
+  }
+
+  start = used.ledger.clock
+  for deadline in 0..=300_000 by 10_000 {
+    expect used.events_until(start + deadline) == fresh.events_until(deadline)
+    expect used.ledger.clock == start + fresh.ledger.clock and used.memory == fresh.memory
+    expect used.contexts == fresh.contexts
+  }
 }

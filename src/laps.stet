@@ -11,7 +11,7 @@ const longest_recorded_stretch = 1000
 // A landmark is only taken or visited between processes, when there's no time slice to allow for.
 pub type Landmark {
   pub readonly is_waking: Bool,
-  clock: Int,
+  uptime: Int,
   next_instructions: [Int; max_processes],
   cycles_since_trap: [Cycles; max_processes],
   exchange: Exchange,
@@ -35,7 +35,7 @@ pub fn Kernel.landmark(self) -> Landmark {
   for process, context in @contexts { next_instructions[process] = context.next_instruction }
   Landmark {
     is_waking: @is_waking(),
-    clock: @ledger.clock,
+    uptime: @uptime(),
     next_instructions,
     cycles_since_trap: @cycles_since_trap,
     exchange: @exchange,
@@ -49,12 +49,14 @@ pub fn Kernel.is_idle(self) -> Bool { @scheduler.is_idle() and @alarm_after(0) >
 
 // Whether an alarm is about to ring, with nobody ready.
 pub fn Kernel.is_waking(self) -> Bool {
-  @alarms.first() is some(alarm) and alarm.rank == @ledger.clock and @scheduler.is_idle()
+  @alarms.first() is some(alarm) and alarm.rank == @uptime() and @scheduler.is_idle()
 }
 
-// Returns the time of the alarm that has this many ahead of it.
+// Returns the time of the alarm that has this many ahead of it, by the ledger's clock. One that's
+// too late to fit in a word never rings, so it's as good as none.
 pub fn Kernel.alarm_after(self, ahead: Size) -> Int {
-  @alarms.rank_after(ahead) else Int.max_value()
+  uptime = @alarms.rank_after(ahead) else return Int.max_value()
+  uptime.checked_add(@booted_at) else Int.max_value()
 }
 
 // If the machine is at the landmark, returns how many alarms have moved along with the clock.
@@ -80,7 +82,7 @@ pub inline fn Kernel.visit(self, landmark: Landmark) -> Size? {
   }
 
   if not @exchange.is_like(landmark.exchange, @images.size) { return none }
-  @alarms.count_moved(landmark.alarms, @ledger.clock - landmark.clock)
+  @alarms.count_moved(landmark.alarms, @uptime() - landmark.uptime)
 }
 
 // Takes one step, which is one instruction at most, and tells the recorder what it did. It fails if
@@ -101,9 +103,9 @@ pub fn Kernel.record_step(edit self, edit recorder: Recorder, deadline: Int) -> 
   process = @scheduler.running else return @run_a_while(@ledger.clock + 1)
   if @cycles_since_trap[process] > longest_recorded_stretch { fail Full {} }
 
-  (context, states, now) = (copy @contexts[process], copy @exchange.states, @ledger.clock)
+  (context, states, now) = (copy @contexts[process], copy @exchange.states, @uptime())
   worked = @ledger.cycles(process, :instruction)
-  if @run_a_while(now + 1) is some(event) { return event }
+  if @run_a_while(@ledger.clock + 1) is some(event) { return event }
   if @ledger.cycles(process, :instruction) == worked { return none }  // The timer came first.
 
   instruction = @images[process].program[context.next_instruction]
@@ -185,7 +187,7 @@ fn Kernel.record_trap(
         }
       }
     }
-    :sleep_until(time) => recorder.sleep(process, time, context.get(time), @ledger.clock)
+    :sleep_until(time) => recorder.sleep(process, time, context.get(time), @uptime())
     :exit => panic("an exit is an event")
   }
 }
@@ -195,7 +197,7 @@ pub fn Kernel.load_inputs(self, edit recording: Recording) {
   for touched in recording.cells.items() {
     node = touched.input else continue
     recording.flow.set(node, match touched.cell {
-      :clock => @ledger.clock
+      :clock => @uptime()
       :latest_call(process) => @exchange.latest_reply_object(process)
       :register(process, register) => @contexts[process].get(register)
       :word(address) => @memory.words[address]

@@ -19,7 +19,7 @@ pub data Thread {
 
 pub data Sender { process: Int, endpoint: Int, reply_name: Int }
 pub data Reply { name: Int, caller: Int, holder: Int }
-pub data Alarm { process: Int, time: Int }
+pub data Alarm { process: Int, time: i128 }
 
 pub data Model {
   images: List<Image>,
@@ -34,6 +34,7 @@ pub data Model {
   replies: List<Reply> = [],
   alarms: List<Alarm> = [],
   clock: Int = 0,
+  time_zero: Int = 0,
   down_until: Int? = none,
   charges: Map<(Int, Cost), Int> = Map(),
   events: List<(Int, Event)> = [],
@@ -56,7 +57,7 @@ pub fn Model.run_until(edit self, deadline: Int) {
       @give_processor(@ready.remove(at), :schedule)
       @slice_ends = @clock + @policy.time_slice
     } else {
-      @clock = min(deadline, @alarms.map(alarm => alarm.time).min() else deadline)
+      @clock = Int(min(i128(deadline), @alarms.map(alarm => alarm.time).min() else deadline))
     }
   }
 }
@@ -177,7 +178,7 @@ fn Model.execute(edit self, process: Int) {
       @words[address] = @value(process, from)
       if address >= 1536 { @pay(process, :device) }
     }
-    :read_clock(to) => @set(process, to.number, @clock)
+    :read_clock(to) => @set(process, to.number, @clock - @time_zero)
     :jump(target) => @threads[process].position = target
     :jump_unless(left, comparison, right, target) => {
       (a, b) = (before[left.number], @value(process, right))
@@ -213,8 +214,8 @@ fn Model.trap(edit self, process: Int, syscall: Syscall) {
       caller = @answer(process)
       @finish_reply(process, caller)
     }
-    :sleep_until(time) => if registers[time.number] > @clock {
-      @alarms.push(Alarm { process, time: registers[time.number] })
+    :sleep_until(time) => if registers[time.number] > @clock - @time_zero {
+      @alarms.push(Alarm { process, time: i128(registers[time.number]) + @time_zero })
       @running = none
     }
     :exit => @end(process, none)
@@ -323,6 +324,13 @@ fn Model.crash(edit self, culprit: Int, fault: Fault) {
 // It's a new machine, apart from the record of the run.
 fn Model.reboot(edit self) {
   for process in 0..@threads.size { @pay(process, :restart) }
-  self = Model { ..Model.new(@images, @policy), clock: @clock, charges: @charges, events: @events }
+  self = Model {
+    ..Model.new(@images, @policy),
+    clock: @clock,
+    time_zero: @clock,
+    charges: @charges,
+    events: @events,
+  }
+
   @note(:rebooted)
 }

@@ -1,7 +1,7 @@
 // Runs one process's instructions until it needs the kernel or its time is up.
 import ./grants { Endpoint, Grants, Word }
 import ./instructions { Instruction, Operand, Register, Syscall, register_count, wrapping_divide }
-import ./ledger { Cost, Ledger, end_of_time }
+import ./ledger { Cost, Cycles, Ledger, end_of_time }
 import ./memory { Memory, is_device, look_alike, may_read, may_write, stays_within }
 import ./policy { longest_span }
 import ./process { ProcessId }
@@ -36,7 +36,7 @@ pub type Fault =
 pub type Stop = deadline | trap(Syscall) | fault(Fault)
 
 // An instruction that starts before the deadline always finishes. One that faults is charged for,
-// and changes no register or word of memory.
+// and changes no register or word of memory. The program's clock counts from `booted_at`.
 pub inline fn run(
   process: ProcessId,
   program: [Instruction],
@@ -45,6 +45,7 @@ pub inline fn run(
   edit memory: Memory,
   edit ledger: Ledger,
   deadline: Int,
+  booted_at: Cycles = 0,
 ) -> Stop {
   proved require deadline <= end_of_time and deadline - ledger.clock <= longest_span
   claim never panics
@@ -85,7 +86,7 @@ pub inline fn run(
 
     executed += 1
     now += Cost.instruction.cycles
-    match execute_next(program, grants, now, edit context, edit memory) {
+    match execute_next(program, grants, now - booted_at, edit context, edit memory) {
       :done => {}
       :used_device => {
         device_accesses += 1

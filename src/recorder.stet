@@ -1,6 +1,8 @@
 // Follows one lap of the machine, and writes down what it does to registers and memory, as a
 // dataflow. Wherever a value decides what happens next, it adds a guard, so any lap that starts
 // from the same place and keeps to the guards takes the same path, at the same pace.
+//
+// Its times are by the clock that programs read, which is the kernel's uptime.
 part replays
 
 import ./bounded { Bounded, Full }

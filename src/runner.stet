@@ -209,14 +209,14 @@ fn Runner.record_lap(edit self, deadline: Int) -> Event? {
 
   @set_landmark()
   (before, round_trips_before) = (copy @kernel.ledger, @kernel.round_trips)
-  @recorder = Recorder.new(@kernel.ledger.clock)
+  @recorder = Recorder.new(@kernel.uptime())
   while @now() < deadline {
     event = @kernel.record_step(edit @recorder, deadline) catch Full {} { return none }
     if event is not none { return event }
     if not @kernel.is_between_processes() { continue }
 
     if @visit() is some(moving_alarms) {
-      @recorder.finish(@now()) catch Full {} { return none }
+      @recorder.finish(@kernel.uptime()) catch Full {} { return none }
       @lap = Lap {
         bill: @kernel.ledger.bill_since(before),
         round_trips: @kernel.round_trips - round_trips_before,

@@ -4,8 +4,9 @@ import random { Rng }
 import ./assembler { Assembler, assemble }
 import ./grants { Endpoint, Grants }
 import ./instructions { Comparison, Instruction, Register, r, r0, reply_object }
-import ./kernel { Event, Image, Kernel, boot_at, expect_alike }
+import ./kernel { Event, Image, Kernel, boot_at, expect_alike, rebooted }
 import ./kernel_model
+import ./ledger { end_of_time }
 import ./memory { first_device_page, start_of }
 import ./policy { Policy }
 import ./process { max_processes }
@@ -124,6 +125,7 @@ pub fn compare_runs(edit rng: Rng, images: List<Image>, from: Int) -> Int {
     time_slice: 1 + rng.below(3000),
     watchdog_limit: 1 + rng.below(3000),
     restart_delay: 1 + rng.below(200_000),
+    reboot_delay: 1 + rng.below(100_000),
   }
 
   var fast = Runner(boot_at(from, images, policy))
@@ -431,4 +433,51 @@ test "a pause whose end has wrapped isn't slept through" {
   expect plain.run_until(Int.max_value()) == :exited(0)
   expect fast.run_until(Int.max_value()) == :exited(0)
   expect_alike(fast.kernel(), plain)
+}
+
+// Some are in the kernel, and one more panics the machine if it finds a sensor set. Returns how
+// many laps were skipped.
+pub fn compare_with_panics(edit rng: Rng, images: [Image], from: Int) -> Int {
+  program = assemble((edit start) => start.forever((edit code) => {
+    code.load(r0, sensor)
+    code.when(r0, :equal, 3, (edit blown) => blown.divide(r0, 0))
+    code.add(wake_time, [4000, 100_000][rng.below(2)])
+    code.sleep_until(wake_time)
+  }))
+
+  fuse = Image { name: "fuse", priority: 3, grants: Grants(), program }.in_kernel()
+  moved = kernel_model.with_some_in_kernel(edit rng, images)
+  compare_runs(edit rng, moved + [fuse], from)
+}
+
+fn compare_in_kernel(seed: u64) -> Int {
+  var rng = random.new(seed)
+  images = any_looping_images(edit rng)
+  compare_with_panics(edit rng, images, from: 0)
+}
+
+test "skipping laps changes nothing, across panics" (seed: u64) { _ = compare_in_kernel(seed) }
+
+test "many of those runs have laps that are skipped" {
+  expect List.filled_by(100, seed => compare_in_kernel(u64(seed))).count(laps => laps > 20) > 30
+}
+
+test "laps that are skipped after a reboot go by the new clock, up to the end of time" {
+  (time, pause) = each((0, 0), (5 << 60, 0), (end_of_time - (1 << 58) - 1_000_000_000, 1 << 23))
+  program = assemble((edit start) => start.forever((edit code) => {
+    code.read_clock(r0)
+    code.move(r(1), pause)
+    code.multiply(r(1), 1 << 30)
+    code.add(wake_time, r(1))
+    code.add(wake_time, 1000)
+    code.sleep_until(wake_time)
+  }))
+
+  var plain = rebooted(alone(program), time)
+  var fast = Runner(plain)
+  deadline = if pause == 0 { plain.ledger.clock + 100_500 } else { Int.max_value() }
+  expect plain.run_until(deadline) is none and fast.run_until(deadline) is none
+  fast.catch_up()
+  expect_alike(fast.kernel(), plain)
+  expect fast.laps_skipped > 20
 }

@@ -148,3 +148,16 @@ test "from each start, some of them have laps that are skipped" {
   laps = List.filled_by(200, seed => compare_skipping(u64(seed), from))
   expect laps.count(skipped => skipped > 20) >= at_least
 }
+
+// After a reboot the clients' timetables begin at that time by the new clock, which may be never.
+test "both comparisons hold with drivers in the kernel" (seed: u64) {
+  var rng = random.new(seed)
+  for from in starts {
+    images = any_images(edit rng, from)
+    _ = skipping.compare_with_panics(edit rng, images, from)
+  }
+
+  images = any_images(edit rng, from: 0)
+  moved = kernel_model.with_some_in_kernel(edit rng, images)
+  _ = kernel_model.compare_runs(edit rng, moved, run_cycles: 400_000)
+}
