@@ -21,7 +21,25 @@ import ./memory { start_of }
 // How many times a second the control loop tries to run.
 pub type Rate = Int where 1 <= it <= cycles_per_second
 
-pub fn images(rate: Rate) -> List<Image> { [pump(), valves(), tank(), panel(), control(rate)] }
+// The control loop is always isolated.
+pub fn images(rate: Rate, in_kernel: [Device] = []) -> List<Image> {
+  drivers = Device.all.map(device => if in_kernel.has(device) {
+    driver(device).in_kernel()
+  } else {
+    driver(device)
+  })
+
+  drivers + [control(rate)]
+}
+
+fn driver(device: Device) -> Image {
+  match device {
+    :pump => pump()
+    :valves => valves()
+    :tank => tank()
+    :panel => panel()
+  }
+}
 
 fn endpoint(device: Device) -> Endpoint { Int(device) }
 

@@ -1,5 +1,6 @@
 // Plays out a fire. The machine runs for a tenth of a second, the water and the fire catch up, and
 // so on until the fire is over.
+import ./devices { Device }
 import ./drivers { Rate }
 import ./emergencies { Emergency, Happening, Planned }
 import ./engine { Conditions, Controls, Engine, line_count, ticks_per_second }
@@ -9,7 +10,6 @@ import ./ledger { cycles_per_second }
 import ./policy { Policy }
 import ./runner { Runner }
 import ./story { Story }
-import ./devices
 
 const cycles_per_tick = cycles_per_second / ticks_per_second
 const wild_offset = 65_000  // With this, the pump driver's bucket is in the valves' page.
@@ -25,8 +25,8 @@ pub type Incident {
   ticks: Int = 0,
 }
 
-pub fn play(rate: Rate, policy: Policy, plan: [Planned]) -> Incident {
-  kernel = Kernel.boot(drivers.images(rate), policy) catch _ {
+pub fn play(rate: Rate, policy: Policy, plan: [Planned], in_kernel: [Device] = []) -> Incident {
+  kernel = Kernel.boot(drivers.images(rate, in_kernel), policy) catch _ {
     panic("the drivers fit, and each serves its own endpoint")
   }
 

@@ -61,14 +61,10 @@ test "with bad enough luck, the house is lost" {
   expect play_with(Emergency.all, seed: 40).story.text.ends_with("The house is lost.\n")
 }
 
-// The processor has time to spare at 2,000 passes a second, and none at 5,000. At 3,000 the ticks
-// fall in the middle of passes, and at 3,900 it can only just keep up with handoffs.
-test "skipping laps changes nothing, through every emergency" {
-  set_time_limit(120s)
-  (rate, allows_handoff) = (each(70, 2000, 3000, 3900, 5000), each(true, false))
+// Goes through every emergency, with and without skipping.
+fn expect_skipping_alike(booted: Kernel) {
   incidents = [true, false].map(skips_laps => {
-    kernel = Kernel.boot(drivers.images(rate), Policy { allows_handoff })
-    var incident = Incident { runner: Runner(kernel, skips_laps) }
+    var incident = Incident { runner: Runner(booted, skips_laps) }
     for emergency in Emergency.all {
       for _ in 0..5 { incident.tick() }
       incident.suffer(emergency)
@@ -81,4 +77,30 @@ test "skipping laps changes nothing, through every emergency" {
 
   expect incidents[0].story.text == incidents[1].story.text
   kernel.expect_alike(incidents[0].kernel(), incidents[1].kernel())
+}
+
+// The processor has time to spare at 2,000 passes a second, and none at 5,000. At 3,000 the ticks
+// fall in the middle of passes, and at 3,900 it can only just keep up with handoffs.
+test "skipping laps changes nothing, through every emergency" {
+  set_time_limit(120s)
+  (rate, allows_handoff) = (each(70, 2000, 3000, 3900, 5000), each(true, false))
+  expect_skipping_alike(Kernel.boot(drivers.images(rate), Policy { allows_handoff }))
+}
+
+// Each reboot takes three ticks here, and not a hundred.
+test "nor does it with drivers in the kernel" {
+  set_time_limit(120s)
+  in_kernel = each(Device.all.map(device => List.filled(1, device)) + [Device.all])
+  (rate, allows_handoff) = each((70, true), (3000, false), (9000, true))
+  policy = Policy { allows_handoff, reboot_delay: 3 * cycles_per_tick }
+  expect_skipping_alike(Kernel.boot(drivers.images(rate, in_kernel), policy))
+}
+
+test "a fire may end while the machine is down" {
+  plan = emergencies.plan([:pump_sensor], seed: 1)
+    + [Planned { tick: 1720, happening: :emergency(:tank_sensor) }]
+  incident = play(10, Policy {}, plan, in_kernel: [:pump, :tank])
+  expect incident.story.text.contains("02:52.00  Kernel: panicked, because tank divided by zero.\n")
+  expect not incident.story.text.contains("rebooted") and incident.fire.outcome() == :building_lost
+  expect incident.kernel().ledger.clock == incident.ticks * cycles_per_tick
 }

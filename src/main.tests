@@ -182,3 +182,288 @@ test "a bench can only move its server, which may be named twice" with scenarios
     }
   })
 }
+
+test "a calm fire with two drivers in the kernel, one of them named twice" with scenarios {
+  expect_output(
+    "run --calm --rate 100 --in-kernel tank --in-kernel panel --in-kernel tank",
+    """
+      00:00.00  The engine arrives at a house fire, with a full tank.
+      00:00.10  Line 1 opens.
+      00:00.10  Line 2 opens.
+      00:20.00  [############            ]  5.9 MW   tank 1,497 L   pump 661 kPa
+      00:40.00  [###########             ]  5.2 MW   tank 1,188 L   pump 661 kPa
+      01:00.00  [#########               ]  4.5 MW   tank   880 L   pump 661 kPa
+      01:00.00  The crew connects a hydrant.
+      01:20.00  [########                ]  3.7 MW   tank   969 L   pump 661 kPa
+      01:40.00  [######                  ]  2.7 MW   tank 1,061 L   pump 661 kPa
+      02:00.00  [####                    ]  1.7 MW   tank 1,153 L   pump 661 kPa
+      02:20.00  [##                      ]  0.6 MW   tank 1,244 L   pump 661 kPa
+      02:30.30  The fire is out, with 50% of the house saved.
+
+      cycles             pump     valves       tank      panel     control         all
+      instruction     345,801    135,271    210,421     75,150     495,309   1,261,952
+      device          901,820  1,803,620  1,803,620    901,800           0   5,410,860
+      trap          1,803,660    901,860          0          0   4,509,000   7,214,520
+      call            450,900          0          0          0   1,352,700   1,803,600
+      send                  0          0          0          0     300,600     300,600
+      receive         150,310    150,310    300,610    150,310           0     751,540
+      reply           300,600    300,600    601,200          0           0   1,202,400
+      handoff         601,200    300,600    601,200          0     901,800   2,404,800
+      schedule            130        130        130  1,954,030   1,954,030   3,908,450
+      space switch  1,052,170  1,052,170          0          0   2,104,270   4,208,610
+      timer                 0          0          0          0   1,202,320   1,202,320
+      teardown              0          0          0          0           0           0
+      restart               0          0          0          0           0           0
+      all           5,606,591  4,644,561  3,517,181  3,081,290  12,820,029  29,669,652
+
+      kind              times  cycles each  of busy time  spent on
+      instruction   1,261,952            1          4.3%  running one instruction
+      device          270,543           20         18.2%  waiting for a device's register
+      trap            120,242           60         24.3%  entering the kernel and leaving it
+      call             60,120           30          6.1%  passing a message and making a reply object
+      send             15,030           20          1.0%  passing a message that needs no answer
+      receive          75,154           10          2.5%  looking at an endpoint's queue
+      reply            60,120           20          4.1%  using up a reply object
+      handoff         120,240           20          8.1%  going straight to a waiting receiver
+      schedule         30,065          130         13.2%  going through the ready queue
+      space switch     60,123           70         14.2%  changing to another process's grants
+      timer            15,029           80          4.1%  taking a timer interrupt
+      teardown              0          500          0.0%  ending a process and waking its callers
+      restart               0       20,000          0.0%  starting a dead process again
+
+      own work       6,672,812   0.4%
+      crossings     22,996,840   1.5%
+      idle       1,473,330,348  98.0%
+      clock      1,503,000,000
+
+      Round trips: 60,120
+      Crossings took 77.5% of the busy cycles, or 383 for each round trip.
+
+      """,
+  )
+}
+
+test "in the kernel, the pump's stray access goes unnoticed, and the house is lost" with scenarios {
+  expect_output(
+    "run --only pump-sensor --in-kernel pump",
+    """
+      00:00.00  The engine arrives at a house fire, with a full tank.
+      00:00.10  Line 1 opens.
+      00:00.10  Line 2 opens.
+      00:20.00  [############            ]  5.9 MW   tank 1,497 L   pump 661 kPa
+      00:40.00  [###########             ]  5.2 MW   tank 1,188 L   pump 661 kPa
+      00:53.90  Emergency: The pump's pressure sensor goes wild.
+      01:00.00  [##########              ]  4.8 MW   tank   955 L   pump 65000 kPa
+      01:00.00  The crew connects a hydrant.
+      01:20.00  [###########             ]  5.3 MW   tank 1,353 L   pump 65000 kPa
+      01:40.00  [############            ]  5.9 MW   tank 1,701 L   pump 65000 kPa
+      02:00.00  [#############           ]  6.5 MW   tank 1,701 L   pump 65000 kPa
+      02:20.00  [###############         ]  7.1 MW   tank 1,701 L   pump 65000 kPa
+      02:40.00  [################        ]  7.9 MW   tank 1,701 L   pump 65000 kPa
+      02:57.60  The house is lost.
+
+      cycles              pump      valves        tank       panel      control          all
+      instruction    4,209,601   1,598,401   2,486,401     888,000    5,773,699   14,956,102
+      device        15,604,020  21,312,020  21,312,020  10,656,000            0   68,884,060
+      trap                   0  10,656,060  21,312,060  10,656,060   53,280,000   95,904,180
+      call           5,328,000           0           0           0   15,984,000   21,312,000
+      send                   0           0           0           0    3,552,000    3,552,000
+      receive        1,776,010   1,776,010   3,552,010   1,776,010            0    8,880,040
+      reply          3,552,000   3,552,000   7,104,000           0            0   14,208,000
+      handoff        7,104,000   3,552,000   7,104,000           0   10,656,000   28,416,000
+      schedule             130         130         130  23,088,130   23,088,130   46,176,650
+      space switch           0  12,432,070  24,864,070  12,432,070   49,728,070   99,456,280
+      timer                  0           0           0           0   14,207,920   14,207,920
+      teardown               0           0           0           0            0            0
+      restart                0           0           0           0            0            0
+      all           37,573,761  54,878,691  87,734,691  59,496,270  176,269,819  415,953,232
+
+      kind               times  cycles each  of busy time  spent on
+      instruction   14,956,102            1          3.6%  running one instruction
+      device         3,444,203           20         16.6%  waiting for a device's register
+      trap           1,598,403           60         23.1%  entering the kernel and leaving it
+      call             710,400           30          5.1%  passing a message and making a reply object
+      send             177,600           20          0.9%  passing a message that needs no answer
+      receive          888,004           10          2.1%  looking at an endpoint's queue
+      reply            710,400           20          3.4%  using up a reply object
+      handoff        1,420,800           20          6.8%  going straight to a waiting receiver
+      schedule         355,205          130         11.1%  going through the ready queue
+      space switch   1,420,804           70         23.9%  changing to another process's grants
+      timer            177,599           80          3.4%  taking a timer interrupt
+      teardown               0          500          0.0%  ending a process and waking its callers
+      restart                0       20,000          0.0%  starting a dead process again
+
+      own work      83,840,162   4.7%
+      crossings    332,113,070  18.7%
+      idle       1,360,046,768  76.6%
+      clock      1,776,000,000
+
+      Round trips: 710,400
+      Crossings took 79.8% of the busy cycles, or 468 for each round trip.
+
+      """,
+  )
+}
+
+test "with every driver in the kernel, the machine panics twice" with scenarios {
+  expect_output(
+    "run --in-kernel all",
+    """
+      00:00.00  The engine arrives at a house fire, with a full tank.
+      00:00.10  Line 1 opens.
+      00:00.10  Line 2 opens.
+      00:13.80  Emergency: The tank's sensor reports twice.
+      00:13.80  Kernel: refused an answer from tank, whose reply object was no good.
+      00:20.00  [############            ]  5.9 MW   tank 1,497 L   pump 661 kPa
+      00:22.90  Emergency: The tank's sensor loses its scale.
+      00:22.90  Kernel: panicked, because tank divided by zero.
+      00:23.00  Line 1 shuts.
+      00:23.00  Line 2 shuts.
+      00:32.91  Kernel: rebooted.
+      00:33.00  Line 1 opens.
+      00:33.00  Line 2 opens.
+      00:40.00  [############            ]  5.9 MW   tank 1,346 L   pump 662 kPa
+      00:53.90  Emergency: The pump's pressure sensor goes wild.
+      01:00.00  [############            ]  5.5 MW   tank 1,114 L   pump 65000 kPa
+      01:00.00  The crew connects a hydrant.
+      01:16.80  Emergency: The roof catches.
+      01:20.00  [###############         ]  7.1 MW   tank 1,512 L   pump 65000 kPa
+      01:32.20  Emergency: The valves jam, and never say that they're ready.
+      01:32.22  Kernel: panicked, because valves had hung.
+      01:32.30  Line 1 shuts.
+      01:32.30  Line 2 shuts.
+      01:32.90  Emergency: Line 2 bursts.
+      01:38.80  Emergency: A water main breaks, and the hydrant runs dry.
+      01:40.00  [################        ]  7.9 MW   tank     0 L   pump   0 kPa
+      01:42.23  Kernel: rebooted.
+      01:42.30  Line 1 opens.
+      01:42.30  Line 2 opens.
+      01:42.80  Line 2 shuts.
+      01:47.90  The crew replaces the burst hose.
+      02:00.00  [#################       ]  8.1 MW   tank 1,559 L   pump 680 kPa
+      02:02.80  Line 2 opens.
+      02:20.00  [################        ]  7.8 MW   tank 1,272 L   pump 662 kPa
+      02:40.00  [###############         ]  7.3 MW   tank   964 L   pump 662 kPa
+      02:40.40  The house is lost.
+
+      cycles              pump      valves        tank       panel      control          all
+      instruction    3,269,643   1,289,329   1,965,056     701,800    4,642,423   11,868,251
+      device         9,953,660  17,017,180  16,843,380   8,421,600            0   52,235,820
+      trap                   0           0           0           0   42,108,180   42,108,180
+      call           4,210,800           0           0           0   12,632,490   16,843,290
+      send                   0           0           0           0    2,807,200    2,807,200
+      receive        1,403,630   1,403,630   2,807,240   1,403,630            0    7,018,130
+      reply          2,807,200   2,807,200   5,614,440           0            0   11,228,840
+      handoff        5,614,400   2,807,220   5,614,440           0    8,421,600   22,457,660
+      schedule             390         910         390  18,247,190   18,247,580   36,496,460
+      space switch           0           0           0           0          210          210
+      timer                  0         400           0           0   11,228,720   11,229,120
+      teardown           1,000       1,000       1,000       1,000        1,000        5,000
+      restart           40,000      40,000      40,000      40,000       40,000      200,000
+      all           27,300,723  25,366,869  32,885,946  28,815,220  100,129,403  214,498,161
+
+      kind               times  cycles each  of busy time  spent on
+      instruction   11,868,251            1          5.5%  running one instruction
+      device         2,611,791           20         24.4%  waiting for a device's register
+      trap             701,803           60         19.6%  entering the kernel and leaving it
+      call             561,443           30          7.9%  passing a message and making a reply object
+      send             140,360           20          1.3%  passing a message that needs no answer
+      receive          701,813           10          3.3%  looking at an endpoint's queue
+      reply            561,442           20          5.2%  using up a reply object
+      handoff        1,122,883           20         10.5%  going straight to a waiting receiver
+      schedule         280,742          130         17.0%  going through the ready queue
+      space switch           3           70          0.0%  changing to another process's grants
+      timer            140,364           80          5.2%  taking a timer interrupt
+      teardown              10          500          0.0%  ending a process and waking its callers
+      restart               10       20,000          0.1%  starting a dead process again
+
+      own work      64,104,071   4.0%
+      crossings    150,394,090   9.4%
+      idle       1,389,501,839  86.6%
+      clock      1,604,000,000
+
+      Round trips: 561,441
+      Crossings took 70.1% of the busy cycles, or 268 for each round trip.
+
+      """,
+  )
+}
+
+test "a panic drops the restart of a driver that's already dead" with scenarios {
+  expect_output(
+    "run --seed 242 --only pump-sensor --only tank-sensor --rate 50 --no-handoff --in-kernel tank",
+    """
+      00:00.00  The engine arrives at a house fire, with a full tank.
+      00:00.10  Line 1 opens.
+      00:00.10  Line 2 opens.
+      00:11.20  Emergency: The pump's pressure sensor goes wild.
+      00:11.20  Kernel: killed pump, which tried to read a register of the valves, and woke 1 caller with an error.
+      00:11.30  Emergency: The tank's sensor loses its scale.
+      00:11.30  Kernel: panicked, because tank divided by zero.
+      00:11.40  Line 1 shuts.
+      00:11.40  Line 2 shuts.
+      00:20.00  [#############           ]  6.5 MW   tank     0 L   pump   0 kPa
+      00:21.31  Kernel: rebooted.
+      00:21.40  Line 1 opens.
+      00:21.40  Line 2 opens.
+      00:40.00  [############            ]  5.9 MW   tank 1,346 L   pump 662 kPa
+      01:00.00  [###########             ]  5.3 MW   tank 1,038 L   pump 662 kPa
+      01:00.00  The crew connects a hydrant.
+      01:20.00  [##########              ]  4.5 MW   tank 1,128 L   pump 662 kPa
+      01:40.00  [########                ]  3.7 MW   tank 1,219 L   pump 662 kPa
+      02:00.00  [######                  ]  2.8 MW   tank 1,311 L   pump 662 kPa
+      02:20.00  [####                    ]  1.8 MW   tank 1,402 L   pump 662 kPa
+      02:40.00  [##                      ]  0.7 MW   tank 1,494 L   pump 662 kPa
+      02:51.40  The fire is out, with 38% of the house saved.
+
+      cycles             pump     valves       tank      panel     control         all
+      instruction     185,619     72,632    112,958     40,350     265,970     677,529
+      device          483,980    968,440    968,240    484,200           0   2,904,860
+      trap            968,040    484,320          0    484,320   2,421,060   4,357,740
+      call            241,980          0          0          0     726,330     968,310
+      send                  0          0          0          0     161,400     161,400
+      receive          80,670     80,720    161,380     80,720           0     403,490
+      reply           161,300    161,400    322,720          0           0     645,420
+      handoff               0          0          0          0           0           0
+      schedule      2,097,420  1,049,360  2,098,070  1,049,360   4,196,270  10,490,480
+      space switch    564,760    565,040          0    565,040   1,694,630   3,389,470
+      timer                 0          0          0          0     645,520     645,520
+      teardown            500        500        500        500         500       2,500
+      restart          20,000     20,000     20,000     20,000      20,000     100,000
+      all           4,804,269  3,402,412  3,683,868  2,724,490  10,131,680  24,746,719
+
+      kind            times  cycles each  of busy time  spent on
+      instruction   677,529            1          2.7%  running one instruction
+      device        145,243           20         11.7%  waiting for a device's register
+      trap           72,629           60         17.6%  entering the kernel and leaving it
+      call           32,277           30          3.9%  passing a message and making a reply object
+      send            8,070           20          0.7%  passing a message that needs no answer
+      receive        40,349           10          1.6%  looking at an endpoint's queue
+      reply          32,271           20          2.6%  using up a reply object
+      handoff             0           20          0.0%  going straight to a waiting receiver
+      schedule       80,696          130         42.4%  going through the ready queue
+      space switch   48,421           70         13.7%  changing to another process's grants
+      timer           8,069           80          2.6%  taking a timer interrupt
+      teardown            5          500          0.0%  ending a process and waking its callers
+      restart             5       20,000          0.4%  starting a dead process again
+
+      own work       3,582,389   0.2%
+      crossings     21,164,330   1.2%
+      idle       1,689,253,281  98.6%
+      clock      1,714,000,000
+
+      Round trips: 32,271
+      Crossings took 85.5% of the busy cycles, or 656 for each round trip.
+
+      """,
+  )
+}
+
+test "a run can only move its drivers" with scenarios {
+  with_tool(() => {
+    expect run_command("run --in-kernel {each("control", "server", "none")}") == CommandResult {
+      exit_code: 2,
+      stderr: "fire-engine: --in-kernel has to be one of pump, valves, tank, panel, all (see --help)\n",
+    }
+  })
+}
