@@ -21,7 +21,8 @@ pub fn Fire.advance(edit self, milliliters: Int) {
 
 pub fn Fire.flare_up(edit self) { @heat += 1_000_000 }
 
-pub fn Fire.percent_burned(self) -> Int { 100 * @burned / fuel }
+// This is 0 if the house is lost.
+pub fn Fire.percent_saved(self) -> Int { 100 - 100 * @burned / fuel }
 
 // While there's heat, fuel is used up, so every fire ends one way or the other.
 pub fn Fire.outcome(self) -> Outcome? {

@@ -18,6 +18,7 @@ const ticks_between_gauges = 20 * ticks_per_second
 pub type Incident {
   pub readonly fire: Fire = Fire.new(),
   pub readonly story: Story = Story.new(),
+  pub readonly kills: Int = 0,
   runner: Runner,
   engine: Engine = Engine.new(),
   controls: Controls = Controls {},
@@ -56,6 +57,7 @@ fn Incident.tick(edit self) {
   devices.update_sensors(edit @runner, @engine)
   @ticks += 1
   while @runner.run_until(@ticks * cycles_per_tick) is some(event) {
+    if event is :killed(_, _, _) { @kills += 1 }
     @story.tell_event(@kernel(), event)
   }
 
@@ -110,7 +112,7 @@ fn Incident.take_controls(edit self) {
 
 fn Incident.finish(edit self, outcome: Outcome) {
   @tell(match outcome {
-    :put_out => "The fire is out, with {100 - @fire.percent_burned()}% of the house saved."
+    :put_out => "The fire is out, with {@fire.percent_saved()}% of the house saved."
     :building_lost => "The house is lost."
   })
 }

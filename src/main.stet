@@ -5,23 +5,27 @@ import ./bench { RoundTrips }
 import ./devices { Device }
 import ./drivers { Rate }
 import ./emergencies { Emergency }
-import ./incident
+import ./incident { Incident }
 import ./policy { Policy }
 import ./report
 
 // Simulates a microkernel that runs a fire engine, and reports what its crossings cost.
 type Command =
-  | run(Run)      // play out a fire
-  | bench(Bench)  // pass messages between one client and one server
+  | run(Scenario, Placement)  // play out a fire
+  | compare(Scenario)         // play the same fire with different drivers in the kernel
+  | bench(Bench)              // pass messages between one client and one server
 
-data Run {
-  seed: u64 = 1,             // decides when the emergencies happen
-  only: List<Emergency>,     // have this emergency, and not all of them
-  calm: Bool,                // have no emergencies
-  rate: Rate = 1000,         // passes of the control loop in a second
-  no_handoff: Bool,          // always go through the ready queue
-  in_kernel: List<Drivers>,  // move this driver into the kernel
+data Scenario {
+  seed: u64 = 1,          // decides when the emergencies happen
+  only: List<Emergency>,  // have this emergency, and not all of them
+  calm: Bool,             // have no emergencies
+  rate: Rate = 1000,      // passes of the control loop in a second
+  no_handoff: Bool,       // always go through the ready queue
 } where not calm or only.is_empty(), "--calm can't be used with --only"
+
+data Placement {
+  in_kernel: List<Drivers>,  // move this driver into the kernel
+}
 
 type Drivers = pump | valves | tank | panel | all
 
@@ -34,17 +38,20 @@ data Bench {
 type BenchDriver = | server
 
 Command is cli.Cli
-
-Run is cli.Cli {
-  only as "--only", rate as "--rate HZ", in_kernel as "--in-kernel"
-}
+Scenario is cli.Cli { only as "--only", rate as "--rate HZ" }
+Placement is cli.Cli { in_kernel as "--in-kernel" }
 
 Bench is cli.Cli {
   round_trips as "-n --round-trips N", in_kernel as "--in-kernel"
 }
 
-fn Run.chosen_emergencies(self) -> [Emergency] {
+fn Scenario.chosen_emergencies(self) -> [Emergency] {
   if @calm or not @only.is_empty() { @only } else { Emergency.all }
+}
+
+fn Scenario.play(self, in_kernel: [Device]) -> Incident {
+  policy = Policy { allows_handoff: not @no_handoff }
+  incident.play(@rate, policy, emergencies.plan(@chosen_emergencies(), @seed), in_kernel)
 }
 
 fn Drivers.devices(self) -> List<Device> {
@@ -59,12 +66,15 @@ fn Drivers.devices(self) -> List<Device> {
 
 fn output(command: Command) -> Text {
   match command {
-    :run(options) => {
-      policy = Policy { allows_handoff: not options.no_handoff }
-      plan = emergencies.plan(options.chosen_emergencies(), options.seed)
-      in_kernel = options.in_kernel.flat_map(named => named.devices())
-      played = incident.play(options.rate, policy, plan, in_kernel)
+    :run(scenario, placement) => {
+      played = scenario.play(placement.in_kernel.flat_map(named => named.devices()))
       "{played.story.text}\n{report.costs(played.kernel())}"
+    }
+    :compare(scenario) => {
+      var plays: List<(Text, Incident)> = [("none", scenario.play([]))]
+      for device in Device.all { plays.push((device.name, scenario.play([device]))) }
+      plays.push(("all", scenario.play(Device.all)))
+      report.comparison(plays)
     }
     :bench(options) => {
       policy = Policy { allows_handoff: not options.no_handoff }

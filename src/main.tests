@@ -467,3 +467,59 @@ test "a run can only move its drivers" with scenarios {
     }
   })
 }
+
+test "a comparison" with scenarios {
+  expect_output(
+    "compare",
+    """
+      in kernel   busy  crossings  each round trip  kills  panics  house saved
+      none       25.7%      82.7%              533      3       0          32%
+      pump       23.4%      79.8%              468      2       0           0%
+      valves     22.6%      81.3%              483      2       1          28%
+      tank       20.7%      79.6%              433      2       1          19%
+      panel      23.7%      81.3%              483      3       0          32%
+      all        13.4%      70.1%              268      0       2           0%
+
+      """,
+  )
+}
+
+// Works out a row of the comparison from what a run printed.
+fn row_of(name: Str, run: Str) -> Text {
+  (clock, idle) = (numbers(run, "clock").sum(), numbers(run, "idle").sum())
+  some(verdict) = run.cut_text("Crossings took ").1 else panic("the run has a verdict")
+  words = verdict.words().list()
+  saved = run.cut_text("The fire is out, with ").1.map(rest => rest.cut(' ').0) else "0%"
+  busy = (100.0 * F64(clock - idle) / F64(clock)).to_fixed(1)
+  "{name} {busy}% {words[0]} {words[6]} {run.count("killed")} {run.count("panicked")} {saved}"
+}
+
+test "each row of a comparison agrees with its run" with scenarios {
+  options = each(
+    "--rate 40 --seed 40",
+    "--rate 1 --calm",
+    "--rate 50 --seed 242 --only pump-sensor --only tank-sensor --no-handoff",
+  )
+  with_tool(() => {
+    rows = run_command("compare {options}").stdout
+      .lines()[1..]
+      .map(line => line.words().list().join(" "))
+    expect rows == ["none", "pump", "valves", "tank", "panel", "all"].map(name => {
+      moved = if name == "none" { "" } else { " --in-kernel {name}" }
+      row_of(name, run_command("run {options}{moved}").stdout)
+    })
+  })
+}
+
+test "a comparison refuses what a run does, and --in-kernel" with scenarios {
+  (options, message) = each(
+    ("--in-kernel pump", "unknown option --in-kernel"),
+    ("--calm --only flare-up", "--calm can't be used with --only"),
+    ("--rate 0", "--rate must be 1 to 10000000"),
+  )
+
+  with_tool(() => {
+    expect run_command("compare {options}")
+      == CommandResult { exit_code: 2, stderr: "fire-engine: {message} (see --help)\n" }
+  })
+}

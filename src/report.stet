@@ -1,5 +1,6 @@
 // Shows where a run's cycles went.
 import ./columns { Align }
+import ./incident { Incident }
 import ./kernel { Kernel }
 import ./ledger { Cost }
 
@@ -8,6 +9,28 @@ const kinds_of_crossing = Cost.all.filter(cost => cost.is_crossing)
 
 pub fn costs(kernel: Kernel) -> Text {
   [by_process(kernel), by_kind(kernel), summary(kernel)].join("\n")
+}
+
+// Has a row for each way that the fire was played, under the name of what was in the kernel.
+pub fn comparison(plays: [(Text, Incident)]) -> Text {
+  var rows: List<List<Text>> = [
+    ["in kernel", "busy", "crossings", "each round trip", "kills", "panics", "house saved"],
+  ]
+  for (name, played) in plays {
+    kernel = played.kernel()
+    (work, crossings) = work_and_crossings(kernel)
+    rows.push([
+      name,
+      percent(work + crossings, kernel.ledger.clock),
+      percent(crossings, work + crossings),
+      for_each_trip(crossings, kernel.round_trips),
+      played.kills.with_commas(),
+      kernel.panics.with_commas(),
+      "{played.fire.percent_saved()}%",
+    ])
+  }
+
+  columns.format(rows, [Align.left] + List.filled(6, Align.right))
 }
 
 fn by_process(kernel: Kernel) -> Text {
@@ -55,7 +78,7 @@ fn summary(kernel: Kernel) -> Text {
   trips = kernel.round_trips
   var verdict = "Crossings took {percent(crossings, busy)} of the busy cycles"
   if trips > 0 {
-    verdict.add(", or {(F64(crossings) / F64(trips)).to_fixed(0)} for each round trip")
+    verdict.add(", or {for_each_trip(crossings, trips)} for each round trip")
   }
 
   "{table}\nRound trips: {trips.with_commas()}\n{verdict}.\n"
@@ -95,6 +118,12 @@ fn total(kernel: Kernel, kinds: [Cost]) -> Int {
 }
 
 fn label(cost: Cost) -> Text { cost.name.replace("_", " ") }
+
+fn for_each_trip(cycles: Int, round_trips: Int) -> Text {
+  require round_trips > 0
+
+  (F64(cycles) / F64(round_trips)).to_fixed(0)
+}
 
 fn percent(part: Int, whole: Int) -> Text {
   require whole > 0
