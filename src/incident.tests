@@ -104,3 +104,11 @@ test "a fire may end while the machine is down" {
   expect not incident.story.text.contains("rebooted") and incident.fire.outcome() == :building_lost
   expect incident.kernel().ledger.clock == incident.ticks * cycles_per_tick
 }
+
+test "laps are skipped again soon after a reboot" {
+  (rate, allows_handoff) = (each(1000, 10_000), each(true, false))
+  plan = emergencies.plan([:valve_jam, :tank_sensor], seed: 1)
+  incident = play(rate, Policy { allows_handoff }, plan, in_kernel: Device.all)
+  passes = incident.kernel().round_trips / 4
+  expect incident.kernel().panics == 2 and incident.runner.laps_skipped > passes * 99 / 100
+}

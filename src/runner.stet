@@ -110,10 +110,20 @@ pub fn Runner.run_until(edit self, deadline: Int) -> Event? {
       if @coast is not none { break }
     }
 
-    if @kernel.run_a_while(until) is some(event) { return event }
+    if @kernel.run_a_while(until) is some(event) {
+      if event is :rebooted { @forget_loop() }
+      return event
+    }
   }
 
   none
+}
+
+// Otherwise the pacer would take the time that the machine was down for a lap, and rest that long.
+fn Runner.forget_loop(edit self) {
+  @pacer = Pacer.new()
+  @landmark = none
+  @lap = none
 }
 
 fn Runner.now(self) -> Int { @kernel.ledger.clock }
