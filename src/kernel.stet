@@ -79,8 +79,9 @@ pub type Kernel {
     @exchange.states[process] is :dead and @alarms.places(process) == 0
   }
 
-  // Calls and answers take time, so their counts can't overflow before the clock does.
-  claim @round_trips <= @ledger.clock
+  // Calls, answers and panics take time, so their counts can't overflow before the clock does.
+  claim @round_trips <= @ledger.clock and @panics <= @ledger.clock
+  claim @booted_at <= @ledger.clock
   claim every calls in @exchange.calls_made { calls * max_processes <= @ledger.clock }
 
   // Nobody's grants change, and nor do the settings.

@@ -48,6 +48,7 @@ pub inline fn run(
   booted_at: Cycles = 0,
 ) -> Stop {
   proved require deadline <= end_of_time and deadline - ledger.clock <= longest_span
+  proved require booted_at <= min(ledger.clock, deadline)
   claim never panics
 
   // Whatever the program is, it changes only what it was granted.
@@ -73,11 +74,12 @@ pub inline fn run(
   }
 
   // The ledger is written once, at the end, so that the loop's counters stay in registers.
-  var executed: Size = 0, device_accesses: Size = 0, now = ledger.clock, stop = Stop.deadline
-  while now < deadline {
-    invariant now == ledger.clock + executed + device_accesses * Cost.device.cycles
+  (start, until) = (ledger.clock - booted_at, deadline - booted_at)
+  var executed: Size = 0, device_accesses: Size = 0, now = start, stop = Stop.deadline
+  while now < until {
+    invariant now == start + executed + device_accesses * Cost.device.cycles
     invariant if executed == 0 {
-      context == old context and now == ledger.clock
+      context == old context and now == start
     } else {
       if program.get((old context).next_instruction) is some(next) {
         next is not :trap(_) and is_granted(next, grants, old context)
@@ -86,7 +88,7 @@ pub inline fn run(
 
     executed += 1
     now += Cost.instruction.cycles
-    match execute_next(program, grants, now - booted_at, edit context, edit memory) {
+    match execute_next(program, grants, now, edit context, edit memory) {
       :done => {}
       :used_device => {
         device_accesses += 1
