@@ -7,7 +7,7 @@ import ./grants { Access, Endpoint, Grants, Role, Word, endpoint_count, page_cou
 import ./instructions { Instruction, Status, Syscall, no_reply, reply_object, status }
 import ./ipc { Contexts, Exchange, Received, State, waits_for }
 import ./ledger { Bill, Cost, Cycles, Ledger, end_of_time }
-import ./memory { Address, DeviceAddress, Memory, may_read, may_write, stays_within }
+import ./memory { Address, DeviceAddress, Memory, is_device, may_read, may_write, stays_within }
 import ./policy { Policy }
 import ./process { Priority, ProcessId, max_processes }
 import ./processor { Context, Fault, is_granted }
@@ -27,6 +27,8 @@ pub data Image {
 
 // The same driver without isolation. It's granted every page, but no more endpoints than it had.
 pub fn Image.in_kernel(take self) -> Image {
+  claim result.is_in_kernel and result.grants.endpoints == (old self).grants.endpoints
+
   grants = Grants { ..@grants, pages: [Access.read_write; page_count] }
   Image { ..self, grants, is_in_kernel: true }
 }
@@ -89,14 +91,23 @@ pub type Kernel {
 
   // The scheduler and the endpoints go by those settings, and by the images' own priorities.
   claim @scheduler.policy == @policy and @exchange.priorities == @scheduler.priorities
-  claim every process, image in @images { @scheduler.priorities[process] == image.priority }
+  claim every process, image in @images {
+    @scheduler.priorities[process] == image.priority
+      and @scheduler.is_in_kernel[process] == image.is_in_kernel
+  }
 
-  // Nothing that the kernel does opens a call again, once it's over.
+  // Nothing that the kernel does opens a call again, once it's over. Calls are numbered afresh
+  // after a panic, which ends them all.
   claim every method {
-    every caller: ProcessId, number: Int {
-      if (old @exchange).is_over(caller, number) { @exchange.is_over(caller, number) }
+    @panics >= old @panics and every caller: ProcessId, number: Int {
+      if @panics == old @panics and (old @exchange).is_over(caller, number) {
+        @exchange.is_over(caller, number)
+      }
     }
   }
+
+  // While the machine is down, it holds nothing from before the panic.
+  claim @reboots_at is none or @is_blank()
 
   // The clock never goes back. `skip` moves it by its lap's length.
   claim every method except [skip] { @ledger.clock >= (old @ledger).clock }
@@ -117,6 +128,7 @@ pub type Kernel {
 
 pub fn Kernel.boot(take images: List<Image>, policy: Policy = Policy {}) -> Kernel {
   claim if succeeds { result.images == old images and result.policy == policy }
+  claim if succeeds { result.has_just_booted() }
 
   if images.size > max_processes { fail BootError.too_many_processes }
 
@@ -204,6 +216,12 @@ inline fn Kernel.step(edit self, deadline: Int) -> Event? {
       and stays_within(image.grants, old @memory, @memory)
   }
 
+  // Only a driver in the kernel panics the machine, and only an isolated process is killed.
+  claim @has_blamed(old self, result)
+
+  // A reboot starts everyone as the first boot did.
+  claim if result is some(:rebooted) { @has_just_booted() }
+
   // Another process's registers change only if it's restarted, or its wait ends or moves on.
   claim @has_spared_bystanders(old self)
 
@@ -265,6 +283,8 @@ inline fn Kernel.step(edit self, deadline: Int) -> Event? {
 
 // Nobody can run, so the machine is idle until that time, or until it's due to reboot.
 fn Kernel.wait(edit self, until: Int) -> Event? {
+  proved require @ledger.clock < until <= end_of_time
+
   var ends = until
   if @reboots_at is some(time) {
     if time <= @ledger.clock { return @reboot() }
@@ -297,6 +317,7 @@ inline fn Kernel.execute(edit self, process: ProcessId, deadline: Int) -> Event?
   claim never panics
   claim @ledger.clock > (old @ledger).clock
   claim if result is none { @was_lawful(old self, process) }
+  claim @has_blamed(old self, result) and result is not some(:rebooted)
   claim @has_spared_bystanders(old self)
   claim result is some(:killed(_, _, _) | :exited(_)) or @has_handed_off(old self)
 
@@ -332,6 +353,8 @@ inline fn Kernel.execute(edit self, process: ProcessId, deadline: Int) -> Event?
 // A driver in the kernel is there already, but the watchdog takes it as a sign of life all the
 // same.
 inline fn Kernel.enter(edit self, process: ProcessId) {
+  proved require @scheduler.running == process
+
   @cycles_since_trap[process] = 0
   if not @scheduler.is_in_kernel[process] { @ledger.charge(process, :trap) }
 }
@@ -340,8 +363,10 @@ inline fn Kernel.handle(edit self, process: ProcessId, syscall: Syscall) -> Even
   proved require @scheduler.running == process and @has_room_on_clock()
   claim never panics
 
-  // A trap kills the process exactly when it names an endpoint in a role that it wasn't granted.
-  claim (result is some(:killed(_, _, _))) == not may_use(@images, process, syscall)
+  // A trap is a fault exactly when it names an endpoint in a role that the process wasn't granted.
+  claim (result is some(:killed(_, _, _) | :panicked(_, _)))
+    == not may_use(@images, process, syscall)
+  claim @has_blamed(old self, result) and result is not some(:rebooted)
   claim if result is none { @was_lawful_trap(old self, process, syscall) }
   claim @has_spared_bystanders(old self)
   claim result is some(:killed(_, _, _) | :exited(_)) or @has_handed_off(old self)
@@ -439,7 +464,7 @@ fn Kernel.sleep_until(edit self, process: ProcessId, time: Int) {
 
 fn Kernel.start(edit self, process: ProcessId) {
   proved require process < @images.size and @alarms.places(process) == 0
-  proved require @exchange.states[process] is :dead
+  proved require @exchange.states[process] is :dead and @reboots_at is none
 
   @contexts[process] = Context {}
   @cycles_since_trap[process] = 0
@@ -448,6 +473,9 @@ fn Kernel.start(edit self, process: ProcessId) {
 }
 
 fn Kernel.start_all(edit self) {
+  proved require @reboots_at is none and @is_blank() and @booted_at == @ledger.clock
+  claim @has_just_booted()
+
   for process in 0..@images.size {
     invariant every later in process..max_processes { @exchange.states[later] is :dead }
 
@@ -456,6 +484,9 @@ fn Kernel.start_all(edit self) {
 }
 
 fn Kernel.kill_or_panic(edit self, process: ProcessId, fault: Fault) -> Event {
+  proved require @scheduler.running == process and @has_room_on_clock()
+  claim @has_spared_bystanders(old self) and @has_blamed(old self, result)
+
   if not @images[process].is_in_kernel { return @kill(process, fault) }
   @go_down()
   :panicked(process, fault)
@@ -501,7 +532,34 @@ fn Kernel.tear_down(edit self, process: ProcessId) -> Int {
 
 // Ends every process, and drops all that they had stored or were waiting for. Nobody is woken.
 fn Kernel.go_down(edit self) {
+  proved require @scheduler.running is not none and @has_room_on_clock()
+  claim never panics
+  claim @reboots_at == @ledger.clock + @policy.reboot_delay
+  claim @ledger.clock > (old @ledger).clock
+
+  // Each live process pays one teardown, and that's all.
+  claim every process: ProcessId, cost: Cost {
+    @ledger.cycles(process, cost) - (old @ledger).cycles(process, cost)
+      == if cost is :teardown and (old @exchange).states[process] is not :dead {
+        cost.cycles
+      } else {
+        0
+      }
+  }
+
   for process in 0..@images.size {
+    invariant @ledger.clock <= (old @ledger).clock + process * Cost.teardown.cycles
+    invariant @ledger.clock
+      >= (old @ledger).clock + Int((old @scheduler).running is some(culprit) and culprit < process)
+    invariant every other: ProcessId, cost: Cost {
+      @ledger.cycles(other, cost) - (old @ledger).cycles(other, cost)
+        == if other < process and cost is :teardown and @exchange.states[other] is not :dead {
+          cost.cycles
+        } else {
+          0
+        }
+    }
+
     if @exchange.states[process] is not :dead { @ledger.charge(process, :teardown) }
   }
 
@@ -514,7 +572,26 @@ fn Kernel.go_down(edit self) {
 }
 
 fn Kernel.reboot(edit self) -> Event {
-  for process in 0..@images.size { @ledger.charge(process, :restart) }
+  proved require @reboots_at is not none and @has_room_on_clock()
+  claim never panics
+  claim @has_just_booted()
+
+  // Every process pays one restart, and that's all.
+  claim every process: ProcessId, cost: Cost {
+    @ledger.cycles(process, cost) - (old @ledger).cycles(process, cost)
+      == if cost is :restart and process < @images.size { cost.cycles } else { 0 }
+  }
+
+  for process in 0..@images.size {
+    invariant @ledger.clock == (old @ledger).clock + process * Cost.restart.cycles
+    invariant every other: ProcessId, cost: Cost {
+      @ledger.cycles(other, cost) - (old @ledger).cycles(other, cost)
+        == if cost is :restart and other < process { cost.cycles } else { 0 }
+    }
+
+    @ledger.charge(process, :restart)
+  }
+
   @booted_at = @ledger.clock
   @reboots_at = none
   @start_all()

@@ -207,7 +207,7 @@ pub fn Kernel.load_inputs(self, edit recording: Recording) {
 
 // Moves on by the laps that the recording has made since `load_inputs`.
 pub fn Kernel.skip(edit self, lap: Lap, recording: Recording, laps: Int) {
-  require laps > 0
+  require laps > 0, @reboots_at is none
   proved require lap.bill.charges_only(@images.size)
 
   // It wakes, blocks and kills nobody, and takes as long as the laps did.

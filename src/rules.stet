@@ -99,3 +99,44 @@ spec fn Kernel.has_spared_bystanders(self, before: Kernel) -> Bool {
       or @contexts[process] == before.contexts[process]
   }
 }
+
+// Whether a kill or a panic was the running process's doing, and is the right one of the two.
+// Nothing else counts as a panic, and a panic leaves every word 0, in the devices too.
+spec fn Kernel.has_blamed(self, before: Kernel, event: Event?) -> Bool {
+  @panics == before.panics + Int(event is some(:panicked(_, _))) and match event {
+    some(:killed(process, _, _)) =>
+      before.scheduler.running == process and not @scheduler.is_in_kernel[process]
+    some(:panicked(process, _)) => before.scheduler.running == process
+      and @scheduler.is_in_kernel[process]
+      and @reboots_at is not none
+      and every address: Address { @memory.words[address] == 0 }
+    else => true
+  }
+}
+
+// Whether there's no call, reply object, alarm, loaded space or word of RAM. The hardware may have
+// set its devices' registers.
+spec fn Kernel.has_no_past(self) -> Bool {
+  @scheduler.loaded is none
+    and (every process in 0..max_processes {
+      @exchange.calls_made[process] == 0 and @alarms.places(process) == 0
+    })
+    and every address: Address { is_device(address) or @memory.words[address] == 0 }
+}
+
+spec fn Kernel.is_blank(self) -> Bool {
+  @has_no_past() and every process in 0..max_processes { @exchange.states[process] is :dead }
+}
+
+// Whether everyone is ready to run its first instruction, with clear registers, at time 0.
+spec fn Kernel.has_just_booted(self) -> Bool {
+  @has_no_past()
+    and @uptime() == 0
+    and @reboots_at is none
+    and @scheduler.running is none
+    and every process in 0..@images.size {
+      @exchange.states[process] is :active
+        and @contexts[process] == Context {}
+        and @cycles_since_trap[process] == 0
+    }
+}

@@ -15,7 +15,7 @@ pub type Scheduler {
 
   // The process whose grants the processor is enforcing. Being idle doesn't change it, and nor does
   // running a driver that's in the kernel.
-  loaded: ProcessId? = none,
+  pub readonly loaded: ProcessId? = none,
 }
   claim every entry in @ready.waiting() { entry.rank == -Int(@priorities[entry.process]) }
 
