@@ -18,3 +18,15 @@ expect_sum '1916291933 187158' 'the sweep'
 "$PROGRAM" bench --round-trips 200000000 > out
 "$PROGRAM" bench --round-trips 200000000 --no-handoff >> out
 expect_sum '378453160 4735' 'the benches'
+
+# These two sums are from a build whose runner had `skips_laps` off.
+for seed in 1 2 3; do
+  for rate in 1000 3000 10000000; do
+    "$PROGRAM" compare --seed $seed --rate $rate
+    "$PROGRAM" compare --seed $seed --rate $rate --no-handoff
+  done
+done > out
+expect_sum '3689336627 9261' 'the comparisons'
+
+"$PROGRAM" bench --round-trips 200000000 --in-kernel server > out
+expect_sum '2149988456 2358' 'the bench in the kernel'

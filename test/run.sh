@@ -24,6 +24,8 @@ grep -Eq '^Round trips: [0-9]+,[0-9]{3},[0-9]{3}$' out
 # The largest bench only ends in time if its laps are skipped.
 timeout 30 "$PROGRAM" bench --round-trips 1000000000000000 > out
 expect_text 'Round trips: 1,000,000,000,000,000'
+timeout 30 "$PROGRAM" bench --round-trips 1000000000000000 --in-kernel server > out
+expect_text 'Round trips: 1,000,000,000,000,000'
 
 # Here the processor only just keeps up, so few laps are skipped. The sum is from before any were.
 timeout 30 "$PROGRAM" run --rate 3683 --seed 28 > out
