@@ -4,8 +4,8 @@
 None.
 
 ## Rules that must always hold
-1. No process reads or changes memory or a device, or uses an endpoint, that it wasn't granted. A driver
-   in the kernel is granted every page, but only its own endpoints.
+1. No process reads or changes memory or a device, or uses an endpoint, that it wasn't granted. A
+   driver in the kernel is granted every page, but only its own endpoints.
 2. A call is answered at most once, and only by the driver that received it.
 3. A caller whose driver dies is woken with an error, unless a panic ends the caller too. Nobody is
    left waiting on a dead driver.
@@ -38,11 +38,12 @@ None.
 - Programs read and sleep by a clock that counts from the end of the last reboot's restarts, and
   calls are numbered from 1 again. The story and the report cover the whole run.
 - What a sensor or an emergency puts in a device while the machine is down is there at the reboot.
-- A bad answer doesn't kill the server. `reply` reports it in `status`, and `reply_and_receive` drops
-  it and goes on to receive.
+- A bad answer doesn't kill the server. `reply` reports it in `status`, and `reply_and_receive`
+  drops it and goes on to receive.
 - Calls have no timeout. A live driver that never answers, or a cycle of calls, blocks its callers
   for good. The engine's drivers have neither.
-- The watchdog doesn't kill a stuck driver that still makes system calls, in the kernel or out of it.
+- The watchdog doesn't kill a stuck driver that still makes system calls, in the kernel or out of
+  it.
 - A server doesn't inherit its caller's priority. After a handoff it uses the rest of the caller's
   time slice, and a process that loses the processor goes behind its equals.
 - The machine stops for good at cycle 9 × 10^18, after 28,000 years, so an alarm for a later time
