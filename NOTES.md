@@ -19,6 +19,7 @@ None.
 9. No running process can crash the simulator.
 10. No call, reply object, alarm or word stored before a panic has any effect after the reboot.
 11. Only a driver in the kernel can panic the machine. An isolated process is killed alone.
+12. Up to its stop, a run goes exactly as it would have without `--stop-after`.
 
 ## Other rules
 - A process has exactly one thread.
@@ -51,5 +52,14 @@ None.
 - There's room for 16 processes and 16 endpoints.
 - The control loop's period is rounded down to whole cycles, so `--rate 3000` asks for 3,000.3
   passes.
+- `--stop-after` takes 1 to 3,600,000 ms of the story's time, and the report's clock then reads
+  exactly that. An alarm that's due at that moment doesn't ring, and stopping costs nothing.
+- A step that's under way at the stop is charged the cycles that it has had, and doesn't finish: its
+  round trip isn't counted, and its news isn't told. `times` leaves out a charge that was cut short.
+- A part of a tenth of a second doesn't move the water or the fire. Every tenth up to the stop is
+  told in full, which includes the news of a step that was under way at that tenth.
+- A fire that's out or lost by the stop, even at that moment, prints what it would without one.
+- For a stopped fire, `compare` shows the share of the house that's left, and counts the kills and
+  panics that its story tells.
 - The same options always give the same output. A run or a comparison exits with 0 even if the house
   is lost, with 2 for a bad command line, and with 3 if its output was lost.
