@@ -68,6 +68,31 @@ test "one round trip, costed by hand" {
   expect kernel.ledger.times(0, :handoff) == 1 and kernel.ledger.times(1, :handoff) == 1
 }
 
+// The server's answer is one step, whose trap starts at cycle 654.
+test "a stop in the middle of that answer charges for part of it, and makes no round trip" {
+  (cycles, paid, round_trips) = each(
+    (0, [0, 0, 0, 0, 0], 0),
+    (59, [59, 0, 0, 0, 0], 0),
+    (65, [60, 5, 0, 0, 0], 0),
+    (85, [60, 20, 5, 0, 0], 0),
+    (95, [60, 20, 10, 5, 0], 0),
+    (179, [60, 20, 10, 20, 69], 0),
+    (180, [60, 20, 10, 20, 70], 1),
+  )
+
+  var kernel = Kernel.boot([adder(2), caller(1)])
+  kernel.stop_at(654 + cycles)
+  expect kernel.ledger.clock == 654 + cycles and kernel.ledger.idle == 0
+  expect kernel.round_trips == round_trips and kernel.contexts[1].get(r0) == round_trips
+  expect paid == [
+    kernel.ledger.cycles(0, :trap) - 60,
+    kernel.ledger.cycles(0, :reply),
+    kernel.ledger.cycles(0, :receive) - 10,
+    kernel.ledger.cycles(1, :handoff),
+    kernel.ledger.cycles(1, :space_switch) - 70,
+  ]
+}
+
 test "a call doesn't hand off to a server that's less urgent than a ready process" {
   // The first call waits for the server to start. By the second, the server has woken the sender.
   twice = client(3, (edit code) => {

@@ -75,15 +75,18 @@ fn compare(seed: u64) -> Kernel {
   compare_runs(edit rng, images)
 }
 
-pub fn compare_runs(edit rng: Rng, images: List<Image>, run_cycles: Int = 100_000) -> Kernel {
-  policy = Policy {
+fn any_policy(edit rng: Rng) -> Policy {
+  Policy {
     allows_handoff: rng.chance(0.8),
     time_slice: 1 + rng.below(2000),
     watchdog_limit: 1 + rng.below(1000),
     restart_delay: 1 + rng.below(30_000),
     reboot_delay: 1 + rng.below(30_000),
   }
+}
 
+pub fn compare_runs(edit rng: Rng, images: List<Image>, run_cycles: Int = 100_000) -> Kernel {
+  policy = any_policy(edit rng)
   var model = Model.new(images, policy)
   model.run_until(run_cycles)
 
@@ -134,4 +137,25 @@ test "many of those runs panic more than once" {
       .filled_by(100, seed => compare_in_kernel(u64(seed)))
       .count(kernel => kernel.panics > 1)
     > 15
+}
+
+test "wherever it's stopped, it has charged for just the cycles until then" (seed: u64) {
+  var rng = random.new(seed)
+  isolated = any_images(edit rng)
+  images = with_some_in_kernel(edit rng, isolated)
+  policy = any_policy(edit rng)
+  for longest in [1000, 2000, 4000, 8000, 16_000, 200_000] {
+    time = rng.below(longest)
+    var model = Model { ..Model.new(images, policy), stops_at: time }
+    model.run_until(time)
+
+    var kernel = Kernel.boot(images, policy)
+    kernel.stop_at(time)
+    expect kernel.ledger.clock == time
+    for process in 0..images.size {
+      for cost in Cost.all {
+        expect kernel.ledger.cycles(process, cost) == (model.charges.get((process, cost)) else 0)
+      }
+    }
+  }
 }

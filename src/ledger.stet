@@ -30,7 +30,24 @@ pub table Cost | cycles: Size | is_crossing: Bool | meaning: Str {
 
 const cost_count = Cost.all.size
 
-// Time passes only through `charge`, `idle_until` and `repeat`.
+// Each of the kernel's steps makes its charges in this order, and those of one kind by process.
+const order_in_a_step: [Cost; cost_count] = [
+  :instruction,
+  :device,
+  :trap,
+  :call,
+  :send,
+  :reply,
+  :receive,
+  :handoff,
+  :schedule,
+  :space_switch,
+  :timer,
+  :teardown,
+  :restart,
+]
+
+// Time passes only through `charge`, `charge_part`, `idle_until` and `repeat`.
 pub type Ledger {
   pub readonly clock: Cycles = 0,
   pub readonly idle: Cycles = 0,
@@ -94,6 +111,19 @@ pub inline fn Ledger.charge(edit self, process: ProcessId, cost: Cost, times: Si
   cycles = times * cost.cycles
   @accounts[account(process, cost)] += cycles
   @clock += cycles
+}
+
+// Charges for as much of one step as comes before that time. The whole step would lead to `after`.
+pub fn Ledger.charge_part(edit self, after: Ledger, time: Int) {
+  require @clock <= time <= after.clock and @idle == after.idle
+
+  for cost in order_in_a_step {
+    for process in 0..max_processes {
+      cycles = min(after.cycles(process, cost) - @cycles(process, cost), time - @clock)
+      @accounts[account(process, cost)] += cycles
+      @clock += cycles
+    }
+  }
 }
 
 pub fn Ledger.idle_until(edit self, time: Int) {

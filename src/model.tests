@@ -38,6 +38,9 @@ pub data Model {
   down_until: Int? = none,
   charges: Map<(Int, Cost), Int> = Map(),
   events: List<(Int, Event)> = [],
+
+  // No cycle after this time is charged for.
+  stops_at: Int = Int.max_value(),
 }
 
 pub fn Model.new(images: [Image], policy: Policy) -> Model {
@@ -66,8 +69,8 @@ fn Model.priority(self, process: Int) -> Int { @images[process].priority }
 fn Model.note(edit self, event: Event) { @events.push((@clock, event)) }
 
 fn Model.pay(edit self, process: Int, cost: Cost) {
+  @charges.get_or_insert((process, cost), 0) += (@stops_at - @clock).clamp(0, cost.cycles)
   @clock += cost.cycles
-  @charges.get_or_insert((process, cost), 0) += cost.cycles
   if not cost.is_crossing { @threads[process].spent_since_trap += cost.cycles }
 }
 
@@ -330,6 +333,7 @@ fn Model.reboot(edit self) {
     time_zero: @clock,
     charges: @charges,
     events: @events,
+    stops_at: @stops_at,
   }
 
   @note(:rebooted)
