@@ -112,3 +112,102 @@ test "laps are skipped again soon after a reboot" {
   passes = incident.kernel().round_trips / 4
   expect incident.kernel().panics == 2 and incident.runner.laps_skipped > passes * 99 / 100
 }
+
+// The story without its last line.
+fn Incident.news(self) -> Text {
+  lines = @story.text.lines()
+  lines[..lines.size - 1].join("\n")
+}
+
+test "up to the stop, a run tells what it would have" (
+  seed: u64,
+  in_kernel: List<Device>,
+  time: Milliseconds,
+) {
+  plan = emergencies.plan(Emergency.all, seed)
+  whole = play(7, Policy {}, plan, in_kernel)
+  lasted = 100 * whole.ticks
+  for stop_after in [time, 1 + time % lasted, 100 + time % whole.ticks * 100, lasted - 1, lasted] {
+    stopped = play(7, Policy {}, plan, in_kernel, stop_after)
+    if stop_after >= lasted {
+      expect stopped.story.text == whole.story.text
+      kernel.expect_alike(stopped.kernel(), whole.kernel())
+      continue
+    }
+
+    expect stopped.kernel().ledger.clock == 10_000 * stop_after
+    expect whole.story.text.starts_with(stopped.news())
+
+    // The first line that it leaves out is no earlier than the stop.
+    lines = stopped.story.text.lines()
+    last = lines.size - 1
+    expect lines[last].contains("The run is stopped")
+    expect lines[last][..8] <= whole.story.text.lines()[last][..8]
+  }
+}
+
+test "a busy machine stops on time, with what it had charged by then" {
+  (rate, stop_after) = (each(3000, 3900, 10_000_000), each(1, 99, 100, 101, 257))
+  stopped = play(rate, Policy {}, [], stop_after: stop_after)
+
+  // This skips no laps, and never goes past the stop.
+  var plain = Incident { runner: Runner(Kernel.boot(drivers.images(rate)), skips_laps: false) }
+  for _ in 0..(stop_after - 1) / 100 { plain.tick() }
+  devices.update_sensors(edit plain.runner, plain.engine)
+  var expected = copy plain.kernel()
+  expected.stop_at(10_000 * stop_after)
+
+  expect stopped.kernel().ledger.clock == 10_000 * stop_after
+  kernel.expect_alike(stopped.kernel(), expected)
+}
+
+test "a fire that ends at the stop lets a busy machine finish its step, as ever" {
+  plan = emergencies.plan([], seed: 1)
+  whole = play(5000, Policy {}, plan)
+  expect whole.kernel().ledger.clock > whole.ticks * cycles_per_tick
+
+  stopped = play(5000, Policy {}, plan, stop_after: 100 * whole.ticks)
+  expect stopped.story.text == whole.story.text
+  kernel.expect_alike(stopped.kernel(), whole.kernel())
+}
+
+fn early(emergency: Emergency) -> List<Planned> {
+  [Planned { tick: 1, happening: :emergency(emergency) }]
+}
+
+// The tank's driver dies just after 100 ms, so its restart takes from just after 350 ms to 352.
+test "a restart is told only once it's over" {
+  (stop_after, restarts) = each((351, 0), (352, 0), (353, 1))
+  stopped = play(10, Policy {}, early(:tank_sensor), stop_after: stop_after)
+  expect stopped.kills == 1 and stopped.story.text.count("restarted") == restarts
+  expect stopped.kernel().ledger.times(Int(Device.tank), :restart) == restarts
+  expect stopped.kernel().ledger.clock == 10_000 * stop_after
+}
+
+test "so is a reboot, whose restarts are charged in turn" {
+  (stop_after, restarts) = each((10_100, 0), (10_103, 1), (10_110, 4), (10_111, 5))
+  stopped = play(10, Policy {}, early(:tank_sensor), [:tank], stop_after)
+  expect stopped.panics == 1 and stopped.story.text.contains("rebooted") == (restarts == 5)
+  expect stopped.kernel().ledger.clock == 10_000 * stop_after
+  for process in 0..5 {
+    expect stopped.kernel().ledger.times(process, :restart) == Int(process < restarts)
+  }
+}
+
+// The reboot takes from just after 295 ms to 305, and the third tick's news comes after it.
+test "a tick that falls in the middle of a step is told in full, but the clock stops on time" {
+  stop_after = each(300, 301, 305)
+  policy = Policy { reboot_delay: 195 * cycles_per_millisecond }
+  plan = early(:tank_sensor) + [Planned { tick: 3, happening: :hydrant_connected }]
+  stopped = play(10, policy, plan, [:tank], stop_after)
+  expect stopped.news()
+    .ends_with("00:00.30  Kernel: rebooted.\n00:00.30  The crew connects a hydrant.")
+  expect play(10, policy, plan, [:tank]).story.text.starts_with(stopped.news())
+  expect stopped.kernel().ledger.clock == 10_000 * stop_after
+}
+
+test "a part of a tick doesn't move the water or the fire" {
+  plays = [500, 599, 600].map(stop_after => play(10, Policy {}, [], stop_after: stop_after))
+  expect plays[1].fire == plays[0].fire and plays[1].engine == plays[0].engine
+  expect plays[2].fire != plays[1].fire and plays[2].engine != plays[1].engine
+}

@@ -25,7 +25,7 @@ pub fn comparison(plays: [(Text, Incident)]) -> Text {
       percent(crossings, work + crossings),
       for_each_trip(crossings, kernel.round_trips),
       played.kills.with_commas(),
-      kernel.panics.with_commas(),
+      played.panics.with_commas(),
       "{played.fire.percent_saved()}%",
     ])
   }
