@@ -5,7 +5,7 @@ import ./bench { RoundTrips }
 import ./devices { Device }
 import ./drivers { Rate }
 import ./emergencies { Emergency }
-import ./incident { Incident }
+import ./incident { Incident, Milliseconds }
 import ./policy { Policy }
 import ./report
 
@@ -16,11 +16,12 @@ type Command =
   | bench(Bench)              // pass messages between one client and one server
 
 data Scenario {
-  seed: u64 = 1,          // decides when the emergencies happen
-  only: List<Emergency>,  // have this emergency, and not all of them
-  calm: Bool,             // have no emergencies
-  rate: Rate = 1000,      // passes of the control loop in a second
-  no_handoff: Bool,       // always go through the ready queue
+  seed: u64 = 1,              // decides when the emergencies happen
+  only: List<Emergency>,      // have this emergency, and not all of them
+  calm: Bool,                 // have no emergencies
+  rate: Rate = 1000,          // passes of the control loop in a second
+  no_handoff: Bool,           // always go through the ready queue
+  stop_after: Milliseconds?,  // stop this many milliseconds after the engine arrives
 } where not calm or only.is_empty(), "--calm can't be used with --only"
 
 data Placement {
@@ -38,7 +39,11 @@ data Bench {
 type BenchDriver = | server
 
 Command is cli.Cli
-Scenario is cli.Cli { only as "--only", rate as "--rate HZ" }
+
+Scenario is cli.Cli {
+  only as "--only", rate as "--rate HZ", stop_after as "--stop-after MS"
+}
+
 Placement is cli.Cli { in_kernel as "--in-kernel" }
 
 Bench is cli.Cli {
@@ -51,7 +56,8 @@ fn Scenario.chosen_emergencies(self) -> [Emergency] {
 
 fn Scenario.play(self, in_kernel: [Device]) -> Incident {
   policy = Policy { allows_handoff: not @no_handoff }
-  incident.play(@rate, policy, emergencies.plan(@chosen_emergencies(), @seed), in_kernel)
+  plan = emergencies.plan(@chosen_emergencies(), @seed)
+  incident.play(@rate, policy, plan, in_kernel, @stop_after)
 }
 
 fn Drivers.devices(self) -> List<Device> {

@@ -489,7 +489,8 @@ fn row_of(name: Str, run: Str) -> Text {
   (clock, idle) = (numbers(run, "clock").sum(), numbers(run, "idle").sum())
   some(verdict) = run.cut_text("Crossings took ").1 else panic("the run has a verdict")
   words = verdict.words().list()
-  saved = run.cut_text("The fire is out, with ").1.map(rest => rest.cut(' ').0) else "0%"
+  ending = run.cut_text("The fire is out, with ").1 else run.cut_text("The run is stopped, with ").1
+  saved = ending.map(rest => rest.cut(' ').0) else "0%"
   busy = (100.0 * F64(clock - idle) / F64(clock)).to_fixed(1)
   "{name} {busy}% {words[0]} {words[6]} {run.count("killed")} {run.count("panicked")} {saved}"
 }
@@ -499,6 +500,8 @@ test "each row of a comparison agrees with its run" with scenarios {
     "--rate 40 --seed 40",
     "--rate 1 --calm",
     "--rate 50 --seed 242 --only pump-sensor --only tank-sensor --no-handoff",
+    "--rate 10000000 --no-handoff --stop-after 1",
+    "--rate 50 --stop-after 32905",
   )
   with_tool(() => {
     rows = run_command("compare {options}").stdout
@@ -521,5 +524,348 @@ test "a comparison refuses what a run does, and --in-kernel" with scenarios {
   with_tool(() => {
     expect run_command("compare {options}")
       == CommandResult { exit_code: 2, stderr: "fire-engine: {message} (see --help)\n" }
+  })
+}
+
+test "the first millisecond is the boot and one pass, and the next alarm doesn't ring"
+    with scenarios {
+  expect_output(
+    "run --calm --stop-after 1",
+    """
+      00:00.00  The engine arrives at a house fire, with a full tank.
+      00:00.00  The run is stopped, with 100% of the house left.
+
+      cycles        pump  valves  tank  panel  control    all
+      instruction     25      10    15      5       31     86
+      device          80     140   140     60        0    420
+      trap           180     120   180    120      300    900
+      call            30       0     0      0       90    120
+      send             0       0     0      0       20     20
+      receive         20      20    30     20        0     90
+      reply           20      20    40      0        0     80
+      handoff         40      20    40      0       60    160
+      schedule       130     130   130    260      260    910
+      space switch   210     140   210    140      350  1,050
+      timer            0       0     0      0        0      0
+      teardown         0       0     0      0        0      0
+      restart          0       0     0      0        0      0
+      all            735     600   785    605    1,111  3,836
+
+      kind          times  cycles each  of busy time  spent on
+      instruction      86            1          2.2%  running one instruction
+      device           21           20         10.9%  waiting for a device's register
+      trap             15           60         23.5%  entering the kernel and leaving it
+      call              4           30          3.1%  passing a message and making a reply object
+      send              1           20          0.5%  passing a message that needs no answer
+      receive           9           10          2.3%  looking at an endpoint's queue
+      reply             4           20          2.1%  using up a reply object
+      handoff           8           20          4.2%  going straight to a waiting receiver
+      schedule          7          130         23.7%  going through the ready queue
+      space switch     15           70         27.4%  changing to another process's grants
+      timer             0           80          0.0%  taking a timer interrupt
+      teardown          0          500          0.0%  ending a process and waking its callers
+      restart           0       20,000          0.0%  starting a dead process again
+
+      own work      506   5.1%
+      crossings   3,330  33.3%
+      idle        6,164  61.6%
+      clock      10,000
+
+      Round trips: 4
+      Crossings took 86.8% of the busy cycles, or 833 for each round trip.
+
+      """,
+  )
+}
+
+test "a stop on a tick comes after that tick's news" with scenarios {
+  expect_output(
+    "run --stop-after 60000",
+    """
+      00:00.00  The engine arrives at a house fire, with a full tank.
+      00:00.10  Line 1 opens.
+      00:00.10  Line 2 opens.
+      00:13.80  Emergency: The tank's sensor reports twice.
+      00:13.80  Kernel: refused an answer from tank, whose reply object was no good.
+      00:20.00  [############            ]  5.9 MW   tank 1,497 L   pump 661 kPa
+      00:22.90  Emergency: The tank's sensor loses its scale.
+      00:22.90  Kernel: killed tank, which divided by zero, and woke 1 caller with an error.
+      00:23.15  Kernel: restarted tank.
+      00:40.00  [###########             ]  5.2 MW   tank 1,189 L   pump 661 kPa
+      00:53.90  Emergency: The pump's pressure sensor goes wild.
+      00:53.90  Kernel: killed pump, which tried to read a register of the valves, and woke 1 caller with an error.
+      00:54.15  Kernel: restarted pump.
+      01:00.00  [#########               ]  4.5 MW   tank   881 L   pump 662 kPa
+      01:00.00  The crew connects a hydrant.
+      01:00.00  The run is stopped, with 70% of the house left.
+
+      cycles              pump      valves        tank       panel     control          all
+      instruction    1,376,092     540,001     834,744     300,000   1,973,199    5,024,036
+      device         3,585,020   7,200,020   7,154,980   3,600,000           0   21,540,020
+      trap           7,170,120   3,600,060   7,155,120   3,600,060  18,000,000   39,525,360
+      call           1,792,500           0           0           0   5,400,000    7,192,500
+      send                   0           0           0           0   1,200,000    1,200,000
+      receive          597,510     600,010   1,192,500     600,010           0    2,990,030
+      reply          1,194,980   1,200,000   2,384,980           0           0    4,779,960
+      handoff        2,384,980   1,200,000   2,384,980           0   3,589,940    9,559,900
+      schedule             390         130         260   7,800,130   7,800,520   15,601,430
+      space switch   8,347,640   4,200,070   8,347,570   4,200,070  16,765,070   41,860,420
+      timer                 80           0          80           0   4,799,680    4,799,840
+      teardown             500           0         500           0           0        1,000
+      restart           20,000           0      20,000           0           0       40,000
+      all           26,469,812  18,540,291  29,475,714  20,100,270  59,528,409  154,114,496
+
+      kind              times  cycles each  of busy time  spent on
+      instruction   5,024,036            1          3.3%  running one instruction
+      device        1,077,001           20         14.0%  waiting for a device's register
+      trap            658,756           60         25.6%  entering the kernel and leaving it
+      call            239,750           30          4.7%  passing a message and making a reply object
+      send             60,000           20          0.8%  passing a message that needs no answer
+      receive         299,003           10          1.9%  looking at an endpoint's queue
+      reply           238,998           20          3.1%  using up a reply object
+      handoff         477,995           20          6.2%  going straight to a waiting receiver
+      schedule        120,011          130         10.1%  going through the ready queue
+      space switch    598,006           70         27.2%  changing to another process's grants
+      timer            59,998           80          3.1%  taking a timer interrupt
+      teardown              2          500          0.0%  ending a process and waking its callers
+      restart               2       20,000          0.0%  starting a dead process again
+
+      own work    26,564,056   4.4%
+      crossings  127,550,440  21.3%
+      idle       445,885,504  74.3%
+      clock      600,000,000
+
+      Round trips: 238,997
+      Crossings took 82.8% of the busy cycles, or 534 for each round trip.
+
+      """,
+  )
+}
+
+test "a run can stop while the machine is down" with scenarios {
+  expect_output(
+    "run --only tank-sensor --in-kernel tank --stop-after 22950",
+    """
+      00:00.00  The engine arrives at a house fire, with a full tank.
+      00:00.10  Line 1 opens.
+      00:00.10  Line 2 opens.
+      00:20.00  [############            ]  5.9 MW   tank 1,497 L   pump 661 kPa
+      00:22.90  Emergency: The tank's sensor loses its scale.
+      00:22.90  Kernel: panicked, because tank divided by zero.
+      00:22.95  The run is stopped, with 88% of the house left.
+
+      cycles             pump     valves       tank      panel     control         all
+      instruction     527,801    206,101    320,605    114,500     748,901   1,917,908
+      device        1,374,020  2,748,020  2,748,060  1,374,000           0   8,244,100
+      trap          2,748,060  1,374,060          0  1,374,060   6,870,060  12,366,240
+      call            687,000          0          0          0   2,061,030   2,748,030
+      send                  0          0          0          0     458,000     458,000
+      receive         229,010    229,010    458,010    229,010           0   1,145,040
+      reply           458,000    458,000    916,000          0           0   1,832,000
+      handoff         916,000    458,000    916,020          0   1,374,000   3,664,020
+      schedule            130        130        130  2,977,130   2,977,260   5,954,780
+      space switch  1,603,070  1,603,070          0  1,603,070   4,809,140   9,618,350
+      timer                 0          0          0          0   1,832,000   1,832,000
+      teardown            500        500        500        500         500       2,500
+      restart               0          0          0          0           0           0
+      all           8,543,591  7,076,891  5,359,325  7,672,270  21,130,891  49,782,968
+
+      kind              times  cycles each  of busy time  spent on
+      instruction   1,917,908            1          3.9%  running one instruction
+      device          412,205           20         16.6%  waiting for a device's register
+      trap            206,104           60         24.8%  entering the kernel and leaving it
+      call             91,601           30          5.5%  passing a message and making a reply object
+      send             22,900           20          0.9%  passing a message that needs no answer
+      receive         114,504           10          2.3%  looking at an endpoint's queue
+      reply            91,600           20          3.7%  using up a reply object
+      handoff         183,201           20          7.4%  going straight to a waiting receiver
+      schedule         45,806          130         12.0%  going through the ready queue
+      space switch    137,405           70         19.3%  changing to another process's grants
+      timer            22,900           80          3.7%  taking a timer interrupt
+      teardown              5          500          0.0%  ending a process and waking its callers
+      restart               0       20,000          0.0%  starting a dead process again
+
+      own work    10,162,008   4.4%
+      crossings   39,620,960  17.3%
+      idle       179,717,032  78.3%
+      clock      229,500,000
+
+      Round trips: 91,600
+      Crossings took 79.6% of the busy cycles, or 433 for each round trip.
+
+      """,
+  )
+}
+
+test "a stop after a reboot goes by the story's time" with scenarios {
+  expect_output(
+    "run --rate 100 --no-handoff --in-kernel all --stop-after 39999",
+    """
+      00:00.00  The engine arrives at a house fire, with a full tank.
+      00:00.10  Line 1 opens.
+      00:00.10  Line 2 opens.
+      00:13.80  Emergency: The tank's sensor reports twice.
+      00:13.80  Kernel: refused an answer from tank, whose reply object was no good.
+      00:20.00  [############            ]  5.9 MW   tank 1,497 L   pump 661 kPa
+      00:22.90  Emergency: The tank's sensor loses its scale.
+      00:22.90  Kernel: panicked, because tank divided by zero.
+      00:23.00  Line 1 shuts.
+      00:23.00  Line 2 shuts.
+      00:32.91  Kernel: rebooted.
+      00:33.00  Line 1 opens.
+      00:33.00  Line 2 opens.
+      00:39.99  The run is stopped, with 78% of the house left.
+
+      cycles             pump   valves       tank    panel    control        all
+      instruction      69,198   26,993     41,994   14,995     98,287    251,467
+      device          179,980  359,920    359,980  179,940          0  1,079,820
+      trap                  0        0          0        0    899,760    899,760
+      call             89,970        0          0        0    269,940    359,910
+      send                  0        0          0        0     59,980     59,980
+      receive          30,010   30,010     60,000   30,010          0    150,030
+      reply            59,980   59,980    119,980        0          0    239,940
+      handoff               0        0          0        0          0          0
+      schedule        780,000  390,130    780,130  390,130  1,559,870  3,900,260
+      space switch          0        0          0        0        140        140
+      timer                 0        0          0        0    239,840    239,840
+      teardown            500      500        500      500        500      2,500
+      restart          20,000   20,000     20,000   20,000     20,000    100,000
+      all           1,229,638  887,533  1,382,584  635,575  3,148,317  7,283,647
+
+      kind            times  cycles each  of busy time  spent on
+      instruction   251,467            1          3.5%  running one instruction
+      device         53,991           20         14.8%  waiting for a device's register
+      trap           14,996           60         12.4%  entering the kernel and leaving it
+      call           11,997           30          4.9%  passing a message and making a reply object
+      send            2,999           20          0.8%  passing a message that needs no answer
+      receive        15,003           10          2.1%  looking at an endpoint's queue
+      reply          11,997           20          3.3%  using up a reply object
+      handoff             0           20          0.0%  going straight to a waiting receiver
+      schedule       30,002          130         53.5%  going through the ready queue
+      space switch        2           70          0.0%  changing to another process's grants
+      timer           2,998           80          3.3%  taking a timer interrupt
+      teardown            5          500          0.0%  ending a process and waking its callers
+      restart             5       20,000          1.4%  starting a dead process again
+
+      own work     1,331,287   0.3%
+      crossings    5,952,360   1.5%
+      idle       392,706,353  98.2%
+      clock      399,990,000
+
+      Round trips: 11,996
+      Crossings took 81.7% of the busy cycles, or 496 for each round trip.
+
+      """,
+  )
+}
+
+test "a fire that's out at the very moment of the stop isn't stopped" with scenarios {
+  expect_output(
+    "run --calm --rate 10 --stop-after 150300",
+    """
+      00:00.00  The engine arrives at a house fire, with a full tank.
+      00:00.10  Line 1 opens.
+      00:00.10  Line 2 opens.
+      00:20.00  [############            ]  5.9 MW   tank 1,497 L   pump 661 kPa
+      00:40.00  [###########             ]  5.2 MW   tank 1,188 L   pump 661 kPa
+      01:00.00  [#########               ]  4.5 MW   tank   880 L   pump 661 kPa
+      01:00.00  The crew connects a hydrant.
+      01:20.00  [########                ]  3.7 MW   tank   969 L   pump 661 kPa
+      01:40.00  [######                  ]  2.7 MW   tank 1,061 L   pump 661 kPa
+      02:00.00  [####                    ]  1.7 MW   tank 1,153 L   pump 661 kPa
+      02:20.00  [##                      ]  0.6 MW   tank 1,244 L   pump 661 kPa
+      02:30.30  The fire is out, with 50% of the house saved.
+
+      cycles           pump   valves     tank    panel    control        all
+      instruction    34,581   13,528   21,043    7,515     49,530    126,197
+      device         90,200  180,380  180,380   90,180          0    541,140
+      trap          180,420   90,240  180,420   90,240    450,900    992,220
+      call           45,090        0        0        0    135,270    180,360
+      send                0        0        0        0     30,060     30,060
+      receive        15,040   15,040   30,070   15,040          0     75,190
+      reply          30,060   30,060   60,120        0          0    120,240
+      handoff        60,120   30,060   60,120        0     90,180    240,480
+      schedule          130      130      130  195,520    195,520    391,430
+      space switch  210,490  105,280  210,490  105,280    420,910  1,052,450
+      timer               0        0        0        0    120,160    120,160
+      teardown            0        0        0        0          0          0
+      restart             0        0        0        0          0          0
+      all           666,131  464,718  742,773  503,775  1,492,530  3,869,927
+
+      kind            times  cycles each  of busy time  spent on
+      instruction   126,197            1          3.3%  running one instruction
+      device         27,057           20         14.0%  waiting for a device's register
+      trap           16,537           60         25.6%  entering the kernel and leaving it
+      call            6,012           30          4.7%  passing a message and making a reply object
+      send            1,503           20          0.8%  passing a message that needs no answer
+      receive         7,519           10          1.9%  looking at an endpoint's queue
+      reply           6,012           20          3.1%  using up a reply object
+      handoff        12,024           20          6.2%  going straight to a waiting receiver
+      schedule        3,011          130         10.1%  going through the ready queue
+      space switch   15,035           70         27.2%  changing to another process's grants
+      timer           1,502           80          3.1%  taking a timer interrupt
+      teardown            0          500          0.0%  ending a process and waking its callers
+      restart             0       20,000          0.0%  starting a dead process again
+
+      own work         667,337   0.0%
+      crossings      3,202,590   0.2%
+      idle       1,499,130,073  99.7%
+      clock      1,503,000,000
+
+      Round trips: 6,012
+      Crossings took 82.8% of the busy cycles, or 533 for each round trip.
+
+      """,
+  )
+}
+
+test "a comparison stops each of its fires" with scenarios {
+  expect_output(
+    "compare --rate 50 --stop-after 170000",
+    """
+      in kernel  busy  crossings  each round trip  kills  panics  house saved
+      none       1.3%      82.1%              535      3       0          36%
+      pump       1.2%      79.1%              469      2       0           0%
+      valves     1.1%      80.6%              487      2       1          32%
+      tank       1.0%      78.9%              437      2       1          24%
+      panel      1.2%      80.6%              485      3       0          36%
+      all        0.7%      69.4%              275      0       2           0%
+
+      """,
+  )
+}
+
+test "a stop has to be a whole number of milliseconds, up to an hour" with scenarios {
+  command = each("run", "compare")
+  (time, message) = each(
+    ("0", "must be 1 to 3600000"),
+    ("-1", "must be 1 to 3600000"),
+    ("3600001", "must be 1 to 3600000"),
+    ("1.5", "has to be an integer"),
+    ("1s", "has to be an integer"),
+    ("", "needs a value after it: MS"),
+  )
+
+  with_tool(() => {
+    expect run_command("{command} --stop-after {time}") == CommandResult {
+      exit_code: 2,
+      stderr: "fire-engine: --stop-after {message} (see --help)\n",
+    }
+  })
+}
+
+test "the latest stop changes nothing" with scenarios {
+  command = each("run --rate 5", "run --rate 5 --in-kernel all", "compare --rate 5")
+  with_tool(() => {
+    expect run_command("{command} --stop-after 3600000") == run_command(command)
+  })
+}
+
+test "a bench can't be stopped" with scenarios {
+  with_tool(() => {
+    expect run_command("bench --stop-after 1") == CommandResult {
+      exit_code: 2,
+      stderr: "fire-engine: unknown option --stop-after (see --help)\n",
+    }
   })
 }

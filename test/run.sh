@@ -30,3 +30,10 @@ expect_text 'Round trips: 1,000,000,000,000,000'
 # Here the processor only just keeps up, so few laps are skipped. The sum is from before any were.
 timeout 30 "$PROGRAM" run --rate 3683 --seed 28 > out
 [ "$(cksum < out)" = '2862580195 4895' ]
+
+# The latest stop comes after that fire is over, and an earlier one is on time though nobody's idle.
+timeout 30 "$PROGRAM" run --rate 3683 --seed 28 --stop-after 3600000 | cmp - out
+timeout 30 "$PROGRAM" run --rate 10000000 --stop-after 123457 > out
+expect_text '02:03.45  The run is stopped'
+grep -Eq '^idle +0 ' out
+grep -Eq '^clock +1,234,570,000$' out
