@@ -184,6 +184,7 @@ pub fn Kernel.run_until(edit self, deadline: Int) -> Event? {
 // charged the cycles that it has had, and has no other effect.
 pub fn Kernel.stop_at(edit self, time: Int) {
   require @ledger.clock <= time <= end_of_time
+  claim @ledger.clock == time
 
   // A step's length isn't known until it has been taken, so a copy goes ahead, a step at a time.
   var scout = copy self, last_step_ends = @ledger.clock

@@ -116,9 +116,28 @@ pub inline fn Ledger.charge(edit self, process: ProcessId, cost: Cost, times: Si
 // Charges for as much of one step as comes before that time. The whole step would lead to `after`.
 pub fn Ledger.charge_part(edit self, after: Ledger, time: Int) {
   require @clock <= time <= after.clock and @idle == after.idle
+  require every account, cycles in @accounts { cycles <= after.accounts[account] }
+  claim @clock == time and @idle == old @idle
 
-  for cost in order_in_a_step {
+  // Nobody pays for more than the whole step would cost them, or gets anything back.
+  claim every account, cycles in @accounts {
+    (old @accounts)[account] <= cycles <= after.accounts[account]
+  }
+
+  for done, cost in order_in_a_step {
+    invariant @clock <= time
+    invariant every account, cycles in @accounts {
+      (old @accounts)[account] <= cycles <= after.accounts[account]
+    }
+
+    invariant @clock == time or every paid in order_in_a_step[..done] {
+      every process: ProcessId { @cycles(process, paid) == after.cycles(process, paid) }
+    }
+
     for process in 0..max_processes {
+      invariant @clock == time
+        or every earlier in 0..process { @cycles(earlier, cost) == after.cycles(earlier, cost) }
+
       cycles = min(after.cycles(process, cost) - @cycles(process, cost), time - @clock)
       @accounts[account(process, cost)] += cycles
       @clock += cycles
