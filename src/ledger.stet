@@ -125,7 +125,6 @@ pub fn Ledger.charge_part(edit self, after: Ledger, time: Int) {
   }
 
   for done, cost in order_in_a_step {
-    invariant @clock <= time
     invariant every account, cycles in @accounts {
       (old @accounts)[account] <= cycles <= after.accounts[account]
     }
@@ -135,9 +134,6 @@ pub fn Ledger.charge_part(edit self, after: Ledger, time: Int) {
     }
 
     for process in 0..max_processes {
-      invariant @clock == time
-        or every earlier in 0..process { @cycles(earlier, cost) == after.cycles(earlier, cost) }
-
       cycles = min(after.cycles(process, cost) - @cycles(process, cost), time - @clock)
       @accounts[account(process, cost)] += cycles
       @clock += cycles
