@@ -30,8 +30,9 @@ pub type Incident {
   ticks: Int = 0,
   stops_at: Int = end_of_time,
 
-  // The machine shortly before the stop, which the runner's last step may overshoot.
-  before_stop: Kernel? = none,
+  // The machine shortly before the stop, which the runner's last step may overshoot. It's boxed so
+  // that a run with no stop doesn't pay for its size.
+  before_stop: Box<Kernel>? = none,
 }
 
 pub fn play(
@@ -145,7 +146,7 @@ fn Incident.prepare_to_stop(edit self) {
   @runner.catch_up()
 
   // A step that was under way at the last tick may have passed the stop already.
-  if @kernel().ledger.clock <= @stops_at { @before_stop = @kernel() }
+  if @kernel().ledger.clock <= @stops_at { @before_stop = Box.of(@kernel()) }
 }
 
 // Runs the part of a tick that's left, which doesn't move the water or the fire.
