@@ -43,6 +43,10 @@ pub fn boot_at(time: Int, images: List<Image>, policy: Policy) -> Kernel {
   kernel
 }
 
+pub fn is_ready(kernel: Kernel, process: ProcessId) -> Bool {
+  scheduler.is_ready(kernel.scheduler, process)
+}
+
 // Compares all that can change after boot, so a difference shows before it has had any effect.
 pub fn expect_alike(one: Kernel, another: Kernel) {
   expect one.ledger == another.ledger and one.round_trips == another.round_trips

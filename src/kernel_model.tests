@@ -75,7 +75,7 @@ fn compare(seed: u64) -> Kernel {
   compare_runs(edit rng, images)
 }
 
-fn any_policy(edit rng: Rng) -> Policy {
+pub fn any_policy(edit rng: Rng) -> Policy {
   Policy {
     allows_handoff: rng.chance(0.8),
     time_slice: 1 + rng.below(2000),

@@ -14,6 +14,10 @@ fn started(edit ledger: Ledger, allows_handoff: Bool = true) -> Scheduler {
   scheduler
 }
 
+pub fn is_ready(scheduler: Scheduler, process: ProcessId) -> Bool {
+  scheduler.ready.entries[..scheduler.ready.size].any(entry => entry.process == process)
+}
+
 // A slice's end only counts while someone is running.
 pub fn expect_alike(one: Scheduler, another: Scheduler) {
   expect one.running == another.running and one.loaded == another.loaded

@@ -70,7 +70,7 @@ fn any_request(edit rng: Rng, edit code: Assembler, servers: Int) {
 
 // Servers come first, and ask only those before them, so that there's no deadlock. A client runs
 // flat out, or to a timetable, or with a pause after each pass.
-fn any_looping_images(edit rng: Rng) -> List<Image> {
+pub fn any_looping_images(edit rng: Rng) -> List<Image> {
   servers = 1 + rng.below(3)
   List.filled_by(servers + 1 + rng.below(3), process => {
     program = assemble((edit start) => if process < servers {

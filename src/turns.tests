@@ -1,9 +1,13 @@
 // Ready equals take turns, whatever servers they call.
+import random { Rng }
 import ./assembler { assemble }
 import ./grants { Grants }
 import ./instructions { r0 }
-import ./kernel { Image, Kernel }
+import ./kernel { Image, Kernel, is_ready }
+import ./kernel_model
 import ./ledger { cycles_per_second }
+import ./policy { Policy }
+import ./skipping
 
 const millisecond = cycles_per_second / 1000
 
@@ -46,4 +50,76 @@ fn expect_even_shares(servers: List<Image>, clients: Int, duration: Int) {
 test "two clients share a server whose calls fit a time slice just so" {
   adds = each(36, 136, 261, 436, 636, 836, 886, 918)
   expect_even_shares([adder(adds)], clients: 2, duration: 2 * cycles_per_second)
+}
+
+test "so do two or three, whatever it adds, in the kernel or out of it" {
+  set_time_limit(120s)
+  (clients, is_in_kernel) = (each(2, 3), each(false, true))
+  for adds in 0..1000 {
+    server = if is_in_kernel { adder(adds).in_kernel() } else { adder(adds) }
+    expect_even_shares([server], clients, duration: 25 * millisecond)
+  }
+}
+
+// Each but the last calls the next, or sends to it.
+fn any_servers(edit rng: Rng) -> List<Image> {
+  count = 1 + rng.below(3)
+  List.filled_by(count, endpoint => {
+    program = assemble((edit start) => start.serve(endpoint, (edit code) => {
+      for _ in 0..rng.below(300) { code.add(r0, 1) }
+      if endpoint + 1 < count {
+        if rng.chance(0.5) { code.call(endpoint + 1) } else { code.send(endpoint + 1) }
+      }
+    }))
+
+    grants = Grants(calls: [endpoint + 1], serves: [endpoint])
+    Image { name: "server", priority: u8(2 + rng.below(3)), grants, program }
+  })
+}
+
+test "so do clients whose server has servers of its own" (seed: u64) {
+  var rng = random.new(seed)
+  isolated = any_servers(edit rng)
+  servers = kernel_model.with_some_in_kernel(edit rng, isolated)
+  expect_even_shares(servers, clients: 2 + rng.below(3), duration: 60 * millisecond)
+}
+
+// What a process has seen since it became ready.
+data Wait { turn_began: Int, gone_first: Set<Int> = Set() }
+
+// While a process is ready, each of its equals has one turn at most, of one time slice.
+fn expect_turns(images: List<Image>, policy: Policy) {
+  var kernel = Kernel.boot(images, policy), waits = Map<Int, Wait>()
+  while kernel.ledger.clock < 30_000 {
+    before = copy kernel.ledger
+    _ = kernel.run_until(before.clock + 1)
+    for process, image in images {
+      if not is_ready(kernel, process) {
+        _ = waits.swap_remove(process)
+        continue
+      }
+
+      edit wait = waits.get_or_insert(process, Wait { turn_began: kernel.ledger.clock })
+      for equal, other in images {
+        if other.priority != image.priority { continue }
+        if kernel.ledger.cycles(equal, :schedule) > before.cycles(equal, :schedule) {
+          expect not wait.gone_first.has(equal)
+          wait.gone_first.add(equal)
+          wait.turn_began = kernel.ledger.clock
+        }
+
+        if kernel.ledger.cycles(equal, :instruction) > before.cycles(equal, :instruction) {
+          expect before.clock < wait.turn_began + policy.time_slice
+        }
+      }
+    }
+  }
+}
+
+test "whatever the programs are, equals take turns" (seed: u64) {
+  var rng = random.new(seed)
+  for isolated in [kernel_model.any_images(edit rng), skipping.any_looping_images(edit rng)] {
+    images = kernel_model.with_some_in_kernel(edit rng, isolated)
+    expect_turns(images, kernel_model.any_policy(edit rng))
+  }
 }
