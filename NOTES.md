@@ -1,7 +1,12 @@
 # Notes
 
 ## Open questions about the spec
-None.
+- **Should a process that's interrupted keep the rest of its turn?** It goes behind its equals, so a
+  more urgent process that wakes every 5.1 ms can cut the same one's turn short every time, and
+  leave it under 1% of the processor. Keeping its place could change a fire in which two drivers
+  restart while the valves' is hung, so that's left as it is.
+- **How long may each of three or more equal clients wait?** The 6 ms that two are promised can't
+  hold with turns of 5 ms. It's taken to be 5 ms for each of the others, and 1 ms more.
 
 ## Rules that must always hold
 1. No process reads or changes memory or a device, or uses an endpoint, that it wasn't granted. A
@@ -20,6 +25,7 @@ None.
 10. No call, reply object, alarm or word stored before a panic has any effect after the reboot.
 11. Only a driver in the kernel can panic the machine. An isolated process is killed alone.
 12. Up to its stop, a run goes exactly as it would have without `--stop-after`.
+13. Ready equals take turns, whatever servers they call.
 
 ## Other rules
 - A process has exactly one thread.
@@ -47,6 +53,9 @@ None.
   it.
 - A server doesn't inherit its caller's priority. After a handoff it uses the rest of the caller's
   time slice, and a process that loses the processor goes behind its equals.
+- A turn ends with its time slice, or once a ready equal has been first in line for 5 ms, whoever
+  ran in that time. A receiver whose turn is over still gets its handoff, and then pays for the
+  timer and goes behind its equals. A process with no ready equal has only the slice to keep to.
 - The machine stops for good at cycle 9 × 10^18, after 28,000 years, so an alarm for a later time
   never rings.
 - There's room for 16 processes and 16 endpoints.

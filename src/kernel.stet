@@ -289,13 +289,13 @@ inline fn Kernel.step(edit self, deadline: Int) -> Event? {
     return @kill_or_panic(process, :hung)
   }
 
-  if now >= @scheduler.slice_ends {
+  if now >= @scheduler.turn_ends {
     @ledger.charge(process, :timer)
-    @scheduler.preempt()
+    @scheduler.preempt(@ledger.clock)
     return none
   }
 
-  @execute(process, min(until, min(@scheduler.slice_ends, now + patience)))
+  @execute(process, min(until, min(@scheduler.turn_ends, now + patience)))
 }
 
 // Nobody can run, so the machine is idle until that time, or until it's due to reboot.
@@ -318,7 +318,7 @@ fn Kernel.ring_alarm(edit self) -> Event? {
   process = @alarms.pop() else panic("an alarm is due")
   @ledger.charge(process, :timer)
   if @exchange.states[process] is not :dead {
-    @scheduler.wake(process)
+    @scheduler.wake(process, @ledger.clock)
     return none
   }
 
@@ -438,15 +438,15 @@ inline fn Kernel.receive(edit self, server: ProcessId, endpoint: Endpoint) {
   proved require @scheduler.running == server
 
   @ledger.charge(server, :receive)
-  reschedule(edit @scheduler, @exchange.receive(server, endpoint, edit @contexts))
+  reschedule(edit @scheduler, @exchange.receive(server, endpoint, edit @contexts), @ledger.clock)
 }
 
 // This takes just the scheduler, since `reply` needs it while the caller is yet to be woken.
-inline fn reschedule(edit scheduler: Scheduler, received: Received) {
+inline fn reschedule(edit scheduler: Scheduler, received: Received, now: Cycles) {
   match received {
     :nothing => scheduler.block()
     :call => {}
-    :message(sender) => scheduler.wake(sender)
+    :message(sender) => scheduler.wake(sender, now)
   }
 }
 
@@ -462,7 +462,7 @@ inline fn Kernel.reply(edit self, server: ProcessId, then_receive: Endpoint?) ->
   answered = @exchange.reply(server, edit @contexts)
   if then_receive is some(endpoint) {
     @ledger.charge(server, :receive)
-    reschedule(edit @scheduler, @exchange.receive(server, endpoint, edit @contexts))
+    reschedule(edit @scheduler, @exchange.receive(server, endpoint, edit @contexts), @ledger.clock)
   }
 
   caller = answered else return :reply_refused(server)
@@ -486,7 +486,7 @@ fn Kernel.start(edit self, process: ProcessId) {
   @contexts[process] = Context {}
   @cycles_since_trap[process] = 0
   @exchange.start(process)
-  @scheduler.wake(process)
+  @scheduler.wake(process, @ledger.clock)
 }
 
 fn Kernel.start_all(edit self) {
@@ -538,12 +538,7 @@ fn Kernel.tear_down(edit self, process: ProcessId) -> Int {
   @ledger.charge(process, :teardown)
   @scheduler.block()
   is_woken = @exchange.kill(process, edit @contexts)
-  for other in 0..max_processes {
-    invariant @scheduler.running is none
-
-    if is_woken[other] { @scheduler.wake(other) }
-  }
-
+  @scheduler.wake_all(is_woken, @ledger.clock)
   is_woken.count(woken => woken)
 }
 

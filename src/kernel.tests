@@ -55,7 +55,7 @@ pub fn expect_alike(one: Kernel, another: Kernel) {
   expect one.panics == another.panics
   expect one.booted_at == another.booted_at and one.reboots_at == another.reboots_at
   ipc.expect_alike(one.exchange, another.exchange)
-  scheduler.expect_alike(one.scheduler, another.scheduler)
+  scheduler.expect_alike(one.scheduler, another.scheduler, one.ledger.clock)
   queue.expect_alike(one.alarms, another.alarms)
 }
 

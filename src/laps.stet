@@ -11,6 +11,7 @@ const longest_recorded_stretch = 1000
 // A landmark is only taken or visited between processes, when there's no time slice to allow for.
 pub type Landmark {
   pub readonly is_waking: Bool,
+  clock: Cycles,
   uptime: Int,
   next_instructions: [Int; max_processes],
   cycles_since_trap: [Cycles; max_processes],
@@ -35,6 +36,7 @@ pub fn Kernel.landmark(self) -> Landmark {
   for process, context in @contexts { next_instructions[process] = context.next_instruction }
   Landmark {
     is_waking: @is_waking(),
+    clock: @ledger.clock,
     uptime: @uptime(),
     next_instructions,
     cycles_since_trap: @cycles_since_trap,
@@ -73,7 +75,7 @@ pub inline fn Kernel.visit(self, landmark: Landmark) -> Size? {
     }
   }
 
-  if not @scheduler.is_like(landmark.scheduler) { return none }
+  if not @scheduler.is_like(@ledger.clock, landmark.scheduler, landmark.clock) { return none }
   for process in 0..@images.size {
     if @contexts[process].next_instruction != landmark.next_instructions[process]
         or @cycles_since_trap[process] != landmark.cycles_since_trap[process] {
@@ -211,7 +213,8 @@ pub fn Kernel.skip(edit self, lap: Lap, recording: Recording, laps: Int) {
   proved require lap.bill.charges_only(@images.size)
 
   // It wakes, blocks and kills nobody, and takes as long as the laps did.
-  claim @scheduler == old @scheduler and @exchange.states == (old @exchange).states
+  claim @scheduler.differs_only_in_waits(old @scheduler)
+  claim @exchange.states == (old @exchange).states
   claim @ledger.clock == (old @ledger).clock + laps * lap.bill.length
 
   // Memory changes only where the lap's writer may write.
@@ -242,4 +245,5 @@ pub fn Kernel.skip(edit self, lap: Lap, recording: Recording, laps: Int) {
 
   @round_trips += laps * lap.round_trips
   @alarms.postpone(lap.moving_alarms, laps * lap.bill.length)
+  @scheduler.postpone(laps * lap.bill.length)
 }

@@ -30,6 +30,9 @@ pub data Model {
   running: Int? = none,
   last_isolated: Int? = none,
   slice_ends: Int = 0,
+
+  // For each priority, when the turn began that its ready processes are waiting on.
+  turn_began: Map<Int, Int> = Map(),
   senders: List<Sender> = [],
   replies: List<Reply> = [],
   alarms: List<Alarm> = [],
@@ -57,7 +60,9 @@ pub fn Model.run_until(edit self, deadline: Int) {
     } else if @running is some(process) {
       @continue_with(process)
     } else if @ready.find_min_by(process => -@priority(process)) is some(at) {
-      @give_processor(@ready.remove(at), :schedule)
+      next = @ready.remove(at)
+      @give_processor(next, :schedule)
+      @turn_began[@priority(next)] = @clock
       @slice_ends = @clock + @policy.time_slice
     } else {
       @clock = Int(min(i128(deadline), @alarms.map(alarm => alarm.time).min() else deadline))
@@ -86,13 +91,28 @@ fn Model.pay_for_trap(edit self, process: Int) {
   if not @images[process].is_in_kernel { @pay(process, :trap) }
 }
 
+fn Model.has_ready_equal(self, process: Int) -> Bool {
+  @ready.any(other => @priority(other) == @priority(process))
+}
+
+fn Model.make_ready(edit self, process: Int) {
+  if not @has_ready_equal(process) { @turn_began[@priority(process)] = @clock }
+  @ready.push(process)
+}
+
+fn Model.has_had_its_turn(self, process: Int) -> Bool {
+  if not @has_ready_equal(process) { return false }
+  began = @turn_began.get(@priority(process)) else panic("its equal was made ready")
+  @clock - began >= @policy.time_slice
+}
+
 fn Model.step_aside(edit self) {
-  if @running.take() is some(process) { @ready.push(process) }
+  if @running.take() is some(process) { @make_ready(process) }
 }
 
 fn Model.wake(edit self, process: Int) {
   if @running is some(current) and @priority(current) < @priority(process) { @step_aside() }
-  @ready.push(process)
+  @make_ready(process)
 }
 
 fn Model.wake_with_message(edit self, process: Int) {
@@ -121,7 +141,7 @@ fn Model.continue_with(edit self, process: Int) {
   if @threads[process].spent_since_trap >= @policy.watchdog_limit {
     @pay(process, :timer)
     @end(process, :hung)
-  } else if @clock >= @slice_ends {
+  } else if @clock >= @slice_ends or @has_had_its_turn(process) {
     @pay(process, :timer)
     @step_aside()
   } else {

@@ -1,6 +1,6 @@
 // Decides who has the processor: the most urgent ready process, and equals in turn. The process
 // that gets the processor pays for getting it.
-import ./ledger { Cost, Ledger }
+import ./ledger { Cost, Cycles, Ledger }
 import ./policy { Policy }
 import ./process { Priority, ProcessId, max_processes }
 import ./queue { Queue, by_urgency }
@@ -10,8 +10,15 @@ pub type Scheduler {
   pub readonly is_in_kernel: [Bool; max_processes],
   pub readonly policy: Policy,
   pub readonly running: ProcessId? = none,
-  pub readonly slice_ends: Int = 0,
+  slice_ends: Cycles = 0,
+
+  // When the running process has to give way, which is as its slice ends at the latest.
+  pub readonly turn_ends: Int = 0,
   ready: Queue = Queue.new(),
+
+  // When each process that's first among its ready equals came to be so. That times the turn ahead
+  // of it. A slice can't, since a more urgent server may get a new one and hand it to its client.
+  first_since: [Cycles; max_processes] = [0; max_processes],
 
   // The process whose grants the processor is enforcing. Being idle doesn't change it, and nor does
   // running a driver that's in the kernel.
@@ -51,9 +58,30 @@ pub fn Scheduler.new(
 
 pub fn Scheduler.is_idle(self) -> Bool { @running is none and @ready.size == 0 }
 
-// Whether they're the same, apart from the time at which the slice ends.
-pub inline fn Scheduler.is_like(self, other: Scheduler) -> Bool {
-  @loaded == other.loaded and @running == other.running and @ready.is_like(other.ready)
+// Whether this is now as the earlier one was then, apart from when the slice and the turn end.
+pub inline fn Scheduler.is_like(self, now: Cycles, earlier: Scheduler, then: Cycles) -> Bool {
+  @loaded == earlier.loaded
+    and @running == earlier.running
+    and @ready.is_like(earlier.ready)
+    and @ready.entries[..@ready.size].all(entry => {
+      @waited(entry.process, now) == earlier.waited(entry.process, then)
+    })
+}
+
+// Any wait that's longer than a slice has the same effect.
+fn Scheduler.waited(self, process: ProcessId, now: Cycles) -> Int {
+  min(now - @first_since[process], @policy.time_slice)
+}
+
+// Moves the waits along with the clock, when laps are skipped.
+pub fn Scheduler.postpone(edit self, amount: Int) {
+  claim @differs_only_in_waits(old self)
+
+  for entry in @ready.entries[..@ready.size] { @first_since[entry.process] += amount }
+}
+
+pub spec fn Scheduler.differs_only_in_waits(self, other: Scheduler) -> Bool {
+  self == Scheduler { ..other, first_since: @first_since }
 }
 
 // The running process can't go on.
@@ -64,16 +92,35 @@ pub fn Scheduler.block(edit self) {
 }
 
 // Makes a process ready. If it's more urgent than the running one, that one loses the processor.
-pub fn Scheduler.wake(edit self, process: ProcessId) {
+pub fn Scheduler.wake(edit self, process: ProcessId, now: Cycles) {
   proved require @places(process) == 0
   claim @has_gained(old self, process)
 
-  if @running is some(current) and @rank(process) < @rank(current) { @preempt() }
+  if @running is some(current) and @rank(process) < @rank(current) { @preempt(now) }
   @ready.add(process, @rank(process))
+  @first_since[process] = now
+}
+
+// Makes several ready, in order of their ids, while the processor is free.
+pub fn Scheduler.wake_all(edit self, is_woken: [Bool; max_processes], now: Cycles) {
+  proved require @running is none
+  proved require every process, woken in is_woken { not woken or @places(process) == 0 }
+  claim @running is none and every process, woken in is_woken {
+    @places(process) == (old self).places(process) + Int(woken)
+  }
+
+  for process, woken in is_woken {
+    invariant @running is none and every other in 0..max_processes {
+      @places(other) == (old self).places(other) + Int(other < process and is_woken[other])
+    }
+
+    if woken { @wake(process, now) }
+  }
 }
 
 // Wakes a process that has just been given a message. Unless someone more urgent could run, it
-// skips the ready queue, and runs on what's left of the sender's time slice.
+// skips the ready queue, and runs on what's left of the sender's time slice, or until an equal has
+// been first in line for as long as a slice.
 pub inline fn Scheduler.wake_receiver(edit self, receiver: ProcessId, edit ledger: Ledger) {
   proved require @places(receiver) == 0
   claim @has_gained(old self, receiver)
@@ -94,12 +141,17 @@ pub inline fn Scheduler.wake_receiver(edit self, receiver: ProcessId, edit ledge
     or (@ready.first() is some(first) and first.rank < rank)
 
   if is_outranked or not @policy.allows_handoff {
-    @wake(receiver)
+    @wake(receiver, ledger.clock)
     return
   }
 
-  @preempt()
+  @preempt(ledger.clock)
   @switch_to(receiver, :handoff, edit ledger)
+  @turn_ends = if @ready_equal(receiver) is some(equal) {
+    min(@slice_ends - @policy.time_slice, @first_since[equal]) + @policy.time_slice
+  } else {
+    @slice_ends
+  }
 }
 
 // If the processor is free, gives it to the front of the ready queue.
@@ -115,15 +167,18 @@ pub inline fn Scheduler.dispatch(edit self, edit ledger: Ledger) {
   next = @ready.pop() else return
   @switch_to(next, :schedule, edit ledger)
   @slice_ends = ledger.clock + @policy.time_slice
+  @turn_ends = @slice_ends
+  if @ready_equal(next) is some(equal) { @first_since[equal] = ledger.clock }
 }
 
 // Sends the running process to the back of those with its priority.
-pub inline fn Scheduler.preempt(edit self) {
+pub inline fn Scheduler.preempt(edit self, now: Cycles) {
   claim @has_gained(old self, none)
 
   current = @running else return
   @running = none
   @ready.add(current, @rank(current))
+  @first_since[current] = now
 }
 
 inline fn Scheduler.switch_to(edit self, process: ProcessId, way: Cost, edit ledger: Ledger) {
@@ -139,6 +194,11 @@ inline fn Scheduler.switch_to(edit self, process: ProcessId, way: Cost, edit led
   }
 
   @running = process
+}
+
+// The first of its equals that are ready, given that nobody more urgent is.
+inline fn Scheduler.ready_equal(self, process: ProcessId) -> ProcessId? {
+  if @ready.first() is some(first) and first.rank == @rank(process) { first.process } else { none }
 }
 
 pub spec fn Scheduler.may_hand_off_to(self, receiver: ProcessId) -> Bool {

@@ -9,7 +9,7 @@ fn started(edit ledger: Ledger, allows_handoff: Bool = true) -> Scheduler {
   priorities[..4].copy_from([1, 2, 2, 3])
   var scheduler =
     Scheduler.new(priorities, [false; max_processes], Policy { allows_handoff, time_slice: 1000 })
-  scheduler.wake(middle)
+  scheduler.wake(middle, ledger.clock)
   scheduler.dispatch(edit ledger)
   scheduler
 }
@@ -19,20 +19,26 @@ pub fn is_ready(scheduler: Scheduler, process: ProcessId) -> Bool {
 }
 
 // A slice's end only counts while someone is running.
-pub fn expect_alike(one: Scheduler, another: Scheduler) {
+pub fn expect_alike(one: Scheduler, another: Scheduler, now: Int) {
   expect one.running == another.running and one.loaded == another.loaded
-  expect one.running is none or one.slice_ends == another.slice_ends
+  expect one.running is none
+    or (one.slice_ends, one.turn_ends) == (another.slice_ends, another.turn_ends)
   queue.expect_alike(one.ready, another.ready)
+  for process in 0..max_processes {
+    if is_ready(one, process) {
+      expect one.waited(process, now) == another.waited(process, now)
+    }
+  }
 }
 
 test "only a more urgent process takes the processor by waking" {
   var ledger = Ledger.new()
   var scheduler = started(edit ledger)
-  scheduler.wake(low)
-  scheduler.wake(also_middle)
+  scheduler.wake(low, ledger.clock)
+  scheduler.wake(also_middle, ledger.clock)
   expect scheduler.running == middle
 
-  scheduler.wake(high)
+  scheduler.wake(high, ledger.clock)
   for next in [high, also_middle, middle, low] {
     scheduler.dispatch(edit ledger)
     expect scheduler.running == next
@@ -52,7 +58,7 @@ test "a receiver that's as urgent as anyone gets the rest of the slice" {
 test "a receiver doesn't get ahead of a more urgent sender, or of one that's ready" {
   var ledger = Ledger.new()
   var scheduler = started(edit ledger)
-  if each(false, true) { scheduler.preempt() }
+  if each(false, true) { scheduler.preempt(ledger.clock) }
   scheduler.wake_receiver(low, edit ledger)
   scheduler.dispatch(edit ledger)
   expect scheduler.running == middle and ledger.times(low, :handoff) == 0
@@ -69,7 +75,7 @@ test "without handoffs, a receiver goes through the ready queue" {
 test "running the same process again needs no change of grants" {
   var ledger = Ledger.new()
   var scheduler = started(edit ledger)
-  scheduler.preempt()
+  scheduler.preempt(ledger.clock)
   scheduler.dispatch(edit ledger)
   expect ledger.times(middle, :schedule) == 2 and ledger.times(middle, :space_switch) == 1
 }
@@ -77,12 +83,12 @@ test "running the same process again needs no change of grants" {
 test "schedulers aren't alike if a different process ran last" {
   var ledger = Ledger.new()
   var one = started(edit ledger), another = started(edit ledger)
-  expect one.is_like(another)
+  expect one.is_like(ledger.clock, another, ledger.clock)
 
   one.block()
   another.block()
-  another.wake(low)
+  another.wake(low, ledger.clock)
   another.dispatch(edit ledger)
   another.block()
-  expect not one.is_like(another)
+  expect not one.is_like(ledger.clock, another, ledger.clock)
 }

@@ -3,10 +3,11 @@ import random { Rng }
 import ./assembler { assemble }
 import ./grants { Grants }
 import ./instructions { r0 }
-import ./kernel { Image, Kernel, is_ready }
+import ./kernel { Image, Kernel, expect_alike, is_ready }
 import ./kernel_model
 import ./ledger { cycles_per_second }
 import ./policy { Policy }
+import ./runner { Runner }
 import ./skipping
 
 const millisecond = cycles_per_second / 1000
@@ -82,6 +83,54 @@ test "so do clients whose server has servers of its own" (seed: u64) {
   isolated = any_servers(edit rng)
   servers = kernel_model.with_some_in_kernel(edit rng, isolated)
   expect_even_shares(servers, clients: 2 + rng.below(3), duration: 60 * millisecond)
+}
+
+// The logger needs the ready queue on every call, so many laps may fit in a turn.
+fn logged_server() -> List<Image> {
+  program = assemble((edit code) => code.serve(0, (edit request) => request.send(1)))
+  logging = assemble((edit code) => code.serve(1, (edit request) => request.add(r0, 1)))
+  [
+    Image { name: "server", priority: 2, grants: Grants(calls: [1], serves: [0]), program },
+    Image { name: "logger", priority: 3, grants: Grants(serves: [1]), program: logging },
+  ]
+}
+
+test "a turn is a whole one, though the server gets a new slice on every call" {
+  var kernel = Kernel.boot([client(), client()] + logged_server())
+  expect kernel.run_until(49 * millisecond) is none
+  expect kernel.ledger.times(each(0, 1), :schedule) == 5
+}
+
+test "skipping laps doesn't skip the end of a turn" {
+  var plain = Kernel.boot(List.filled(each(1, 2, 3), client()) + logged_server())
+  var fast = Runner(plain)
+  expect plain.run_until(200 * millisecond) is none and fast.run_until(200 * millisecond) is none
+  fast.catch_up()
+  expect_alike(fast.kernel(), plain)
+}
+
+test "a client with no equal never goes back to the ready queue for its server's time" {
+  var kernel = Kernel.boot([client(), Image { ..client(), priority: 0 }, adder(36)])
+  expect kernel.run_until(200 * millisecond) is none
+  expect kernel.ledger.times(0, :timer) == 0 and kernel.ledger.times(0, :schedule) == 1
+}
+
+test "a receiver keeps the processor, if its equal hasn't waited a whole turn" {
+  pause = each(4, 50) * millisecond
+  asking = assemble((edit code) => {
+    code.move(r0, pause)
+    code.sleep_until(r0)
+    code.call(0)
+  })
+
+  spinning = assemble((edit code) => code.forever((edit again) => again.sleep_until(r0)))
+  var kernel = Kernel.boot([
+    Image { ..client(), priority: 3, program: asking },
+    adder(36),
+    Image { ..client(), priority: 2, program: spinning },
+  ])
+
+  expect kernel.run_until(pause + millisecond) == :exited(0) and kernel.round_trips == 1
 }
 
 // What a process has seen since it became ready.
