@@ -869,3 +869,299 @@ test "a bench can't be stopped" with scenarios {
     }
   })
 }
+
+test "a restart that's cut short at a tenth of a second isn't told" with scenarios {
+  expect_output(
+    "run --rate 35 --stop-after 92500",
+    """
+      00:00.00  The engine arrives at a house fire, with a full tank.
+      00:00.10  Line 1 opens.
+      00:00.10  Line 2 opens.
+      00:13.80  Emergency: The tank's sensor reports twice.
+      00:13.80  Kernel: refused an answer from tank, whose reply object was no good.
+      00:20.00  [############            ]  5.9 MW   tank 1,497 L   pump 661 kPa
+      00:22.90  Emergency: The tank's sensor loses its scale.
+      00:22.91  Kernel: killed tank, which divided by zero, and woke 1 caller with an error.
+      00:23.16  Kernel: restarted tank.
+      00:40.00  [###########             ]  5.2 MW   tank 1,189 L   pump 661 kPa
+      00:53.90  Emergency: The pump's pressure sensor goes wild.
+      00:53.91  Kernel: killed pump, which tried to read a register of the valves, and woke 1 caller with an error.
+      00:54.16  Kernel: restarted pump.
+      01:00.00  [#########               ]  4.5 MW   tank   881 L   pump 662 kPa
+      01:00.00  The crew connects a hydrant.
+      01:16.80  Emergency: The roof catches.
+      01:20.00  [##########              ]  4.7 MW   tank   970 L   pump 662 kPa
+      01:32.20  Emergency: The valves jam, and never say that they're ready.
+      01:32.24  Kernel: killed valves, which had hung, and woke 1 caller with an error.
+      01:32.50  The run is stopped, with 57% of the house left.
+
+      cycles             pump     valves       tank      panel    control        all
+      instruction      74,346     55,139     45,158     16,190    106,605    297,438
+      device          193,820    561,300    387,100    194,280          0  1,336,500
+      trap            387,720    193,740    387,240    194,340    971,400  2,134,440
+      call             96,900          0          0          0    291,420    388,320
+      send                  0          0          0          0     64,760     64,760
+      receive          32,310     32,290     64,520     32,390          0    161,510
+      reply            64,580     64,560    129,020          0          0    258,160
+      handoff         129,020     64,580    129,020          0    193,700    516,320
+      schedule            260        650        260    421,070    421,590    843,830
+      space switch    451,710    226,100    451,710    226,730    904,960  2,261,210
+      timer                80        480         80          0    258,960    259,600
+      teardown            500        500        500          0          0      1,500
+      restart          20,000     12,798     20,000          0          0     52,798
+      all           1,451,246  1,212,137  1,614,608  1,085,000  3,213,395  8,576,386
+
+      kind            times  cycles each  of busy time  spent on
+      instruction   297,438            1          3.5%  running one instruction
+      device         66,825           20         15.6%  waiting for a device's register
+      trap           35,574           60         24.9%  entering the kernel and leaving it
+      call           12,944           30          4.5%  passing a message and making a reply object
+      send            3,238           20          0.8%  passing a message that needs no answer
+      receive        16,151           10          1.9%  looking at an endpoint's queue
+      reply          12,908           20          3.0%  using up a reply object
+      handoff        25,816           20          6.0%  going straight to a waiting receiver
+      schedule        6,491          130          9.8%  going through the ready queue
+      space switch   32,303           70         26.4%  changing to another process's grants
+      timer           3,245           80          3.0%  taking a timer interrupt
+      teardown            3          500          0.0%  ending a process and waking its callers
+      restart             2       20,000          0.6%  starting a dead process again
+
+      own work     1,633,938   0.2%
+      crossings    6,942,448   0.8%
+      idle       916,423,614  99.1%
+      clock      925,000,000
+
+      Round trips: 12,907
+      Crossings took 80.9% of the busy cycles, or 538 for each round trip.
+
+      """,
+  )
+}
+
+test "a millisecond later, it is" with scenarios {
+  expect_output(
+    "run --rate 35 --stop-after 92501",
+    """
+      00:00.00  The engine arrives at a house fire, with a full tank.
+      00:00.10  Line 1 opens.
+      00:00.10  Line 2 opens.
+      00:13.80  Emergency: The tank's sensor reports twice.
+      00:13.80  Kernel: refused an answer from tank, whose reply object was no good.
+      00:20.00  [############            ]  5.9 MW   tank 1,497 L   pump 661 kPa
+      00:22.90  Emergency: The tank's sensor loses its scale.
+      00:22.91  Kernel: killed tank, which divided by zero, and woke 1 caller with an error.
+      00:23.16  Kernel: restarted tank.
+      00:40.00  [###########             ]  5.2 MW   tank 1,189 L   pump 661 kPa
+      00:53.90  Emergency: The pump's pressure sensor goes wild.
+      00:53.91  Kernel: killed pump, which tried to read a register of the valves, and woke 1 caller with an error.
+      00:54.16  Kernel: restarted pump.
+      01:00.00  [#########               ]  4.5 MW   tank   881 L   pump 662 kPa
+      01:00.00  The crew connects a hydrant.
+      01:16.80  Emergency: The roof catches.
+      01:20.00  [##########              ]  4.7 MW   tank   970 L   pump 662 kPa
+      01:32.20  Emergency: The valves jam, and never say that they're ready.
+      01:32.24  Kernel: killed valves, which had hung, and woke 1 caller with an error.
+      01:32.50  Kernel: restarted valves.
+      01:32.50  The run is stopped, with 57% of the house left.
+
+      cycles             pump     valves       tank      panel    control        all
+      instruction      74,346     55,141     45,158     16,190    106,605    297,440
+      device          193,820    561,320    387,100    194,280          0  1,336,520
+      trap            387,720    193,800    387,240    194,340    971,400  2,134,500
+      call             96,900          0          0          0    291,420    388,320
+      send                  0          0          0          0     64,760     64,760
+      receive          32,310     32,300     64,520     32,390          0    161,520
+      reply            64,580     64,560    129,020          0          0    258,160
+      handoff         129,020     64,580    129,020          0    193,700    516,320
+      schedule            260        780        260    421,070    421,590    843,960
+      space switch    451,710    226,170    451,710    226,730    904,960  2,261,280
+      timer                80        480         80          0    258,960    259,600
+      teardown            500        500        500          0          0      1,500
+      restart          20,000     20,000     20,000          0          0     60,000
+      all           1,451,246  1,219,631  1,614,608  1,085,000  3,213,395  8,583,880
+
+      kind            times  cycles each  of busy time  spent on
+      instruction   297,440            1          3.5%  running one instruction
+      device         66,826           20         15.6%  waiting for a device's register
+      trap           35,575           60         24.9%  entering the kernel and leaving it
+      call           12,944           30          4.5%  passing a message and making a reply object
+      send            3,238           20          0.8%  passing a message that needs no answer
+      receive        16,152           10          1.9%  looking at an endpoint's queue
+      reply          12,908           20          3.0%  using up a reply object
+      handoff        25,816           20          6.0%  going straight to a waiting receiver
+      schedule        6,492          130          9.8%  going through the ready queue
+      space switch   32,304           70         26.3%  changing to another process's grants
+      timer           3,245           80          3.0%  taking a timer interrupt
+      teardown            3          500          0.0%  ending a process and waking its callers
+      restart             3       20,000          0.7%  starting a dead process again
+
+      own work     1,633,960   0.2%
+      crossings    6,949,920   0.8%
+      idle       916,426,120  99.1%
+      clock      925,010,000
+
+      Round trips: 12,907
+      Crossings took 81.0% of the busy cycles, or 538 for each round trip.
+
+      """,
+  )
+}
+
+test "nor is a panic that's cut short told" with scenarios {
+  expect_output(
+    "run --seed 59 --rate 6 --in-kernel tank --stop-after 126000",
+    """
+      00:00.00  The engine arrives at a house fire, with a full tank.
+      00:00.10  Line 1 opens.
+      00:00.10  Line 2 opens.
+      00:13.40  Emergency: The roof catches.
+      00:20.00  [##############          ]  6.9 MW   tank 1,498 L   pump 663 kPa
+      00:40.00  [#############           ]  6.4 MW   tank 1,190 L   pump 663 kPa
+      01:00.00  [############            ]  5.7 MW   tank   881 L   pump 663 kPa
+      01:00.00  The crew connects a hydrant.
+      01:00.50  Emergency: The pump's pressure sensor goes wild.
+      01:00.50  Kernel: killed pump, which tried to read a register of the valves, and woke 1 caller with an error.
+      01:00.75  Kernel: restarted pump.
+      01:17.80  Emergency: The tank's sensor reports twice.
+      01:17.83  Kernel: refused an answer from tank, whose reply object was no good.
+      01:20.00  [###########             ]  5.0 MW   tank   969 L   pump 663 kPa
+      01:28.20  Emergency: A water main breaks, and the hydrant runs dry.
+      01:30.90  Emergency: Line 2 bursts.
+      01:31.20  Line 2 shuts.
+      01:40.00  [##########              ]  4.6 MW   tank   893 L   pump 682 kPa
+      01:45.90  The crew replaces the burst hose.
+      01:47.30  Emergency: The valves jam, and never say that they're ready.
+      01:47.35  Kernel: killed valves, which had hung, and woke 1 caller with an error.
+      01:47.60  Kernel: restarted valves.
+      01:51.40  Line 2 opens.
+      02:00.00  [#########               ]  4.1 MW   tank   672 L   pump 660 kPa
+      02:05.90  Emergency: The tank's sensor loses its scale.
+      02:06.00  The run is stopped, with 37% of the house left.
+
+      cycles           pump   valves     tank    panel  control        all
+      instruction    17,364   32,874   10,584    3,780   25,023     89,625
+      device         45,320  264,440   90,740   45,360        0    445,860
+      trap           90,720   45,360        0   45,420  226,860    408,360
+      call           22,650        0        0        0   68,070     90,720
+      send                0        0        0        0   15,120     15,120
+      receive         7,560    7,560   15,120    7,570        0     37,810
+      reply          15,080   15,080   30,240        0        0     60,400
+      handoff        30,200   15,100   30,240        0   45,260    120,800
+      schedule          260      780      130   98,410   98,930    198,510
+      space switch   52,990   52,990        0   52,990  158,760    317,730
+      timer              80      480        0        0   60,480     61,040
+      teardown          568      500        0        0        0      1,068
+      restart        20,000   20,000        0        0        0     40,000
+      all           302,792  455,164  177,054  253,530  698,503  1,887,043
+
+      kind           times  cycles each  of busy time  spent on
+      instruction   89,625            1          4.7%  running one instruction
+      device        22,293           20         23.6%  waiting for a device's register
+      trap           6,806           60         21.6%  entering the kernel and leaving it
+      call           3,024           30          4.8%  passing a message and making a reply object
+      send             756           20          0.8%  passing a message that needs no answer
+      receive        3,781           10          2.0%  looking at an endpoint's queue
+      reply          3,020           20          3.2%  using up a reply object
+      handoff        6,040           20          6.4%  going straight to a waiting receiver
+      schedule       1,527          130         10.5%  going through the ready queue
+      space switch   4,539           70         16.8%  changing to another process's grants
+      timer            763           80          3.2%  taking a timer interrupt
+      teardown           2          500          0.1%  ending a process and waking its callers
+      restart            2       20,000          2.1%  starting a dead process again
+
+      own work         535,485   0.0%
+      crossings      1,351,558   0.1%
+      idle       1,258,112,957  99.9%
+      clock      1,260,000,000
+
+      Round trips: 3,019
+      Crossings took 71.6% of the busy cycles, or 448 for each round trip.
+
+      """,
+  )
+}
+
+test "nor does a comparison count it" with scenarios {
+  expect_output(
+    "compare --seed 59 --rate 6 --stop-after 126000",
+    """
+      in kernel  busy  crossings  each round trip  kills  panics  house saved
+      none       0.2%      75.5%              548      2       0          37%
+      pump       0.2%      72.3%              475      1       0          25%
+      valves     0.2%      74.3%              528      1       1          36%
+      tank       0.1%      71.6%              448      2       0          37%
+      panel      0.2%      73.7%              498      2       0          37%
+      all        0.1%      62.0%              305      0       1          26%
+
+      """,
+  )
+}
+
+test "nor is a reboot told, when the stop is after that tenth" with scenarios {
+  expect_output(
+    "run --seed 10 --rate 3 --in-kernel all --stop-after 67705",
+    """
+      00:00.00  The engine arrives at a house fire, with a full tank.
+      00:00.10  Line 1 opens.
+      00:00.10  Line 2 opens.
+      00:13.50  Emergency: The pump's pressure sensor goes wild.
+      00:20.00  [#############           ]  6.2 MW   tank 1,577 L   pump 65000 kPa
+      00:20.50  Emergency: The roof catches.
+      00:36.00  Emergency: The tank's sensor loses its scale.
+      00:36.00  Kernel: panicked, because tank divided by zero.
+      00:36.10  Line 1 shuts.
+      00:36.10  Line 2 shuts.
+      00:40.00  [################        ]  8.0 MW   tank     0 L   pump   0 kPa
+      00:46.01  Kernel: rebooted.
+      00:46.10  Line 1 opens.
+      00:46.10  Line 2 opens.
+      00:57.60  Emergency: The valves jam, and never say that they're ready.
+      00:57.69  Kernel: panicked, because valves had hung.
+      00:57.70  Line 1 shuts.
+      00:57.70  Line 2 shuts.
+      01:00.00  [#################       ]  8.1 MW   tank     0 L   pump   0 kPa
+      01:00.00  The crew connects a hydrant.
+      01:07.70  The run is stopped, with 55% of the house left.
+
+      cycles          pump   valves    tank   panel  control      all
+      instruction    3,366   27,375   2,015     715    4,715   38,186
+      device        11,300  191,120  17,300   8,580        0  228,300
+      trap               0        0       0       0   43,080   43,080
+      call           4,290        0       0       0   12,960   17,250
+      send               0        0       0       0    2,860    2,860
+      receive        1,450    1,450   2,890   1,450        0    7,240
+      reply          2,860    2,860   5,740       0        0   11,460
+      handoff        5,720    2,880   5,760       0    8,600   22,960
+      schedule         260      780     260  18,850   19,110   39,260
+      space switch       0        0       0       0      140      140
+      timer              0      400       0       0   11,440   11,840
+      teardown       1,000    1,000   1,000   1,000    1,000    5,000
+      restart       40,000   40,000  40,000  36,525   20,000  176,525
+      all           70,246  267,865  74,965  67,120  123,905  604,101
+
+      kind           times  cycles each  of busy time  spent on
+      instruction   38,186            1          6.3%  running one instruction
+      device        11,415           20         37.8%  waiting for a device's register
+      trap             718           60          7.1%  entering the kernel and leaving it
+      call             575           30          2.9%  passing a message and making a reply object
+      send             143           20          0.5%  passing a message that needs no answer
+      receive          724           10          1.2%  looking at an endpoint's queue
+      reply            573           20          1.9%  using up a reply object
+      handoff        1,148           20          3.8%  going straight to a waiting receiver
+      schedule         302          130          6.5%  going through the ready queue
+      space switch       2           70          0.0%  changing to another process's grants
+      timer            148           80          2.0%  taking a timer interrupt
+      teardown          10          500          0.8%  ending a process and waking its callers
+      restart            8       20,000         29.2%  starting a dead process again
+
+      own work       266,486   0.0%
+      crossings      337,615   0.0%
+      idle       676,445,899  99.9%
+      clock      677,050,000
+
+      Round trips: 573
+      Crossings took 55.9% of the busy cycles, or 589 for each round trip.
+
+      """,
+  )
+}
