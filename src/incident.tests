@@ -1,3 +1,5 @@
+import random { Rng }
+
 fn play_with(chosen: [Emergency], seed: u64 = 1) -> Incident {
   play(10, Policy {}, emergencies.plan(chosen, seed))
 }
@@ -143,6 +145,63 @@ test "up to the stop, a run tells what it would have" (
     last = lines.size - 1
     expect lines[last].contains("The run is stopped")
     expect lines[last][..8] <= whole.story.text.lines()[last][..8]
+  }
+}
+
+// For each line of the story's first few ticks, the time by which it has happened. That's the end
+// of its step for the kernel's news, and its tick for the rest.
+fn times_of_lines(booted: Kernel, plan: [Planned], ticks: Int) -> List<Int> {
+  var incident = Incident { runner: Runner(booted) }, times = List<Int>()
+  for tick in 1..=ticks {
+    incident.runner.catch_up()
+    var scout = Runner(incident.kernel())
+    devices.update_sensors(edit scout, incident.engine)
+    while scout.run_until(tick * cycles_per_tick) is not none {
+      times.push(scout.kernel().ledger.clock)
+    }
+
+    incident.tick()
+    for planned in plan {
+      if planned.tick == tick { incident.undergo(planned.happening) }
+    }
+
+    times.grow_to(incident.story.text.count("\n"), tick * cycles_per_tick)
+  }
+
+  [0] + times  // The engine's arrival comes first.
+}
+
+fn just_under_ticks(edit rng: Rng, by_up_to: Int) -> Int {
+  (1 + rng.below(2)) * cycles_per_tick - rng.below(by_up_to)
+}
+
+test "a stopped story ends just before the first line that hadn't happened by then" (seed: u64) {
+  // With these rates and delays, steps that have news are often under way at a tick.
+  var rng = random.new(seed)
+  rate = [3, 6, 10, 30, 70][rng.below(5)]
+  policy = Policy {
+    watchdog_limit: just_under_ticks(edit rng, 3000),
+    restart_delay: just_under_ticks(edit rng, 25_000),
+    reboot_delay: just_under_ticks(edit rng, 100_000),
+  }
+
+  in_kernel = Device.all.filter(_ => rng.chance(0.3))
+  plan = Emergency.all.map(emergency => {
+    Planned { tick: 1 + rng.below(12), happening: :emergency(emergency) }
+  })
+
+  whole = play(rate, policy, plan, in_kernel).story.text.lines()
+  times = times_of_lines(Kernel.boot(drivers.images(rate, in_kernel), policy), plan, ticks: 25)
+  for time in times.filter(time => 0 < time < 24 * cycles_per_tick) {
+    near = time / cycles_per_millisecond
+    for stop_after in [near / 100 * 100, near - 1, near, near + 1].filter(ms => ms > 0) {
+      stopped = play(rate, policy, plan, in_kernel, stop_after)
+      told = times.find_where(later => later > stop_after * cycles_per_millisecond) else times.size
+      expect stopped.news() == whole[..told].join("\n")
+      expect stopped.kills == stopped.story.text.count("killed")
+      expect stopped.panics == stopped.story.text.count("panicked")
+      expect stopped.panics == stopped.kernel().panics
+    }
   }
 }
 
