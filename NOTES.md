@@ -24,7 +24,8 @@
 9. No running process can crash the simulator.
 10. No call, reply object, alarm or word stored before a panic has any effect after the reboot.
 11. Only a driver in the kernel can panic the machine. An isolated process is killed alone.
-12. Up to its stop, a run goes exactly as it would have without `--stop-after`.
+12. Up to its stop, a run goes exactly as it would have without `--stop-after`. Its story, but for
+    the last line, is the start of the whole run's, and tells only of steps that finished.
 13. Ready equals take turns, whatever servers they call.
 
 ## Other rules
@@ -65,8 +66,9 @@
   exactly that. An alarm that's due at that moment doesn't ring, and stopping costs nothing.
 - A step that's under way at the stop is charged the cycles that it has had, and doesn't finish: its
   round trip isn't counted, and its news isn't told. `times` leaves out a charge that was cut short.
-- A part of a tenth of a second doesn't move the water or the fire. Every tenth up to the stop is
-  told in full, which includes the news of a step that was under way at that tenth.
+- A part of a tenth of a second doesn't move the water or the fire. Every tenth up to the stop does,
+  and is told in full, unless a step that has news is under way both then and at the stop. The story
+  then ends just before that news, without the rest of that tenth's lines.
 - A fire that's out or lost by the stop, even at that moment, prints what it would without one.
 - For a stopped fire, `compare` shows the share of the house that's left, and counts the kills and
   panics that its story tells.

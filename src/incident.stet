@@ -21,8 +21,6 @@ pub type Milliseconds = Int where 1 <= it <= 3_600_000
 pub type Incident {
   pub readonly fire: Fire = Fire.new(),
   pub readonly story: Story = Story.new(),
-  pub readonly kills: Int = 0,
-  pub readonly panics: Int = 0,
   runner: Runner,
   engine: Engine = Engine.new(),
   controls: Controls = Controls {},
@@ -33,6 +31,10 @@ pub type Incident {
   // The machine shortly before the stop, which the runner's last step may overshoot. It's boxed so
   // that a run with no stop doesn't pay for its size.
   before_stop: Box<Kernel>? = none,
+
+  // The story just before the news of a step that ended after the stop. It goes back to this,
+  // unless the fire turns out to be over in time.
+  story_at_stop: Story? = none,
 }
 
 pub fn play(
@@ -75,8 +77,7 @@ fn Incident.tell(edit self, news: Str) {
 }
 
 fn Incident.tell_event(edit self, event: Event) {
-  if event is :killed(_, _, _) { @kills += 1 }
-  if event is :panicked(_, _) { @panics += 1 }
+  if @kernel().ledger.clock > @stops_at { @story_at_stop = @story }
   @story.tell_event(@kernel(), event)
 }
 
@@ -153,9 +154,8 @@ fn Incident.prepare_to_stop(edit self) {
 fn Incident.stop(edit self) {
   devices.update_sensors(edit @runner, @engine)
   @prepare_to_stop()
-  while @runner.run_until(@stops_at) is some(event) {
-    if @kernel().ledger.clock <= @stops_at { @tell_event(event) }
-  }
+  while @runner.run_until(@stops_at) is some(event) { @tell_event(event) }
+  if @story_at_stop.take() is some(story) { @story = story }
 
   var kernel = @before_stop.take() else panic("no step is as long as a tick")
   kernel.stop_at(@stops_at)

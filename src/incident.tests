@@ -198,9 +198,9 @@ test "a stopped story ends just before the first line that hadn't happened by th
       stopped = play(rate, policy, plan, in_kernel, stop_after)
       told = times.find_where(later => later > stop_after * cycles_per_millisecond) else times.size
       expect stopped.news() == whole[..told].join("\n")
-      expect stopped.kills == stopped.story.text.count("killed")
-      expect stopped.panics == stopped.story.text.count("panicked")
-      expect stopped.panics == stopped.kernel().panics
+      expect stopped.story.kills == stopped.story.text.count("killed")
+      expect stopped.story.panics == stopped.story.text.count("panicked")
+      expect stopped.story.panics == stopped.kernel().panics
     }
   }
 }
@@ -238,7 +238,7 @@ fn early(emergency: Emergency) -> List<Planned> {
 test "a restart is told only once it's over" {
   (stop_after, restarts) = each((351, 0), (352, 0), (353, 1))
   stopped = play(10, Policy {}, early(:tank_sensor), stop_after: stop_after)
-  expect stopped.kills == 1 and stopped.story.text.count("restarted") == restarts
+  expect stopped.story.kills == 1 and stopped.story.text.count("restarted") == restarts
   expect stopped.kernel().ledger.times(Int(Device.tank), :restart) == restarts
   expect stopped.kernel().ledger.clock == 10_000 * stop_after
 }
@@ -246,7 +246,7 @@ test "a restart is told only once it's over" {
 test "so is a reboot, whose restarts are charged in turn" {
   (stop_after, restarts) = each((10_100, 0), (10_103, 1), (10_110, 4), (10_111, 5))
   stopped = play(10, Policy {}, early(:tank_sensor), [:tank], stop_after)
-  expect stopped.panics == 1 and stopped.story.text.contains("rebooted") == (restarts == 5)
+  expect stopped.story.panics == 1 and stopped.story.text.contains("rebooted") == (restarts == 5)
   expect stopped.kernel().ledger.clock == 10_000 * stop_after
   for process in 0..5 {
     expect stopped.kernel().ledger.times(process, :restart) == Int(process < restarts)
@@ -254,15 +254,47 @@ test "so is a reboot, whose restarts are charged in turn" {
 }
 
 // The reboot takes from just after 295 ms to 305, and the third tick's news comes after it.
-test "a tick that falls in the middle of a step is told in full, but the clock stops on time" {
-  stop_after = each(300, 301, 305)
+test "a tick is left out from the news of a step that's cut short, and the clock stops on time" {
+  stop_after = each(300, 301, 305, 306)
   policy = Policy { reboot_delay: 195 * cycles_per_millisecond }
   plan = early(:tank_sensor) + [Planned { tick: 3, happening: :hydrant_connected }]
   stopped = play(10, policy, plan, [:tank], stop_after)
-  expect stopped.news()
-    .ends_with("00:00.30  Kernel: rebooted.\n00:00.30  The crew connects a hydrant.")
+  expect stopped.news().ends_with(
+    if stop_after <= 305 {
+      "00:00.20  Line 2 shuts."
+    } else {
+      "00:00.30  Kernel: rebooted.\n00:00.30  The crew connects a hydrant."
+    }
+  )
+
   expect play(10, policy, plan, [:tank]).story.text.starts_with(stopped.news())
   expect stopped.kernel().ledger.clock == 10_000 * stop_after
+
+  // The tick moves the fire all the same.
+  expect stopped.fire == play(10, policy, plan, [:tank], stop_after: 399).fire
+}
+
+test "a tick is told in full, if the step that's cut short has no news" {
+  plan: List<Planned> = [Planned { tick: 1, happening: :hydrant_connected }]
+  var busy = Incident { runner: Runner(Kernel.boot(drivers.images(5000))) }
+  busy.tick()
+  expect busy.kernel().ledger.clock > cycles_per_tick
+  expect play(5000, Policy {}, plan, stop_after: 100)
+    .news()
+    .ends_with("00:00.10  Line 2 opens.\n00:00.10  The crew connects a hydrant.")
+}
+
+// The house is lost at 177.6 s, and the reboot takes from 5 ms before that to 5 ms after.
+test "a fire that's lost at the stop still tells of the step that's under way" {
+  plan = emergencies.plan([:pump_sensor], seed: 1)
+    + [Planned { tick: 1720, happening: :emergency(:tank_sensor) }]
+  policy = Policy { reboot_delay: 5595 * cycles_per_millisecond }
+  whole = play(10, policy, plan, [:pump, :tank])
+  expect whole.story.text.ends_with("02:57.60  Kernel: rebooted.\n02:57.60  The house is lost.\n")
+
+  stopped = play(10, policy, plan, [:pump, :tank], each(177_600, 177_601))
+  expect stopped.story == whole.story
+  kernel.expect_alike(stopped.kernel(), whole.kernel())
 }
 
 test "a part of a tick doesn't move the water or the fire" {

@@ -24,8 +24,8 @@ pub fn comparison(plays: [(Text, Incident)]) -> Text {
       percent(work + crossings, kernel.ledger.clock),
       percent(crossings, work + crossings),
       for_each_trip(crossings, kernel.round_trips),
-      played.kills.with_commas(),
-      played.panics.with_commas(),
+      played.story.kills.with_commas(),
+      played.story.panics.with_commas(),
       "{played.fire.percent_saved()}%",
     ])
   }

@@ -9,7 +9,13 @@ import ./processor { Fault }
 const watts_per_mark = 500_000
 const bar_width = 24
 
-pub type Story { pub readonly text: Text = "" }
+pub type Story {
+  pub readonly text: Text = "",
+
+  // How many of each it has told of.
+  pub readonly kills: Int = 0,
+  pub readonly panics: Int = 0,
+}
 
 pub fn Story.new() -> Story { Story {} }
 
@@ -32,6 +38,9 @@ pub fn Story.show_gauges(edit self, kernel: Kernel, fire: Fire) {
 }
 
 pub fn Story.tell_event(edit self, kernel: Kernel, event: Event) {
+  if event is :killed(_, _, _) { @kills += 1 }
+  if event is :panicked(_, _) { @panics += 1 }
+
   news = match event {
     :exited(process) => "{kernel.images[process].name} exited."
     :restarted(process) => "restarted {kernel.images[process].name}."
