@@ -1,0 +1,1 @@
+pub fn with_heat(heat: Size) -> Fire { Fire { heat } }
