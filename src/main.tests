@@ -491,7 +491,8 @@ fn row_of(name: Str, run: Str) -> Text {
   words = verdict.words().list()
   ending = run.cut_text("The fire is out, with ").1 else run.cut_text("The run is stopped, with ").1
   saved = ending.map(rest => rest.cut(' ').0) else "0%"
-  busy = (100.0 * F64(clock - idle) / F64(clock)).to_fixed(1)
+  tenths = (2000 * (clock - idle) + clock) / (2 * clock)
+  busy = "{tenths / 10}.{tenths % 10}"
   "{name} {busy}% {words[0]} {words[6]} {run.count("killed")} {run.count("panicked")} {saved}"
 }
 

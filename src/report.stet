@@ -4,6 +4,8 @@ import ./incident { Incident }
 import ./kernel { Kernel }
 import ./ledger { Cost }
 
+type Percent = Decimal(1)
+
 const kinds_of_work = Cost.all.filter(cost => not cost.is_crossing)
 const kinds_of_crossing = Cost.all.filter(cost => cost.is_crossing)
 
@@ -122,11 +124,13 @@ fn label(cost: Cost) -> Text { cost.name.replace("_", " ") }
 fn for_each_trip(cycles: Int, round_trips: Int) -> Text {
   require round_trips > 0
 
-  (F64(cycles) / F64(round_trips)).to_fixed(0)
+  nearest = cycles.mul_div(1, round_trips, :half_up) else panic("it's no more than the cycles")
+  "{nearest}"
 }
 
 fn percent(part: Int, whole: Int) -> Text {
   require whole > 0
 
-  "{(100.0 * F64(part) / F64(whole)).to_fixed(1)}%"
+  share = Percent(100).mul_div(part, whole, :half_up) else panic("a part is no more than its whole")
+  "{share}%"
 }

@@ -9,6 +9,8 @@ import ./processor { Fault }
 const watts_per_mark = 500_000
 const bar_width = 24
 
+type Megawatts = Decimal(1)
+
 pub type Story {
   pub readonly text: Text = "",
 
@@ -31,7 +33,7 @@ pub fn Story.tell(edit self, kernel: Kernel, news: Str) {
 pub fn Story.show_gauges(edit self, kernel: Kernel, fire: Fire) {
   marks = fire.heat.ceil_div(watts_per_mark)
   bar = if marks > bar_width { "#".repeat(bar_width - 1) + ">" } else { "#".repeat(marks) }
-  megawatts = (F64(fire.heat) / 1e6).to_fixed(1).pad_start(4)
+  megawatts = Megawatts(fire.heat).div(1_000_000, :half_up).text().pad_start(4)
   liters = kernel.memory.words[devices.liters_gauge].with_commas().pad_start(5)
   pressure = "{kernel.memory.words[devices.pressure_gauge]}".pad_start(3)
   @tell(kernel, "[{bar.pad_end(bar_width)}] {megawatts} MW   tank {liters} L   pump {pressure} kPa")
