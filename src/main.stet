@@ -90,6 +90,10 @@ fn output(command: Command) -> Text {
 }
 
 fn main() -> u8 {
+  // It prints only by a write that can tell of lost output, and succeeds only if that write did.
+  claim never uses Console except [io.write_stdout]
+  claim if result == 0 { io.write_stdout returned _ }
+
   command = cli.read<Command>("fire-engine") catch e { return cli.report(e) }
   io.write_stdout(output(command)) catch e {
     return io.report(3, "fire-engine: output was lost: {e}")
