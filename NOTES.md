@@ -73,4 +73,5 @@
 - For a stopped fire, `compare` shows the share of the house that's left, and counts the kills and
   panics that its story tells.
 - The same options always give the same output. A run or a comparison exits with 0 even if the house
-  is lost, with 2 for a bad command line, and with 3 if its output was lost.
+  is lost, with 2 for a bad command line, and with 3 if its output was lost. Help exits with 0, or
+  with 3 if it was lost.

@@ -94,10 +94,14 @@ fn main() -> u8 {
   claim never uses Console except [io.write_stdout]
   claim if result == 0 { io.write_stdout returned _ }
 
-  command = cli.read<Command>("fire-engine") catch e { return cli.report(e) }
-  io.write_stdout(output(command)) catch e {
-    return io.report(3, "fire-engine: output was lost: {e}")
+  // `cli.read` would print the help itself.
+  words = Env.args()
+  text = output(cli.parse<Command>("fire-engine", words.map(word => word[..]))) catch e {
+    if e.reason is not :help { return io.report(2, "fire-engine: {e} (see --help)") }
+    e.help.map(line => "{line}\n").join("")
   }
+
+  io.write_stdout(text) catch e { return io.report(3, "fire-engine: output was lost: {e}") }
 
   0
 }

@@ -1232,3 +1232,15 @@ test "so is a comparison's" with scenarios {
       """,
   )
 }
+
+test "help is printed, however it's asked for" with scenarios {
+  expect_output(each("--help", "-h", "help"), """
+    usage: fire-engine COMMAND
+    Simulates a microkernel that runs a fire engine, and reports what its crossings cost.
+      run      play out a fire
+      compare  play the same fire with different drivers in the kernel
+      bench    pass messages between one client and one server
+      -h, --help
+
+    """)
+}
