@@ -48,10 +48,6 @@
 - What a sensor or an emergency puts in a device while the machine is down is there at the reboot.
 - A bad answer doesn't kill the server. `reply` reports it in `status`, and `reply_and_receive`
   drops it and goes on to receive.
-- Calls have no timeout. A live driver that never answers, or a cycle of calls, blocks its callers
-  for good. The engine's drivers have neither.
-- The watchdog doesn't kill a stuck driver that still makes system calls, in the kernel or out of
-  it.
 - A server doesn't inherit its caller's priority. After a handoff it uses the rest of the caller's
   time slice, and a process that loses the processor goes behind its equals.
 - A turn ends with its time slice, or once a ready equal has been first in line for 5 ms, whoever
