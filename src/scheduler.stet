@@ -65,7 +65,13 @@ pub inline fn Scheduler.is_like(self, now: Cycles, earlier: Scheduler, then: Cyc
     and @ready.is_like(earlier.ready)
     and @ready.entries[..@ready.size].all(entry => {
       @waited(entry.process, now) == earlier.waited(entry.process, then)
+        or @has_no_equal(entry.process)
     })
+}
+
+// Such a process ends nobody's turn, however long it waits.
+fn Scheduler.has_no_equal(self, process: ProcessId) -> Bool {
+  @priorities.count(priority => priority == @priorities[process]) == 1
 }
 
 // Any wait that's longer than a slice has the same effect.

@@ -18,14 +18,14 @@ pub fn is_ready(scheduler: Scheduler, process: ProcessId) -> Bool {
   scheduler.ready.entries[..scheduler.ready.size].any(entry => entry.process == process)
 }
 
-// A slice's end only counts while someone is running.
+// A slice's end only counts while someone is running, and a wait only for one that has an equal.
 pub fn expect_alike(one: Scheduler, another: Scheduler, now: Int) {
   expect one.running == another.running and one.loaded == another.loaded
   expect one.running is none
     or (one.slice_ends, one.turn_ends) == (another.slice_ends, another.turn_ends)
   queue.expect_alike(one.ready, another.ready)
   for process in 0..max_processes {
-    if is_ready(one, process) {
+    if is_ready(one, process) and not one.has_no_equal(process) {
       expect one.waited(process, now) == another.waited(process, now)
     }
   }
@@ -91,4 +91,15 @@ test "schedulers aren't alike if a different process ran last" {
   another.dispatch(edit ledger)
   another.block()
   expect not one.is_like(ledger.clock, another, ledger.clock)
+}
+
+test "nor if a process has waited longer, unless it has no equal" {
+  (process, is_alike) = each((also_middle, false), (high, true))
+  var ledger = Ledger.new()
+  var one = started(edit ledger), another = started(edit ledger)
+  one.block()
+  another.block()
+  one.wake(process, 300)
+  another.wake(process, 400)
+  expect one.is_like(500, another, 500) == is_alike and one.is_like(1400, another, 1400)
 }
