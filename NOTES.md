@@ -1,13 +1,5 @@
 # Notes
 
-## Open questions about the spec
-- **Should a process that's interrupted keep the rest of its turn?** It goes behind its equals, so a
-  more urgent process that wakes every 5.1 ms can cut the same one's turn short every time, and
-  leave it under 1% of the processor. Keeping its place could change a fire in which two drivers
-  restart while the valves' is hung, so that's left as it is.
-- **How long may each of three or more equal clients wait?** The 6 ms that two are promised can't
-  hold with turns of 5 ms. It's taken to be 5 ms for each of the others, and 1 ms more.
-
 ## Rules that must always hold
 1. No process reads or changes memory or a device, or uses an endpoint, that it wasn't granted. A
    driver in the kernel is granted every page, but only its own endpoints.
@@ -26,7 +18,8 @@
 11. Only a driver in the kernel can panic the machine. An isolated process is killed alone.
 12. Up to its stop, a run goes exactly as it would have without `--stop-after`. Its story, but for
     the last line, is the start of the whole run's, and tells only of steps that finished.
-13. Ready equals take turns, whatever servers they call.
+13. Ready equals take turns, whatever servers they call. A client waits at most 5 ms for each other
+    client of its priority, and 1 ms more.
 
 ## Other rules
 - A process has exactly one thread.
