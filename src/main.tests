@@ -33,8 +33,15 @@ test "help is printed, however it's asked for" with scenarios {
   expect_output(each("--help", "-h", "help"), "help.txt")
 }
 
+test "a command's help lists its options, their limits and their choices" with scenarios {
+  expect_output("run --help", "help_run.txt")
+}
+
 test "a calm run can't have an emergency" with scenarios {
-  expect_refusal("run --calm --only valve-jam", "--calm can't be used with --only")
+  expect_refusal(
+    "run --calm --only {each("valve-jam", "flare-up")}",
+    "--calm can't be used with --only",
+  )
 }
 
 test "a run can only move its drivers into the kernel" with scenarios {
@@ -85,6 +92,14 @@ test "a bench can't be stopped" with scenarios {
 
 // Fires
 
+test "a run with no options has every emergency, and puts the fire out" with scenarios {
+  expect_output("run", "run.txt")
+}
+
+test "a run that loses the house still reports, and exits with 0" with scenarios {
+  expect_output("run --seed 40 --rate 10", "run_house_lost.txt")
+}
+
 test "a run tells its story, and its table adds up to the clock" with scenarios {
   with_tool(() => {
     output = run_command("run --rate 5").stdout
@@ -127,6 +142,14 @@ test "with every driver in the kernel, the machine panics twice" with scenarios 
   expect_output("run --in-kernel all", "run_all_in_kernel.txt")
 }
 
+test "at one pass a second, a bug waits for the next call before it panics the machine"
+    with scenarios {
+  expect_output(
+    "run --rate 1 --only valve-jam --only tank-echo --in-kernel valves",
+    "run_one_pass_a_second.txt",
+  )
+}
+
 test "a panic drops the restart of a driver that's already dead" with scenarios {
   expect_output(
     "run --seed 242 --only pump-sensor --only tank-sensor --rate 50 --no-handoff --in-kernel tank",
@@ -143,6 +166,10 @@ test "the first millisecond is the boot and one pass, and the next alarm doesn't
 
 test "a stop on a tick comes after that tick's news" with scenarios {
   expect_output("run --stop-after 60000", "stop_on_tick.txt")
+}
+
+test "a processor that's never idle stops on time, between two ticks" with scenarios {
+  expect_output("run --calm --rate 5000 --stop-after 257", "stop_while_busy.txt")
 }
 
 test "a run can stop while the machine is down" with scenarios {
@@ -187,6 +214,13 @@ test "a reboot that's cut short by a stop just after a tick isn't told" with sce
 
 test "a comparison has a row for no driver in the kernel, for each, and for all" with scenarios {
   expect_output("compare", "compare.txt")
+}
+
+test "a comparison plays every fire with the same rate, handoffs and emergencies" with scenarios {
+  expect_output(
+    "compare --no-handoff --rate 20 --only valve-jam --only tank-echo",
+    "compare_chosen.txt",
+  )
 }
 
 // Works out a row of the comparison from what a run printed.
@@ -265,6 +299,10 @@ test "--no-handoff sends a bench's calls and answers through the ready queue" wi
 
 test "a bench's client pays for the timer and the ready queue once in each slice" with scenarios {
   expect_output("bench -n 20000", "bench_many_slices.txt")
+}
+
+test "the largest bench's figures are exact" with scenarios {
+  expect_output("bench -n 1000000000000000 --no-handoff", "bench_largest.txt")
 }
 
 test "a bench's server pays for no trap or space switch in the kernel" with scenarios {
