@@ -1,7 +1,7 @@
 import random
 import ./assembler { Assembler, assemble }
+import ./generators { any_wild_images, with_some_in_kernel }
 import ./instructions { Status, r, r0, status }
-import ./kernel_model
 
 const defaults = Policy {}
 
@@ -341,8 +341,8 @@ test "after a reboot, an alarm that's too late for the machine's clock never rin
 
 test "a rebooted machine runs just as a new one does, whatever came before" (seed: u64) {
   var rng = random.new(seed)
-  drawn = kernel_model.any_images(edit rng)
-  images = kernel_model.with_some_in_kernel(edit rng, drawn)
+  drawn = any_wild_images(edit rng)
+  images = with_some_in_kernel(edit rng, drawn)
   var used = Kernel.boot(images), fresh = Kernel.boot(images)
   for address in 1536..2048 { used.set_device_register(address, rng.below(3)) }
   loop {

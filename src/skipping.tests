@@ -2,10 +2,10 @@
 // differ.
 import random { Rng }
 import ./assembler { Assembler, assemble }
-import ./grants { Endpoint, Grants }
-import ./instructions { Comparison, Instruction, Register, r, r0, reply_object }
+import ./generators { sensor, wake_time }
+import ./grants { Grants }
+import ./instructions { Instruction, r, r0, reply_object }
 import ./kernel { Event, Image, Kernel, boot_at, expect_alike, rebooted }
-import ./kernel_model
 import ./ledger { end_of_time }
 import ./memory { first_device_page, start_of }
 import ./policy { Policy }
@@ -13,106 +13,13 @@ import ./process { max_processes }
 import ./processor { Fault }
 import ./runner { Runner }
 
-pub const sensor = start_of(first_device_page)
-pub const wake_time = r(5)
-
-pub fn any_register(edit rng: Rng) -> Register { r([u8(0), 0, 1, 3, 4, 4, 6, 14][rng.below(8)]) }
-
-// Most of these keep a loop steady. The rest bend it, or break it after a while.
-pub fn any_work(edit rng: Rng, edit code: Assembler, process: Int, servers: Int) {
-  (to, from) = (any_register(edit rng), any_register(edit rng))
-  word = 64 * rng.below(2) + rng.below(2)
-  match rng.below(32) {
-    0..=4 => code.add(to, rng.below(9) - 2)
-    5 | 6 => code.move(to, rng.below(9))
-    7 | 8 => code.move(to, from)
-    9 => code.add(to, from)
-    10 => code.subtract(to, from)
-    11 => if rng.chance(0.7) {
-      code.multiply(to, rng.below(5) - 1)
-    } else {
-      code.multiply(to, from)
-    }
-    12 => if rng.chance(0.7) { code.divide(to, 1 + rng.below(40)) } else { code.divide(to, from) }
-    13 | 22 | 23 => code.load(to, sensor + rng.below(3))
-    24 | 25 => code.store(sensor + 2 + rng.below(2), from)
-    14 => code.load(to, word)
-    15 => code.store(word, from)
-    16 => if rng.chance(0.5) { code.load(to, from) } else { code.store(to, from) }
-    17 => code.read_clock(to)
-    18 => code.move(to, reply_object)
-    19..=21 => {
-      comparison = Comparison.all[rng.below(6)]
-      if rng.chance(0.3) {
-        code.when(
-          to,
-          comparison,
-          from,
-          (edit body) => any_work(edit rng, edit body, process, servers),
-        )
-      } else {
-        bound = rng.below([3, 200, 200_000][rng.below(3)])
-        code.when(
-          to,
-          comparison,
-          bound,
-          (edit body) => any_work(edit rng, edit body, process, servers),
-        )
-      }
-    }
-    else => if process > 0 { any_request(edit rng, edit code, min(process, servers)) }
-  }
-}
-
-fn any_request(edit rng: Rng, edit code: Assembler, servers: Int) {
-  if rng.chance(0.7) { code.call(rng.below(servers)) } else { code.send(rng.below(servers)) }
-}
-
-// Servers come first, and ask only those before them, so that there's no deadlock. A client runs
-// flat out, or to a timetable, or with a pause after each pass.
-pub fn any_looping_images(edit rng: Rng) -> List<Image> {
-  servers = 1 + rng.below(3)
-  List.filled_by(servers + 1 + rng.below(3), process => {
-    program = assemble((edit start) => if process < servers {
-      if rng.chance(0.7) {
-        start.serve(process, (edit code) => {
-          for _ in 0..rng.below(4) { any_work(edit rng, edit code, process, servers) }
-        })
-      } else {
-        start.forever((edit code) => {
-          code.receive(process)
-          any_work(edit rng, edit code, process, servers)
-          code.when(reply_object, :not_equal, 0, (edit asked) => asked.reply())
-        })
-      }
-    } else {
-      start.forever((edit code) => {
-        any_request(edit rng, edit code, servers)
-        for _ in 0..rng.below(5) { any_work(edit rng, edit code, process, servers) }
-        if rng.chance(0.3) { return }
-        if rng.chance(0.3) { code.read_clock(wake_time) }
-        code.add(wake_time, [300, 1000, 2000, 4000, 100_000][rng.below(5)])
-        code.sleep_until(wake_time)
-      })
-    })
-
-    grants = Grants(
-      writes: [0, 1, first_device_page],
-      calls: List.filled_by(servers, i => Endpoint(i)),
-      serves: if process < servers { [process] } else { List<Endpoint>() },
-    )
-
-    Image { name: "p{process}", priority: u8(rng.below(3)), grants, program }
-  })
-}
-
 // Returns how many laps were skipped.
 fn compare(seed: u64) -> Int {
   var rng = random.new(seed)
   images = if rng.chance(0.8) {
-    any_looping_images(edit rng)
+    generators.any_looping_images(edit rng)
   } else {
-    kernel_model.any_images(edit rng)
+    generators.any_wild_images(edit rng)
   }
 
   compare_runs(edit rng, images, from: 0)
@@ -120,14 +27,7 @@ fn compare(seed: u64) -> Int {
 
 // The machine is booted at that time.
 pub fn compare_runs(edit rng: Rng, images: List<Image>, from: Int) -> Int {
-  policy = Policy {
-    allows_handoff: rng.chance(0.6),
-    time_slice: 1 + rng.below(3000),
-    watchdog_limit: 1 + rng.below(3000),
-    restart_delay: 1 + rng.below(200_000),
-    reboot_delay: 1 + rng.below(100_000),
-  }
-
+  policy = generators.any_slower_policy(edit rng)
   var fast = Runner(boot_at(from, images, policy))
   var plain = boot_at(from, images, policy)
   var deadline = from
@@ -446,13 +346,13 @@ pub fn compare_with_panics(edit rng: Rng, images: [Image], from: Int) -> Int {
   }))
 
   fuse = Image { name: "fuse", priority: 3, grants: Grants(), program }.in_kernel()
-  moved = kernel_model.with_some_in_kernel(edit rng, images)
+  moved = generators.with_some_in_kernel(edit rng, images)
   compare_runs(edit rng, moved + [fuse], from)
 }
 
 fn compare_in_kernel(seed: u64) -> Int {
   var rng = random.new(seed)
-  images = any_looping_images(edit rng)
+  images = generators.any_looping_images(edit rng)
   compare_with_panics(edit rng, images, from: 0)
 }
 

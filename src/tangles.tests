@@ -3,13 +3,14 @@
 // sleep more than once in a pass, and work with words that are about to wrap.
 import random { Rng }
 import ./assembler { Assembler, assemble }
+import ./generators { any_loop_register, any_work, sensor, wake_time, with_some_in_kernel }
 import ./grants { Endpoint, Grants, Word, endpoint_count }
 import ./instructions { Instruction, Register, no_reply, r, reply_object }
 import ./kernel { Image }
 import ./kernel_model
 import ./ledger { end_of_time }
 import ./memory { first_device_page }
-import ./skipping { any_register, any_work, sensor, wake_time }
+import ./skipping
 
 const scratch = r(7)
 const held_call = r(8)
@@ -28,7 +29,7 @@ fn any_odd_work(edit rng: Rng, edit code: Assembler, period: Int) {
   match rng.below(12) {
     0 => move_word(
       edit code,
-      any_register(edit rng),
+      any_loop_register(edit rng),
       ((rng.below(16) - 8) << 60) +% (rng.below(400) - 200),
     )
     1 => {
@@ -44,7 +45,7 @@ fn any_odd_work(edit rng: Rng, edit code: Assembler, period: Int) {
       code.load(scratch, sensor + rng.below(4))
       code.when(scratch, :greater, rng.below(3), (edit high) => any_work(edit rng, edit high, 0, 0))
     }
-    4 => code.store(sensor + rng.below(4), any_register(edit rng))
+    4 => code.store(sensor + rng.below(4), any_loop_register(edit rng))
     else => any_work(edit rng, edit code, 0, 0)
   }
 }
@@ -93,7 +94,7 @@ fn any_client(edit rng: Rng, endpoint: Endpoint, period: Int, from: Int) -> List
 
 // The clients' timetables begin at that time. Every endpoint that's served has a client, and an
 // extra client may ask at one that isn't.
-fn any_images(edit rng: Rng, from: Int) -> List<Image> {
+fn any_tangled_images(edit rng: Rng, from: Int) -> List<Image> {
   var endpoints = List.filled_by(endpoint_count, i => Endpoint(i)), images = List<Image>()
   rng.shuffle(edit endpoints)
   (servers, period) = (1 + rng.below(2), [600, 1500, 3000, 5000][rng.below(4)])
@@ -124,7 +125,7 @@ fn any_images(edit rng: Rng, from: Int) -> List<Image> {
 // Returns how many laps were skipped.
 fn compare_skipping(seed: u64, from: Int) -> Int {
   var rng = random.new(seed)
-  images = any_images(edit rng, from)
+  images = any_tangled_images(edit rng, from)
   skipping.compare_runs(edit rng, images, from)
 }
 
@@ -133,7 +134,7 @@ const starts = [0, (1 << 60) - 300_000, end_of_time - 300_000]
 
 test "the kernel agrees with the model" (seed: u64) {
   var rng = random.new(seed)
-  images = any_images(edit rng, from: 0)
+  images = any_tangled_images(edit rng, from: 0)
   _ = kernel_model.compare_runs(edit rng, images)
 }
 
@@ -153,11 +154,11 @@ test "from each start, some of them have laps that are skipped" {
 test "both comparisons hold with drivers in the kernel" (seed: u64) {
   var rng = random.new(seed)
   for from in starts {
-    images = any_images(edit rng, from)
+    images = any_tangled_images(edit rng, from)
     _ = skipping.compare_with_panics(edit rng, images, from)
   }
 
-  images = any_images(edit rng, from: 0)
-  moved = kernel_model.with_some_in_kernel(edit rng, images)
+  images = any_tangled_images(edit rng, from: 0)
+  moved = with_some_in_kernel(edit rng, images)
   _ = kernel_model.compare_runs(edit rng, moved, run_cycles: 400_000)
 }

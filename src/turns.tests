@@ -1,14 +1,13 @@
 // Ready equals take turns, whatever servers they call.
 import random { Rng }
 import ./assembler { assemble }
+import ./generators { any_looping_images, any_policy, any_wild_images, with_some_in_kernel }
 import ./grants { Grants }
 import ./instructions { r0 }
 import ./kernel { Image, Kernel, expect_alike, is_ready }
-import ./kernel_model
 import ./ledger { cycles_per_second }
 import ./policy { Policy }
 import ./runner { Runner }
-import ./skipping
 
 const millisecond = cycles_per_second / 1000
 
@@ -81,7 +80,7 @@ fn any_servers(edit rng: Rng) -> List<Image> {
 test "so do clients whose server has servers of its own" (seed: u64) {
   var rng = random.new(seed)
   isolated = any_servers(edit rng)
-  servers = kernel_model.with_some_in_kernel(edit rng, isolated)
+  servers = with_some_in_kernel(edit rng, isolated)
   expect_even_shares(servers, clients: 2 + rng.below(3), duration: 60 * millisecond)
 }
 
@@ -167,8 +166,8 @@ fn expect_turns(images: List<Image>, policy: Policy) {
 
 test "whatever the programs are, equals take turns" (seed: u64) {
   var rng = random.new(seed)
-  for isolated in [kernel_model.any_images(edit rng), skipping.any_looping_images(edit rng)] {
-    images = kernel_model.with_some_in_kernel(edit rng, isolated)
-    expect_turns(images, kernel_model.any_policy(edit rng))
+  for isolated in [any_wild_images(edit rng), any_looping_images(edit rng)] {
+    images = with_some_in_kernel(edit rng, isolated)
+    expect_turns(images, any_policy(edit rng))
   }
 }
