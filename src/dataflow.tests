@@ -83,7 +83,7 @@ fn plain_pass(body: [Statement], take words: List<Word>) -> List<Word>? {
 }
 
 // Returns how many passes of a random loop were made.
-fn compare(seed: u64) -> Int {
+fn compare_with_plain_passes(seed: u64) -> Int {
   var rng = random.new(seed)
   body = List.filled_by(1 + rng.below(6), _ => any_statement(edit rng))
   var words = List.filled_by(2 * cell_count, _ => any_word(edit rng)), flow = Dataflow.new()
@@ -125,8 +125,8 @@ fn compare(seed: u64) -> Int {
   passes
 }
 
-test "repeating agrees with making each pass" (seed: u64) { _ = compare(seed) }
+test "repeating agrees with making each pass" (seed: u64) { _ = compare_with_plain_passes(seed) }
 
 test "the random loops make passes" {
-  expect List.filled_by(3000, seed => compare(u64(seed))).sum() > 50_000
+  expect List.filled_by(3000, seed => compare_with_plain_passes(u64(seed))).sum() > 50_000
 }

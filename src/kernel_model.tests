@@ -6,13 +6,13 @@ import ./ledger { Cost }
 import ./model { Model }
 
 // Returns the kernel as it ended, for the caller to see what the run covered.
-fn compare(seed: u64) -> Kernel {
+fn compare_isolated_with_model(seed: u64) -> Kernel {
   var rng = random.new(seed)
   images = any_wild_images(edit rng)
-  compare_runs(edit rng, images)
+  compare_with_model(edit rng, images)
 }
 
-pub fn compare_runs(edit rng: Rng, images: List<Image>, run_cycles: Int = 100_000) -> Kernel {
+pub fn compare_with_model(edit rng: Rng, images: List<Image>, run_cycles: Int = 100_000) -> Kernel {
   policy = any_policy(edit rng)
   var model = Model.new(images, policy)
   model.run_until(run_cycles)
@@ -36,12 +36,12 @@ pub fn compare_runs(edit rng: Rng, images: List<Image>, run_cycles: Int = 100_00
   kernel
 }
 
-test "the kernel agrees with the model" (seed: u64) { _ = compare(seed) }
+test "the kernel agrees with the model" (seed: u64) { _ = compare_isolated_with_model(seed) }
 
 test "the random programs make round trips, and meet every kind of cost" {
   var round_trips = 0, costs = Set<Cost>()
   for seed in 0..300 {
-    kernel = compare(u64(seed))
+    kernel = compare_isolated_with_model(u64(seed))
     round_trips += kernel.round_trips
     costs.extend(Cost.all.filter(cost => kernel.ledger.cycles(0, cost) > 0))
   }
@@ -50,18 +50,20 @@ test "the random programs make round trips, and meet every kind of cost" {
 }
 
 // The run is longer, since a reboot takes 20,000 cycles for each process.
-fn compare_in_kernel(seed: u64) -> Kernel {
+fn compare_in_kernel_with_model(seed: u64) -> Kernel {
   var rng = random.new(seed)
   images = any_wild_images(edit rng)
   moved = with_some_in_kernel(edit rng, images)
-  compare_runs(edit rng, moved, run_cycles: 400_000)
+  compare_with_model(edit rng, moved, run_cycles: 400_000)
 }
 
-test "it agrees with drivers in the kernel too" (seed: u64) { _ = compare_in_kernel(seed) }
+test "it agrees with drivers in the kernel too" (seed: u64) {
+  _ = compare_in_kernel_with_model(seed)
+}
 
 test "many of those runs panic more than once" {
   expect List
-      .filled_by(100, seed => compare_in_kernel(u64(seed)))
+      .filled_by(100, seed => compare_in_kernel_with_model(u64(seed)))
       .count(kernel => kernel.panics > 1)
     > 15
 }

@@ -14,7 +14,7 @@ import ./processor { Fault }
 import ./runner { Runner }
 
 // Returns how many laps were skipped.
-fn compare(seed: u64) -> Int {
+fn compare_skipping_isolated(seed: u64) -> Int {
   var rng = random.new(seed)
   images = if rng.chance(0.8) {
     generators.any_looping_images(edit rng)
@@ -22,11 +22,11 @@ fn compare(seed: u64) -> Int {
     generators.any_wild_images(edit rng)
   }
 
-  compare_runs(edit rng, images, from: 0)
+  compare_skipping(edit rng, images, from: 0)
 }
 
-// The machine is booted at that time.
-pub fn compare_runs(edit rng: Rng, images: List<Image>, from: Int) -> Int {
+// The machine is booted at that time. Returns how many laps were skipped.
+pub fn compare_skipping(edit rng: Rng, images: List<Image>, from: Int) -> Int {
   policy = generators.any_slower_policy(edit rng)
   var fast = Runner(boot_at(from, images, policy))
   var plain = boot_at(from, images, policy)
@@ -62,11 +62,12 @@ pub fn compare_runs(edit rng: Rng, images: List<Image>, from: Int) -> Int {
   fast.laps_skipped
 }
 
-test "skipping laps changes nothing" (seed: u64) { _ = compare(seed) }
+test "skipping laps changes nothing" (seed: u64) { _ = compare_skipping_isolated(seed) }
 
 test "most of the random programs have laps that are skipped" {
   set_time_limit(120s)
-  expect List.filled_by(400, seed => compare(u64(seed))).count(laps => laps > 20) > 200
+  expect List.filled_by(400, seed => compare_skipping_isolated(u64(seed))).count(laps => laps > 20)
+    > 200
 }
 
 test "a loop that faults after a billion laps does so on time" {
@@ -337,7 +338,7 @@ test "a pause whose end has wrapped isn't slept through" {
 
 // Some are in the kernel, and one more panics the machine if it finds a sensor set. Returns how
 // many laps were skipped.
-pub fn compare_with_panics(edit rng: Rng, images: [Image], from: Int) -> Int {
+pub fn compare_skipping_with_panics(edit rng: Rng, images: [Image], from: Int) -> Int {
   program = assemble((edit start) => start.forever((edit code) => {
     code.load(r0, sensor)
     code.when(r0, :equal, 3, (edit blown) => blown.divide(r0, 0))
@@ -347,19 +348,22 @@ pub fn compare_with_panics(edit rng: Rng, images: [Image], from: Int) -> Int {
 
   fuse = Image { name: "fuse", priority: 3, grants: Grants(), program }.in_kernel()
   moved = generators.with_some_in_kernel(edit rng, images)
-  compare_runs(edit rng, moved + [fuse], from)
+  compare_skipping(edit rng, moved + [fuse], from)
 }
 
-fn compare_in_kernel(seed: u64) -> Int {
+fn compare_skipping_in_kernel(seed: u64) -> Int {
   var rng = random.new(seed)
   images = generators.any_looping_images(edit rng)
-  compare_with_panics(edit rng, images, from: 0)
+  compare_skipping_with_panics(edit rng, images, from: 0)
 }
 
-test "skipping laps changes nothing, across panics" (seed: u64) { _ = compare_in_kernel(seed) }
+test "skipping laps changes nothing, across panics" (seed: u64) {
+  _ = compare_skipping_in_kernel(seed)
+}
 
 test "many of those runs have laps that are skipped" {
-  expect List.filled_by(100, seed => compare_in_kernel(u64(seed))).count(laps => laps > 20) > 30
+  expect List.filled_by(100, seed => compare_skipping_in_kernel(u64(seed))).count(laps => laps > 20)
+    > 30
 }
 
 test "laps that are skipped after a reboot go by the new clock, up to the end of time" {

@@ -7,10 +7,10 @@ import ./generators { any_loop_register, any_work, sensor, wake_time, with_some_
 import ./grants { Endpoint, Grants, Word, endpoint_count }
 import ./instructions { Instruction, Register, no_reply, r, reply_object }
 import ./kernel { Image }
-import ./kernel_model
+import ./kernel_model { compare_with_model }
 import ./ledger { end_of_time }
 import ./memory { first_device_page }
-import ./skipping
+import ./skipping { compare_skipping, compare_skipping_with_panics }
 
 const scratch = r(7)
 const held_call = r(8)
@@ -123,10 +123,10 @@ fn any_tangled_images(edit rng: Rng, from: Int) -> List<Image> {
 }
 
 // Returns how many laps were skipped.
-fn compare_skipping(seed: u64, from: Int) -> Int {
+fn compare_skipping_tangled(seed: u64, from: Int) -> Int {
   var rng = random.new(seed)
   images = any_tangled_images(edit rng, from)
-  skipping.compare_runs(edit rng, images, from)
+  compare_skipping(edit rng, images, from)
 }
 
 // A run lasts about 500,000 cycles, so the later two cross a guard's limit and the clock's.
@@ -135,18 +135,18 @@ const starts = [0, (1 << 60) - 300_000, end_of_time - 300_000]
 test "the kernel agrees with the model" (seed: u64) {
   var rng = random.new(seed)
   images = any_tangled_images(edit rng, from: 0)
-  _ = kernel_model.compare_runs(edit rng, images)
+  _ = compare_with_model(edit rng, images)
 }
 
 test "skipping laps changes nothing, however late it is" (seed: u64) {
-  for from in starts { _ = compare_skipping(seed, from) }
+  for from in starts { _ = compare_skipping_tangled(seed, from) }
 }
 
 // Past a guard's limit, the only loops that are skipped are those in which nobody sleeps.
 test "from each start, some of them have laps that are skipped" {
   set_time_limit(120s)
   (from, at_least) = each((starts[0], 90), (starts[1], 75), (starts[2], 10))
-  laps = List.filled_by(200, seed => compare_skipping(u64(seed), from))
+  laps = List.filled_by(200, seed => compare_skipping_tangled(u64(seed), from))
   expect laps.count(skipped => skipped > 20) >= at_least
 }
 
@@ -155,10 +155,10 @@ test "both comparisons hold with drivers in the kernel" (seed: u64) {
   var rng = random.new(seed)
   for from in starts {
     images = any_tangled_images(edit rng, from)
-    _ = skipping.compare_with_panics(edit rng, images, from)
+    _ = compare_skipping_with_panics(edit rng, images, from)
   }
 
   images = any_tangled_images(edit rng, from: 0)
   moved = with_some_in_kernel(edit rng, images)
-  _ = kernel_model.compare_runs(edit rng, moved, run_cycles: 400_000)
+  _ = compare_with_model(edit rng, moved, run_cycles: 400_000)
 }
