@@ -2,10 +2,11 @@
 // differ.
 import random { Rng }
 import ./assembler { Assembler, assemble }
+import ./both_ways { BothWays, run_both_ways }
 import ./generators { sensor, wake_time }
 import ./grants { Grants }
 import ./instructions { Instruction, r, r0, reply_object }
-import ./kernel { Event, Image, Kernel, boot_at, expect_alike, rebooted }
+import ./kernel { Event, Image, Kernel, boot_at, rebooted }
 import ./ledger { end_of_time }
 import ./memory { first_device_page, start_of }
 import ./policy { Policy }
@@ -28,38 +29,23 @@ fn compare_skipping_isolated(seed: u64) -> Int {
 // The machine is booted at that time. Returns how many laps were skipped.
 pub fn compare_skipping(edit rng: Rng, images: List<Image>, from: Int) -> Int {
   policy = generators.any_slower_policy(edit rng)
-  var fast = Runner(boot_at(from, images, policy))
-  var plain = boot_at(from, images, policy)
-  var deadline = from
+  var both = BothWays(boot_at(from, images, policy)), deadline = from
   for _ in 0..16 {
     deadline += [rng.below(1500), rng.below(100_000), 50_000][rng.below(3)]
-    loop {
-      event = plain.run_until(deadline)
-      expect fast.run_until(deadline) == event
-      if event is none { break }
-      expect fast.kernel().ledger.clock == plain.ledger.clock
-    }
+    _ = both.events_until(deadline)
 
     // Mostly it's just the sensors that are set, a few times, so the runner can go on coasting.
     for _ in 0..[0, 1, 1, 2, 3, 20][rng.below(6)] {
       (address, word) = (sensor + rng.below(if rng.chance(0.9) { 2 } else { 4 }), rng.below(4))
-      fast.set_device_register(address, word)
-      plain.set_device_register(address, word)
+      both.set_device_register(address, word)
     }
 
-    for address in sensor..sensor + 4 {
-      expect fast.device_register(address) == plain.memory.words[address]
-    }
-
-    if rng.chance(0.2) {
-      fast.catch_up()
-      expect_alike(fast.kernel(), plain)
-    }
+    for address in sensor..sensor + 4 { both.compare_device_register(address) }
+    if rng.chance(0.2) { both.catch_up_and_compare() }
   }
 
-  fast.catch_up()
-  expect_alike(fast.kernel(), plain)
-  fast.laps_skipped
+  both.catch_up_and_compare()
+  both.laps_skipped()
 }
 
 test "skipping laps changes nothing" (seed: u64) { _ = compare_skipping_isolated(seed) }
@@ -100,40 +86,29 @@ test "a sensor can change between any two instructions, while the runner coasts"
   }))
 
   grants = Grants(writes: [first_device_page])
-  var plain = Kernel.boot([Image { name: "meter", priority: 1, grants, program }])
-  var fast = Runner(plain)
+  var both = BothWays(Kernel.boot([Image { name: "meter", priority: 1, grants, program }]))
   for tick in 1..=450 {
-    expect plain.run_until(tick * 2001) is none and fast.run_until(tick * 2001) is none
-    expect fast.device_register(sensor + 1) == plain.memory.words[sensor + 1]
-    fast.set_device_register(sensor, tick * tick)
-    plain.set_device_register(sensor, tick * tick)
+    expect both.run_until(tick * 2001) is none
+    both.compare_device_register(sensor + 1)
+    both.set_device_register(sensor, tick * tick)
   }
 
   // The kernel hasn't had to catch up since the loop was found.
-  expect fast.laps_skipped == 0
-  fast.catch_up()
-  expect fast.laps_skipped > 2200
-  expect_alike(fast.kernel(), plain)
+  expect both.laps_skipped() == 0
+  both.catch_up_and_compare()
+  expect both.laps_skipped() > 2200
 }
 
 // Runs both ways to each deadline in turn, and sets the sensor to 1 at the first.
 fn events_of(images: List<Image>, deadlines: [Int], policy: Policy = Policy {}) -> List<Event> {
-  var plain = Kernel.boot(images, policy)
-  var fast = Runner(plain), events = List<Event>()
+  var both = BothWays(Kernel.boot(images, policy)), events = List<Event>()
   for deadline in deadlines {
-    while plain.run_until(deadline) is some(event) {
-      expect fast.run_until(deadline) == event
-      events.push(event)
-    }
-
-    expect fast.run_until(deadline) is none
-    fast.set_device_register(sensor, 1)
-    plain.set_device_register(sensor, 1)
+    events += both.events_until(deadline)
+    both.set_device_register(sensor, 1)
   }
 
-  fast.catch_up()
-  expect_alike(fast.kernel(), plain)
-  expect fast.laps_skipped > 20
+  both.catch_up_and_compare()
+  expect both.laps_skipped() > 20
   events
 }
 
@@ -208,16 +183,15 @@ fn timed_driver(body: fn(edit Assembler)) -> Kernel {
 }
 
 // Runs both ways to each deadline in turn, and only looks at the device until the last.
-fn watch_device(take plain: Kernel, deadlines: [Int]) {
-  var fast = Runner(plain)
+fn watch_device(booted: Kernel, deadlines: [Int]) {
+  var both = BothWays(booted)
   for deadline in deadlines {
-    expect plain.run_until(deadline) is none and fast.run_until(deadline) is none
-    expect fast.device_register(sensor) == plain.memory.words[sensor]
+    expect both.run_until(deadline) is none
+    both.compare_device_register(sensor)
   }
 
-  fast.catch_up()
-  expect_alike(fast.kernel(), plain)
-  expect fast.laps_skipped > 20
+  both.catch_up_and_compare()
+  expect both.laps_skipped() > 20
 }
 
 fn device_counter() -> Kernel {
@@ -257,12 +231,7 @@ test "a deadline may fall at any point while a loop is being found and recorded"
     })
   })
 
-  for deadline in 0..3000 {
-    var plain = copy uneven, fast = Runner(uneven)
-    expect plain.run_until(deadline) is none and fast.run_until(deadline) is none
-    fast.catch_up()
-    expect_alike(fast.kernel(), plain)
-  }
+  for deadline in 0..3000 { expect run_both_ways(uneven, deadline) is none }
 }
 
 // With the timer and the ready queue a lap takes 273 cycles, so each gains one on the timetable.
@@ -291,11 +260,7 @@ test "a loop whose laps take ages doesn't overflow the runner's sums" {
     })
   })
 
-  var plain = Kernel.boot(alone(program))
-  var fast = Runner(plain)
-  expect plain.run_until(Int.max_value()) == :exited(0)
-  expect fast.run_until(Int.max_value()) == :exited(0)
-  expect_alike(fast.kernel(), plain)
+  expect run_both_ways(Kernel.boot(alone(program)), Int.max_value()) == :exited(0)
 }
 
 test "a loop that starts far in the future doesn't either" {
@@ -309,12 +274,7 @@ test "a loop that starts far in the future doesn't either" {
     })
   })
 
-  var plain = Kernel.boot(alone(program))
-  var fast = Runner(plain)
-  deadline = (7 << 60) + 1_000_000
-  expect plain.run_until(deadline) is none and fast.run_until(deadline) is none
-  fast.catch_up()
-  expect_alike(fast.kernel(), plain)
+  expect run_both_ways(Kernel.boot(alone(program)), (7 << 60) + 1_000_000) is none
 }
 
 // The 16th pause would end at 1 << 63, which wraps, so that one and the rest don't wait at all.
@@ -329,11 +289,7 @@ test "a pause whose end has wrapped isn't slept through" {
     code.when(r0, :equal, 20, (edit last) => last.exit())
   }))
 
-  var plain = Kernel.boot(alone(program))
-  var fast = Runner(plain)
-  expect plain.run_until(Int.max_value()) == :exited(0)
-  expect fast.run_until(Int.max_value()) == :exited(0)
-  expect_alike(fast.kernel(), plain)
+  expect run_both_ways(Kernel.boot(alone(program)), Int.max_value()) == :exited(0)
 }
 
 // Some are in the kernel, and one more panics the machine if it finds a sensor set. Returns how
@@ -377,11 +333,6 @@ test "laps that are skipped after a reboot go by the new clock, up to the end of
     code.sleep_until(wake_time)
   }))
 
-  var plain = rebooted(alone(program), time)
-  var fast = Runner(plain)
-  deadline = if pause == 0 { plain.ledger.clock + 100_500 } else { Int.max_value() }
-  expect plain.run_until(deadline) is none and fast.run_until(deadline) is none
-  fast.catch_up()
-  expect_alike(fast.kernel(), plain)
-  expect fast.laps_skipped > 20
+  booted = rebooted(alone(program), time)
+  watch_device(booted, [if pause == 0 { booted.ledger.clock + 100_500 } else { Int.max_value() }])
 }

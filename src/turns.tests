@@ -1,13 +1,13 @@
 // Ready equals take turns, whatever servers they call.
 import random { Rng }
 import ./assembler { assemble }
+import ./both_ways { run_both_ways }
 import ./generators { any_looping_images, any_policy, any_wild_images, with_some_in_kernel }
 import ./grants { Grants }
 import ./instructions { r0 }
-import ./kernel { Image, Kernel, expect_alike, is_ready }
+import ./kernel { Image, Kernel, is_ready }
 import ./ledger { cycles_per_second }
 import ./policy { Policy }
-import ./runner { Runner }
 
 const millisecond = cycles_per_second / 1000
 
@@ -101,11 +101,8 @@ test "a turn is a whole one, though the server gets a new slice on every call" {
 }
 
 test "skipping laps doesn't skip the end of a turn" {
-  var plain = Kernel.boot(List.filled(each(1, 2, 3), client()) + logged_server())
-  var fast = Runner(plain)
-  expect plain.run_until(200 * millisecond) is none and fast.run_until(200 * millisecond) is none
-  fast.catch_up()
-  expect_alike(fast.kernel(), plain)
+  booted = Kernel.boot(List.filled(each(1, 2, 3), client()) + logged_server())
+  expect run_both_ways(booted, 200 * millisecond) is none
 }
 
 test "a client with no equal never goes back to the ready queue for its server's time" {
