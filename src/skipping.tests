@@ -14,17 +14,7 @@ import ./process { max_processes }
 import ./processor { Fault }
 import ./runner { Runner }
 
-// Returns how many laps were skipped.
-fn compare_skipping_isolated(seed: u64) -> Int {
-  var rng = random.new(seed)
-  images = if rng.chance(0.8) {
-    generators.any_looping_images(edit rng)
-  } else {
-    generators.any_wild_images(edit rng)
-  }
-
-  compare_skipping(edit rng, images, from: 0)
-}
+// Random programs
 
 // The machine is booted at that time. Returns how many laps were skipped.
 pub fn compare_skipping(edit rng: Rng, images: List<Image>, from: Int) -> Int {
@@ -48,12 +38,97 @@ pub fn compare_skipping(edit rng: Rng, images: List<Image>, from: Int) -> Int {
   both.laps_skipped()
 }
 
+// Returns how many laps were skipped.
+fn compare_skipping_isolated(seed: u64) -> Int {
+  var rng = random.new(seed)
+  images = if rng.chance(0.8) {
+    generators.any_looping_images(edit rng)
+  } else {
+    generators.any_wild_images(edit rng)
+  }
+
+  compare_skipping(edit rng, images, from: 0)
+}
+
 test "skipping laps changes nothing" (seed: u64) { _ = compare_skipping_isolated(seed) }
 
 test "most of the random programs have laps that are skipped" {
   set_time_limit(120s)
   expect List.filled_by(400, seed => compare_skipping_isolated(u64(seed))).count(laps => laps > 20)
     > 200
+}
+
+// Some are in the kernel, and one more panics the machine if it finds a sensor set. Returns how
+// many laps were skipped.
+pub fn compare_skipping_with_panics(edit rng: Rng, images: [Image], from: Int) -> Int {
+  program = timed_loop(period: [4000, 100_000][rng.below(2)], (edit code) => {
+    code.load(r0, sensor)
+    code.when(r0, :equal, 3, (edit blown) => blown.divide(r0, 0))
+  })
+
+  fuse = Image { name: "fuse", priority: 3, grants: Grants(), program }.in_kernel()
+  moved = generators.with_some_in_kernel(edit rng, images)
+  compare_skipping(edit rng, moved + [fuse], from)
+}
+
+fn compare_skipping_in_kernel(seed: u64) -> Int {
+  var rng = random.new(seed)
+  images = generators.any_looping_images(edit rng)
+  compare_skipping_with_panics(edit rng, images, from: 0)
+}
+
+test "skipping laps changes nothing, across panics" (seed: u64) {
+  _ = compare_skipping_in_kernel(seed)
+}
+
+test "many of those runs have laps that are skipped" {
+  expect List.filled_by(100, seed => compare_skipping_in_kernel(u64(seed))).count(laps => laps > 20)
+    > 30
+}
+
+// Programs that are written for one case
+
+fn alone(program: List<Instruction>, grants: Grants = Grants()) -> List<Image> {
+  [Image { name: "alone", priority: 1, grants, program }]
+}
+
+// Runs the body once in each period, and sleeps for the rest of it.
+fn timed_loop(period: Int = 400, body: fn(edit Assembler)) -> List<Instruction> {
+  assemble((edit start) => start.forever((edit code) => {
+    body(edit code)
+    code.add(wake_time, period)
+    code.sleep_until(wake_time)
+  }))
+}
+
+// Runs the body once every 400 cycles, with a device to itself.
+fn timed_driver(body: fn(edit Assembler)) -> Kernel {
+  Kernel.boot(alone(timed_loop(body), Grants(writes: [first_device_page])))
+}
+
+// Runs both ways to each deadline in turn, and sets the sensor to 1 at the first.
+fn events_of(images: List<Image>, deadlines: [Int], policy: Policy = Policy {}) -> List<Event> {
+  var both = BothWays(Kernel.boot(images, policy)), events = List<Event>()
+  for deadline in deadlines {
+    events += both.events_until(deadline)
+    both.set_device_register(sensor, 1)
+  }
+
+  both.catch_up_and_compare()
+  expect both.laps_skipped() > 20
+  events
+}
+
+// Runs both ways to each deadline in turn, and only looks at the device until the last.
+fn watch_device(booted: Kernel, deadlines: [Int]) {
+  var both = BothWays(booted)
+  for deadline in deadlines {
+    expect both.run_until(deadline) is none
+    both.compare_device_register(sensor)
+  }
+
+  both.catch_up_and_compare()
+  expect both.laps_skipped() > 20
 }
 
 test "a loop that faults after a billion laps does so on time" {
@@ -74,19 +149,15 @@ test "a loop that faults after a billion laps does so on time" {
 
 // A lap of this takes 400 cycles, so the deadlines fall on every cycle of one in turn.
 test "a sensor can change between any two instructions, while the runner coasts" {
-  program = assemble((edit start) => start.forever((edit code) => {
+  meter = timed_driver((edit code) => {
     for total in [r0, r(1)] {
       code.load(r(4), sensor)
       code.add(total, r(4))
       code.store(sensor + 1, total)
     }
+  })
 
-    code.add(wake_time, 400)
-    code.sleep_until(wake_time)
-  }))
-
-  grants = Grants(writes: [first_device_page])
-  var both = BothWays(Kernel.boot([Image { name: "meter", priority: 1, grants, program }]))
+  var both = BothWays(meter)
   for tick in 1..=450 {
     expect both.run_until(tick * 2001) is none
     both.compare_device_register(sensor + 1)
@@ -99,33 +170,14 @@ test "a sensor can change between any two instructions, while the runner coasts"
   expect both.laps_skipped() > 2200
 }
 
-// Runs both ways to each deadline in turn, and sets the sensor to 1 at the first.
-fn events_of(images: List<Image>, deadlines: [Int], policy: Policy = Policy {}) -> List<Event> {
-  var both = BothWays(Kernel.boot(images, policy)), events = List<Event>()
-  for deadline in deadlines {
-    events += both.events_until(deadline)
-    both.set_device_register(sensor, 1)
-  }
-
-  both.catch_up_and_compare()
-  expect both.laps_skipped() > 20
-  events
-}
-
-fn alone(program: List<Instruction>) -> List<Image> {
-  [Image { name: "alone", priority: 1, grants: Grants(), program }]
-}
-
 test "a deadline may fall in the lap that ends the loop" {
-  program = assemble((edit start) => start.forever((edit code) => {
-    code.add(wake_time, 400)
-    code.sleep_until(wake_time)
+  program = timed_loop((edit code) => {
     code.when(wake_time, :equal, 40_000, (edit last) => last.exit())
-  }))
+  })
 
-  // The timer and the ready queue take 210 cycles, and the test takes one more.
-  past = each(0, 1, 211, 212, 399)
-  expect events_of(alone(program), [40_000 + past]).size == Int(past > 211)
+  // The timer and the ready queue take 210 cycles, and the jump and the test take one each.
+  past = each(0, 1, 211, 212, 213, 399)
+  expect events_of(alone(program), [40_000 + past]).size == Int(past > 212)
 }
 
 // Taking `max_processes` from a reply object gives the one for the same caller's previous call.
@@ -155,43 +207,16 @@ test "a reply object that goes bad in the middle of a loop is refused" {
 test "an address that leaves its page in the middle of a loop is refused" {
   (edge, error) = each((start_of(1), -1), (start_of(2) - 1, 1))
   is_store = each(true, false)
-  program = assemble((edit start) => start.forever((edit code) => {
+  program = timed_loop((edit code) => {
     code.load(r0, sensor)
     code.multiply(r0, error)
     code.add(r0, edge)
     if is_store { code.store(r0, 7) } else { code.load(r(1), r0) }
-    code.add(wake_time, 400)
-    code.sleep_until(wake_time)
-  }))
+  })
 
   grants = Grants(reads: [first_device_page], writes: [1])
   fault: Fault = if is_store { :bad_write(edge + error) } else { :bad_read(edge + error) }
-  expect events_of([Image { name: "stray", priority: 1, grants, program }], [100_000, 102_000])
-    == [:killed(0, fault, 0)]
-}
-
-// Runs the body once every 400 cycles, with a device to itself.
-fn timed_driver(body: fn(edit Assembler)) -> Kernel {
-  program = assemble((edit start) => start.forever((edit code) => {
-    body(edit code)
-    code.add(wake_time, 400)
-    code.sleep_until(wake_time)
-  }))
-
-  grants = Grants(writes: [first_device_page])
-  Kernel.boot([Image { name: "driver", priority: 1, grants, program }])
-}
-
-// Runs both ways to each deadline in turn, and only looks at the device until the last.
-fn watch_device(booted: Kernel, deadlines: [Int]) {
-  var both = BothWays(booted)
-  for deadline in deadlines {
-    expect both.run_until(deadline) is none
-    both.compare_device_register(sensor)
-  }
-
-  both.catch_up_and_compare()
-  expect both.laps_skipped() > 20
+  expect events_of(alone(program, grants), [100_000, 102_000]) == [:killed(0, fault, 0)]
 }
 
 fn device_counter() -> Kernel {
@@ -292,46 +317,14 @@ test "a pause whose end has wrapped isn't slept through" {
   expect run_both_ways(Kernel.boot(alone(program)), Int.max_value()) == :exited(0)
 }
 
-// Some are in the kernel, and one more panics the machine if it finds a sensor set. Returns how
-// many laps were skipped.
-pub fn compare_skipping_with_panics(edit rng: Rng, images: [Image], from: Int) -> Int {
-  program = assemble((edit start) => start.forever((edit code) => {
-    code.load(r0, sensor)
-    code.when(r0, :equal, 3, (edit blown) => blown.divide(r0, 0))
-    code.add(wake_time, [4000, 100_000][rng.below(2)])
-    code.sleep_until(wake_time)
-  }))
-
-  fuse = Image { name: "fuse", priority: 3, grants: Grants(), program }.in_kernel()
-  moved = generators.with_some_in_kernel(edit rng, images)
-  compare_skipping(edit rng, moved + [fuse], from)
-}
-
-fn compare_skipping_in_kernel(seed: u64) -> Int {
-  var rng = random.new(seed)
-  images = generators.any_looping_images(edit rng)
-  compare_skipping_with_panics(edit rng, images, from: 0)
-}
-
-test "skipping laps changes nothing, across panics" (seed: u64) {
-  _ = compare_skipping_in_kernel(seed)
-}
-
-test "many of those runs have laps that are skipped" {
-  expect List.filled_by(100, seed => compare_skipping_in_kernel(u64(seed))).count(laps => laps > 20)
-    > 30
-}
-
 test "laps that are skipped after a reboot go by the new clock, up to the end of time" {
   (time, pause) = each((0, 0), (5 << 60, 0), (end_of_time - (1 << 58) - 1_000_000_000, 1 << 23))
-  program = assemble((edit start) => start.forever((edit code) => {
+  program = timed_loop(period: 1000, (edit code) => {
     code.read_clock(r0)
     code.move(r(1), pause)
     code.multiply(r(1), 1 << 30)
     code.add(wake_time, r(1))
-    code.add(wake_time, 1000)
-    code.sleep_until(wake_time)
-  }))
+  })
 
   booted = rebooted(alone(program), time)
   watch_device(booted, [if pause == 0 { booted.ledger.clock + 100_500 } else { Int.max_value() }])
