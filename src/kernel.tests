@@ -1,34 +1,10 @@
 import random
-import ./assembler { Assembler, assemble }
+import ./assembler { assemble }
 import ./generators { any_wild_images, with_some_in_kernel }
 import ./instructions { Status, r, r0, status }
+import ./samples { adder, caller, client, endless_caller, server }
 
 const defaults = Policy {}
-
-// In these tests process 0 serves endpoint 0, and the others are its clients.
-fn server(priority: Priority, body: fn(edit Assembler)) -> Image {
-  Image {
-    name: "server",
-    priority,
-    grants: Grants(writes: [0], serves: [0]),
-    program: assemble(body),
-  }
-}
-
-fn client(priority: Priority, body: fn(edit Assembler)) -> Image {
-  Image {
-    name: "client",
-    priority,
-    grants: Grants(writes: [1], calls: [0]),
-    program: assemble(body),
-  }
-}
-
-fn adder(priority: Priority) -> Image {
-  server(priority, (edit code) => code.serve(0, (edit request) => request.add(r0, 1)))
-}
-
-fn caller(priority: Priority) -> Image { client(priority, (edit code) => code.call(0)) }
 
 fn Kernel.events_until(edit self, deadline: Int) -> List<Event> {
   var events = List<Event>()
@@ -138,9 +114,8 @@ test "an endpoint can only be used in the role that was granted" {
 }
 
 test "a pair that hand off to each other still share the processor with an equal" {
-  pinger = client(1, (edit code) => code.forever((edit again) => again.call(0)))
   counter = client(1, (edit code) => code.forever((edit again) => again.add(r(4), 1)))
-  var kernel = Kernel.boot([adder(1), pinger, counter])
+  var kernel = Kernel.boot([adder(1), endless_caller(1), counter])
   expect kernel.run_until(6 * defaults.time_slice) is none
   expect kernel.round_trips > 100 and kernel.contexts[2].get(r(4)) > defaults.time_slice
 }

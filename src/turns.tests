@@ -8,26 +8,14 @@ import ./instructions { r0 }
 import ./kernel { Image, Kernel, is_ready }
 import ./ledger { cycles_per_second }
 import ./policy { Policy }
+import ./samples { adder, client, endless_caller }
 
 const millisecond = cycles_per_second / 1000
-
-fn adder(adds: Int) -> Image {
-  program = assemble((edit code) => code.serve(0, (edit request) => {
-    for _ in 0..adds { request.add(r0, 1) }
-  }))
-
-  Image { name: "server", priority: 2, grants: Grants(serves: [0]), program }
-}
-
-fn client() -> Image {
-  program = assemble((edit code) => code.forever((edit again) => again.call(0)))
-  Image { name: "client", priority: 1, grants: Grants(calls: [0]), program }
-}
 
 // The servers are more urgent than the clients, which call endpoint 0 forever. Each client may wait
 // a turn for each of the others, and a millisecond more for the calls that are under way.
 fn expect_even_shares(servers: List<Image>, clients: Int, duration: Int) {
-  var kernel = Kernel.boot(List.filled(clients, client()) + servers)
+  var kernel = Kernel.boot(List.filled(clients, endless_caller(1)) + servers)
   var calls = List.filled(clients, 0), called_at = List.filled(clients, 0)
   var longest_wait = 0
   while kernel.ledger.clock < duration {
@@ -49,14 +37,15 @@ fn expect_even_shares(servers: List<Image>, clients: Int, duration: Int) {
 
 test "two clients share a server whose calls fit a time slice just so" {
   adds = each(36, 136, 261, 436, 636, 836, 886, 918)
-  expect_even_shares([adder(adds)], clients: 2, duration: 2 * cycles_per_second)
+  expect_even_shares([adder(2, adds: adds)], clients: 2, duration: 2 * cycles_per_second)
 }
 
 test "so do two or three, whatever it adds, in the kernel or out of it" {
   set_time_limit(120s)
   (clients, is_in_kernel) = (each(2, 3), each(false, true))
   for adds in 0..1000 {
-    server = if is_in_kernel { adder(adds).in_kernel() } else { adder(adds) }
+    isolated = adder(2, adds: adds)
+    server = if is_in_kernel { isolated.in_kernel() } else { isolated }
     expect_even_shares([server], clients, duration: 25 * millisecond)
   }
 }
@@ -95,37 +84,32 @@ fn logged_server() -> List<Image> {
 }
 
 test "a turn is a whole one, though the server gets a new slice on every call" {
-  var kernel = Kernel.boot([client(), client()] + logged_server())
+  var kernel = Kernel.boot([endless_caller(1), endless_caller(1)] + logged_server())
   expect kernel.run_until(49 * millisecond) is none
   expect kernel.ledger.times(each(0, 1), :schedule) == 5
 }
 
 test "skipping laps doesn't skip the end of a turn" {
-  booted = Kernel.boot(List.filled(each(1, 2, 3), client()) + logged_server())
+  booted = Kernel.boot(List.filled(each(1, 2, 3), endless_caller(1)) + logged_server())
   expect run_both_ways(booted, 200 * millisecond) is none
 }
 
 test "a client with no equal never goes back to the ready queue for its server's time" {
-  var kernel = Kernel.boot([client(), Image { ..client(), priority: 0 }, adder(36)])
+  var kernel = Kernel.boot([endless_caller(1), endless_caller(0), adder(2, adds: 36)])
   expect kernel.run_until(200 * millisecond) is none
   expect kernel.ledger.times(0, :timer) == 0 and kernel.ledger.times(0, :schedule) == 1
 }
 
 test "a receiver keeps the processor, if its equal hasn't waited a whole turn" {
   pause = each(4, 50) * millisecond
-  asking = assemble((edit code) => {
+  asker = client(3, (edit code) => {
     code.move(r0, pause)
     code.sleep_until(r0)
     code.call(0)
   })
 
-  spinning = assemble((edit code) => code.forever((edit again) => again.sleep_until(r0)))
-  var kernel = Kernel.boot([
-    Image { ..client(), priority: 3, program: asking },
-    adder(36),
-    Image { ..client(), priority: 2, program: spinning },
-  ])
-
+  spinner = client(2, (edit code) => code.forever((edit again) => again.sleep_until(r0)))
+  var kernel = Kernel.boot([asker, adder(2, adds: 36), spinner])
   expect kernel.run_until(pause + millisecond) == :exited(0) and kernel.round_trips == 1
 }
 
