@@ -4,7 +4,7 @@ test "a round trip costs 366 cycles, or 586 without handoffs" {
   expect run(11, policy).kernel().ledger.clock - run(10, policy).kernel().ledger.clock == cycles
 }
 
-test "it makes as many round trips as were asked for" (count: u8) {
+test "a bench makes as many round trips as were asked for" (count: u8) {
   expect run(Int(count) + 1, Policy {}).kernel().round_trips == Int(count) + 1
 }
 
@@ -14,14 +14,14 @@ test "the client can count to the largest number of round trips" {
   expect kernel.contexts[client_id].get(r(4)) == 999_999_999_999_999
 }
 
-test "skipping laps changes nothing" {
+test "skipping laps changes nothing in a bench" {
   (count, allows_handoff) = (each(1, 136, 137, 138, 5000, 12_345), each(true, false))
   var plain = Kernel.boot([server(), client(count)], Policy { allows_handoff })
   expect plain.run_until(Int.max_value()) == :exited(client_id)
   kernel.expect_alike(run(count, Policy { allows_handoff }).kernel(), plain)
 }
 
-test "nor does it with the server in the kernel" {
+test "skipping laps changes nothing in a bench whose server is in the kernel" {
   (count, allows_handoff) = (each(1, 300, 301, 302, 5000, 12_345), each(true, false))
   var plain = Kernel.boot([server().in_kernel(), client(count)], Policy { allows_handoff })
   expect plain.run_until(Int.max_value()) == :exited(client_id)
@@ -31,7 +31,7 @@ test "nor does it with the server in the kernel" {
   )
 }
 
-test "it makes the largest number of round trips" {
+test "a bench makes the largest number of round trips" {
   most = 1_000_000_000_000_000
   kernel = run(most, Policy { allows_handoff: each(true, false) }, each(false, true)).kernel()
   expect kernel.round_trips == most and kernel.contexts[client_id].get(r0) == most

@@ -20,7 +20,7 @@ pub fn Bounded.push<T: Plain, n>(edit self, item: T) {
 
 pub fn Bounded.clear<T: Plain, n>(edit self) { @size = 0 }
 
-test "it holds as many items as it has room for" {
+test "a bounded list holds as many items as it has room for" {
   var list = Bounded<Int, 2>(0)
   list.push(7)
   list.push(8)

@@ -125,8 +125,10 @@ fn compare_with_plain_passes(seed: u64) -> Int {
   passes
 }
 
-test "repeating agrees with making each pass" (seed: u64) { _ = compare_with_plain_passes(seed) }
+test "repeating a dataflow agrees with making each pass" (seed: u64) {
+  _ = compare_with_plain_passes(seed)
+}
 
-test "the random loops make passes" {
+test "the random dataflows make many passes" {
   expect List.filled_by(3000, seed => compare_with_plain_passes(u64(seed))).sum() > 50_000
 }

@@ -90,7 +90,7 @@ test "skipping laps changes nothing, through every emergency" {
 }
 
 // Each reboot takes three ticks here, and not a hundred.
-test "nor does it with drivers in the kernel" {
+test "skipping laps changes nothing, through every emergency, with drivers in the kernel" {
   set_time_limit(120s)
   in_kernel = each(Device.all.map(device => List.filled(1, device)) + [Device.all])
   (rate, allows_handoff) = each((70, true), (3000, false), (9000, true))
@@ -220,7 +220,7 @@ test "a busy machine stops on time, with what it had charged by then" {
   kernel.expect_alike(stopped.kernel(), expected)
 }
 
-test "a fire that ends at the stop lets a busy machine finish its step, as ever" {
+test "a fire that ends at the stop lets a busy machine finish its step" {
   plan = emergencies.plan([], seed: 1)
   whole = play(5000, Policy {}, plan)
   expect whole.kernel().ledger.clock > whole.ticks * cycles_per_tick
@@ -243,7 +243,7 @@ test "a restart is told only once it's over" {
   expect stopped.kernel().ledger.clock == 10_000 * stop_after
 }
 
-test "so is a reboot, whose restarts are charged in turn" {
+test "a reboot is told only once it's over, and its restarts are charged in turn" {
   (stop_after, restarts) = each((10_100, 0), (10_103, 1), (10_110, 4), (10_111, 5))
   stopped = play(10, Policy {}, early(:tank_sensor), [:tank], stop_after)
   expect stopped.story.panics == 1 and stopped.story.text.contains("rebooted") == (restarts == 5)

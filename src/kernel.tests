@@ -49,7 +49,7 @@ test "one round trip, costed by hand" {
 }
 
 // The server's answer is one step, whose trap starts at cycle 654.
-test "a stop in the middle of that answer charges for part of it, and makes no round trip" {
+test "a stop in the middle of an answer charges for part of it, and makes no round trip" {
   (cycles, paid, round_trips) = each(
     (0, [0, 0, 0, 0, 0], 0),
     (59, [59, 0, 0, 0, 0], 0),
@@ -239,7 +239,7 @@ test "whatever would kill a driver in the kernel panics the machine" {
   expect kernel.ledger.times(0, :trap) == 0 and kernel.ledger.times(1, :instruction) == 0
 }
 
-test "an isolated process is still killed alone" {
+test "an isolated process is killed alone, though its server is in the kernel" {
   var kernel =
     Kernel.boot([adder(2).in_kernel(), client(1, (edit code) => code.store(0, 9)), caller(1)])
   expect kernel.events_until(10_000) == [:killed(1, :bad_write(0), 0), :exited(2)]

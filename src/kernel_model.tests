@@ -36,9 +36,11 @@ pub fn compare_with_model(edit rng: Rng, images: List<Image>, run_cycles: Int = 
   kernel
 }
 
-test "the kernel agrees with the model" (seed: u64) { _ = compare_isolated_with_model(seed) }
+test "the kernel agrees with the model on wild programs" (seed: u64) {
+  _ = compare_isolated_with_model(seed)
+}
 
-test "the random programs make round trips, and meet every kind of cost" {
+test "the wild programs make round trips, and meet every kind of cost" {
   var round_trips = 0, costs = Set<Cost>()
   for seed in 0..300 {
     kernel = compare_isolated_with_model(u64(seed))
@@ -57,18 +59,18 @@ fn compare_in_kernel_with_model(seed: u64) -> Kernel {
   compare_with_model(edit rng, moved, run_cycles: 400_000)
 }
 
-test "it agrees with drivers in the kernel too" (seed: u64) {
+test "the kernel agrees with the model when some wild programs are in the kernel" (seed: u64) {
   _ = compare_in_kernel_with_model(seed)
 }
 
-test "many of those runs panic more than once" {
+test "wild programs in the kernel often panic the machine more than once" {
   expect List
       .filled_by(100, seed => compare_in_kernel_with_model(u64(seed)))
       .count(kernel => kernel.panics > 1)
     > 15
 }
 
-test "wherever it's stopped, it has charged for just the cycles until then" (seed: u64) {
+test "wherever the kernel is stopped, it has charged for just the cycles until then" (seed: u64) {
   var rng = random.new(seed)
   isolated = any_wild_images(edit rng)
   images = with_some_in_kernel(edit rng, isolated)

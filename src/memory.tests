@@ -16,7 +16,7 @@ test "a page can be shared with a process that may only read it" {
   expect memory.load(reader, 5) == 42
 }
 
-test "a device needs a grant too" {
+test "a device can't be read without a grant" {
   var memory = Memory.new()
   sensor = start_of(first_device_page)
   memory.set_device_register(sensor, 700)

@@ -5,7 +5,7 @@ fn Pacer.misses_until_it_gives_up(edit self) -> Int {
   misses
 }
 
-test "it waits twice as long for each landmark, until a lap has been recorded" {
+test "the pacer waits twice as long for each landmark, until a lap has been recorded" {
   var pacer = Pacer.new()
   for expected in [17, 33, 65] { expect pacer.misses_until_it_gives_up() == expected }
 

@@ -25,7 +25,7 @@ test "arithmetic wraps, and division rounds toward zero" {
   expect result_of(:divide(r0, :constant(-1)), Int.min_value()) == Int.min_value()
 }
 
-test "each comparison, of a lower, an equal and a higher word" {
+test "each comparison is right for a lower, an equal and a higher word" {
   outcomes = Comparison.all.map(comparison => [-1, 0, 1].map(word => comparison.holds(word, 0)))
   expect outcomes.map(row => row.map(holds => if holds { "y" } else { "n" }).join(""))
     == ["nyn", "yny", "ynn", "yyn", "nny", "nyy"]
@@ -65,7 +65,7 @@ test "a device is slower than RAM, and the clock shows it" {
   expect outcome.ledger.cycles(0, :instruction) == 5 and outcome.ledger.cycles(0, :device) == 20
 }
 
-test "each fault" {
+test "a bad address, a division by zero and a program's end each stop with their own fault" {
   sensor = start_of(first_device_page)
   expect run_alone([:load(r0, :constant(64))]).stop == :fault(:bad_read(64))
   expect run_alone([:store(:register(r0), :constant(1))], sensor).stop == :fault(:bad_write(sensor))

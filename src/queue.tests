@@ -11,7 +11,7 @@ test "processes leave in the order of a stable sort" (priorities: [Priority; max
   expect queue.pop() is none
 }
 
-test "those that are postponed go behind any that were already due then" {
+test "postponed processes go behind any that were already due at their new time" {
   var earlier = Queue.new()
   for process, rank in [10, 12, 40] { earlier.add(process, rank) }
   var queue = copy earlier

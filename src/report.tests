@@ -12,7 +12,10 @@ test "a percentage is the nearest, with a half going up" (tenths: Figure, scale:
     == "{nearest / 10}.{nearest % 10}%"
 }
 
-test "so are the cycles for each round trip" (cycles: Figure, scale: Scale) {
+test "the cycles for each round trip are the nearest, with a half going up" (
+  cycles: Figure,
+  scale: Scale,
+) {
   offset = each(-1, 0, 1)
   expect for_each_trip((2 * cycles + 1) * scale + offset, 2 * scale)
     == "{cycles + Int(offset >= 0)}"

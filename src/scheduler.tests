@@ -93,7 +93,7 @@ test "schedulers aren't alike if a different process ran last" {
   expect not one.is_like(ledger.clock, another, ledger.clock)
 }
 
-test "nor if a process has waited longer, unless it has no equal" {
+test "schedulers aren't alike if a process has waited longer, unless it has no equal" {
   (process, is_alike) = each((also_middle, false), (high, true))
   var ledger = Ledger.new()
   var one = started(edit ledger), another = started(edit ledger)

@@ -50,7 +50,9 @@ fn compare_skipping_isolated(seed: u64) -> Int {
   compare_skipping(edit rng, images, from: 0)
 }
 
-test "skipping laps changes nothing" (seed: u64) { _ = compare_skipping_isolated(seed) }
+test "skipping laps changes nothing in random programs" (seed: u64) {
+  _ = compare_skipping_isolated(seed)
+}
 
 test "most of the random programs have laps that are skipped" {
   set_time_limit(120s)
@@ -81,7 +83,7 @@ test "skipping laps changes nothing, across panics" (seed: u64) {
   _ = compare_skipping_in_kernel(seed)
 }
 
-test "many of those runs have laps that are skipped" {
+test "many of the random programs with drivers in the kernel have laps that are skipped" {
   expect List.filled_by(100, seed => compare_skipping_in_kernel(u64(seed))).count(laps => laps > 20)
     > 30
 }
@@ -288,7 +290,7 @@ test "a loop whose laps take ages doesn't overflow the runner's sums" {
   expect run_both_ways(Kernel.boot(alone(program)), Int.max_value()) == :exited(0)
 }
 
-test "a loop that starts far in the future doesn't either" {
+test "a loop that starts far in the future doesn't overflow the runner's sums" {
   program = assemble((edit start) => {
     start.move(wake_time, 1 << 30)
     start.multiply(wake_time, wake_time)

@@ -132,18 +132,18 @@ fn compare_skipping_tangled(seed: u64, from: Int) -> Int {
 // A run lasts about 500,000 cycles, so the later two cross a guard's limit and the clock's.
 const starts = [0, (1 << 60) - 300_000, end_of_time - 300_000]
 
-test "the kernel agrees with the model" (seed: u64) {
+test "the kernel agrees with the model on tangled systems" (seed: u64) {
   var rng = random.new(seed)
   images = any_tangled_images(edit rng, from: 0)
   _ = compare_with_model(edit rng, images)
 }
 
-test "skipping laps changes nothing, however late it is" (seed: u64) {
+test "skipping laps changes nothing in tangled systems, however late it is" (seed: u64) {
   for from in starts { _ = compare_skipping_tangled(seed, from) }
 }
 
 // Past a guard's limit, the only loops that are skipped are those in which nobody sleeps.
-test "from each start, some of them have laps that are skipped" {
+test "some tangled systems have laps that are skipped, however late they start" {
   set_time_limit(120s)
   (from, at_least) = each((starts[0], 90), (starts[1], 75), (starts[2], 10))
   laps = List.filled_by(200, seed => compare_skipping_tangled(u64(seed), from))
@@ -151,7 +151,9 @@ test "from each start, some of them have laps that are skipped" {
 }
 
 // After a reboot the clients' timetables begin at that time by the new clock, which may be never.
-test "both comparisons hold with drivers in the kernel" (seed: u64) {
+test "tangled systems in the kernel agree with the model, and with or without skipping" (
+  seed: u64,
+) {
   var rng = random.new(seed)
   for from in starts {
     images = any_tangled_images(edit rng, from)

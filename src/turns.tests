@@ -40,7 +40,7 @@ test "two clients share a server whose calls fit a time slice just so" {
   expect_even_shares([adder(2, adds: adds)], clients: 2, duration: 2 * cycles_per_second)
 }
 
-test "so do two or three, whatever it adds, in the kernel or out of it" {
+test "two or three clients share a server evenly, whatever it adds, in the kernel or out of it" {
   set_time_limit(120s)
   (clients, is_in_kernel) = (each(2, 3), each(false, true))
   for adds in 0..1000 {
@@ -66,7 +66,7 @@ fn any_servers(edit rng: Rng) -> List<Image> {
   })
 }
 
-test "so do clients whose server has servers of its own" (seed: u64) {
+test "clients share a server evenly, though it has servers of its own" (seed: u64) {
   var rng = random.new(seed)
   isolated = any_servers(edit rng)
   servers = with_some_in_kernel(edit rng, isolated)
