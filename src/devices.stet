@@ -1,8 +1,12 @@
 // The engine's devices, and the addresses of their registers.
-import ./engine { Controls, Engine, line_count }
+import ./engine { Controls, Engine, line_count, ticks_per_second }
 import ./grants { Page }
+import ./ledger { cycles_per_second }
 import ./memory { first_device_page, start_of }
 import ./runner { Runner }
+
+// The engine reads its controls and sets its sensors once in each tick.
+pub const cycles_per_tick = cycles_per_second / ticks_per_second
 
 pub type Device = pump | valves | tank | panel
 

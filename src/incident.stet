@@ -1,40 +1,39 @@
 // Plays out a fire. The machine runs for a tenth of a second, the water and the fire catch up, and
 // so on until the fire is over or the run is stopped.
-import ./devices { Device }
+import ./devices { Device, cycles_per_tick }
 import ./drivers { Rate }
+import ./early_stop { EarlyStop, Milliseconds }
 import ./emergencies { Emergency, Happening, Planned }
 import ./engine { Conditions, Controls, Engine, line_count, ticks_per_second }
 import ./fire { Fire, Outcome }
-import ./kernel { Event, Kernel }
-import ./ledger { cycles_per_second, end_of_time }
+import ./kernel { Kernel }
 import ./policy { Policy }
 import ./runner { Runner }
 import ./story { Story }
 
-const cycles_per_tick = cycles_per_second / ticks_per_second
-const cycles_per_millisecond = cycles_per_second / 1000
 const wild_offset = 65_000  // With this, the pump driver's bucket is in the valves' page.
 const ticks_between_gauges = 20 * ticks_per_second
 
-pub type Milliseconds = Int where 1 <= it <= 3_600_000
-
-pub type Incident {
-  pub readonly fire: Fire = Fire.new(),
-  pub readonly story: Story = Story.new(),
+// A fire that's being played.
+type Incident {
   runner: Runner,
+  stop: EarlyStop? = none,
+  ticks: Int = 0,
   engine: Engine = Engine.new(),
   controls: Controls = Controls {},
   conditions: Conditions = Conditions {},
-  ticks: Int = 0,
-  stops_at: Int = end_of_time,
+  fire: Fire = Fire.new(),
+  story: Story = Story.new(),
+}
 
-  // The machine shortly before the stop, which the runner's last step may overshoot. It's boxed so
-  // that a run with no stop doesn't pay for its size.
-  before_stop: Box<Kernel>? = none,
-
-  // The story just before the news of a step that ended after the stop. It goes back to this,
-  // unless the fire turns out to be over in time.
-  story_at_stop: Story? = none,
+// How things stood when the fire was over, or the run was stopped.
+pub data Ending {
+  kernel: Kernel,
+  laps_skipped: Int,
+  ticks: Int,
+  engine: Engine,
+  fire: Fire,
+  story: Story,
 }
 
 pub fn play(
@@ -43,50 +42,54 @@ pub fn play(
   plan: [Planned],
   in_kernel: [Device] = [],
   stop_after: Milliseconds? = none,
-) -> Incident {
+) -> Ending {
   kernel = Kernel.boot(drivers.images(rate, in_kernel), policy) catch _ {
     panic("the drivers fit, and each serves its own endpoint")
   }
 
-  var incident = Incident { runner: Runner(kernel) }
-  if stop_after is some(milliseconds) { incident.stops_at = milliseconds * cycles_per_millisecond }
+  var incident = Incident { runner: Runner(kernel), stop: stop_after.map(EarlyStop.after) }
   incident.tell("The engine arrives at a house fire, with a full tank.")
-  while incident.ticks < incident.last_tick() {
+  while incident.has_time_for_a_tick() {
     incident.tick()
     for planned in plan {
       if planned.tick == incident.ticks { incident.undergo(planned.happening) }
     }
 
-    if incident.fire.outcome() is some(outcome) {
-      incident.finish(outcome)
-      return incident
-    }
+    if incident.fire.outcome() is some(outcome) { return incident.finish(outcome) }
   }
 
-  incident.stop()
-  incident
+  incident.stop_early()
 }
 
-pub fn Incident.kernel(self) -> read Kernel { @runner.kernel() }
+fn Incident.kernel(self) -> read Kernel { @runner.kernel() }
 
-fn Incident.last_tick(self) -> Int { @stops_at / cycles_per_tick }
+fn Incident.has_time_for_a_tick(self) -> Bool {
+  not (@stop is some(stop) and stop.is_within_a_tick_of(@ticks * cycles_per_tick))
+}
 
 fn Incident.tell(edit self, news: Str) {
   @runner.catch_up()
   @story.tell(@kernel(), news)
 }
 
-fn Incident.tell_event(edit self, event: Event) {
-  if @kernel().ledger.clock > @stops_at { @story_at_stop = @story }
-  @story.tell_event(@kernel(), event)
+// Runs the machine until the next tick, or the stop if that's sooner, and tells the kernel's news.
+inline fn Incident.run_machine(edit self) {
+  devices.update_sensors(edit @runner, @engine)
+  var deadline = (@ticks + 1) * cycles_per_tick
+  if edit @stop is some(stop) {
+    deadline = min(deadline, stop.time)
+    stop.before_running(edit @runner, deadline)
+  }
+
+  while @runner.run_until(deadline) is some(event) {
+    if edit @stop is some(stop) { stop.before_news(@runner.kernel(), @story) }
+    @story.tell_event(@kernel(), event)
+  }
 }
 
 fn Incident.tick(edit self) {
-  devices.update_sensors(edit @runner, @engine)
+  @run_machine()
   @ticks += 1
-  if @ticks == @last_tick() { @prepare_to_stop() }
-  while @runner.run_until(@ticks * cycles_per_tick) is some(event) { @tell_event(event) }
-
   @take_controls()
   @fire.advance(@engine.advance(@controls, @conditions))
   if @ticks % ticks_between_gauges == 0 {
@@ -136,29 +139,31 @@ fn Incident.take_controls(edit self) {
   }
 }
 
-fn Incident.finish(edit self, outcome: Outcome) {
+fn Incident.finish(edit self, outcome: Outcome) -> Ending {
   @tell(match outcome {
     :put_out => "The fire is out, with {@fire.percent_saved()}% of the house saved."
     :building_lost => "The house is lost."
   })
+
+  @ending(@kernel())
 }
 
-fn Incident.prepare_to_stop(edit self) {
-  @runner.catch_up()
-
-  // A step that was under way at the last tick may have passed the stop already.
-  if @kernel().ledger.clock <= @stops_at { @before_stop = Box.of(@kernel()) }
-}
-
-// Runs the part of a tick that's left, which doesn't move the water or the fire.
-fn Incident.stop(edit self) {
-  devices.update_sensors(edit @runner, @engine)
-  @prepare_to_stop()
-  while @runner.run_until(@stops_at) is some(event) { @tell_event(event) }
-  if @story_at_stop.take() is some(story) { @story = story }
-
-  var kernel = @before_stop.take() else panic("no step is as long as a tick")
-  kernel.stop_at(@stops_at)
+// The part of a tick that's left doesn't move the water or the fire.
+fn Incident.stop_early(edit self) -> Ending {
+  @run_machine()
+  stop = @stop.take() else panic("only a stop leaves no time for a tick")
+  kernel = stop.go_back(edit @story)
   @story.tell(kernel, "The run is stopped, with {@fire.percent_saved()}% of the house left.")
-  @runner = Runner(kernel)
+  @ending(kernel)
+}
+
+fn Incident.ending(self, take kernel: Kernel) -> Ending {
+  Ending {
+    kernel,
+    laps_skipped: @runner.laps_skipped,
+    ticks: @ticks,
+    engine: @engine,
+    fire: @fire,
+    story: @story,
+  }
 }

@@ -1,19 +1,20 @@
 import random { Rng }
+import ./early_stop { cycles_per_millisecond }
 
-fn play_with(chosen: [Emergency], seed: u64 = 1) -> Incident {
+fn play_with(chosen: [Emergency], seed: u64 = 1) -> Ending {
   play(10, Policy {}, emergencies.plan(chosen, seed))
 }
 
 test "the drivers put out a fire" {
-  incident = play_with([])
-  expect incident.fire.outcome() == :put_out
-  expect incident.story.text.contains("00:00.10  Line 2 opens.\n")
-  expect incident.story.text.contains("01:00.00  The crew connects a hydrant.\n")
-  expect not incident.story.text.contains("Kernel:")
+  ending = play_with([])
+  expect ending.fire.outcome() == :put_out
+  expect ending.story.text.contains("00:00.10  Line 2 opens.\n")
+  expect ending.story.text.contains("01:00.00  The crew connects a hydrant.\n")
+  expect not ending.story.text.contains("Kernel:")
 
   // Each pass makes four round trips, and there's one pass to a tick.
-  expect incident.kernel().round_trips == 4 * incident.ticks
-  expect incident.kernel().ledger.clock == incident.ticks * cycles_per_tick
+  expect ending.kernel.round_trips == 4 * ending.ticks
+  expect ending.kernel.ledger.clock == ending.ticks * cycles_per_tick
 }
 
 table kernel_news(emergency: Emergency) -> List<Text> {
@@ -32,15 +33,15 @@ table kernel_news(emergency: Emergency) -> List<Text> {
 
 test "the engine survives each emergency, and the kernel does just what it should" {
   emergency = each(Emergency.all)
-  incident = play_with([emergency], seed: each(u64(1), 2, 3))
-  news = incident.story.text.lines().filter_map(line => line.cut_text("Kernel: ").1)
-  expect incident.story.text.count("Emergency: ") == 1
+  ending = play_with([emergency], seed: each(u64(1), 2, 3))
+  news = ending.story.text.lines().filter_map(line => line.cut_text("Kernel: ").1)
+  expect ending.story.text.count("Emergency: ") == 1
   expect news.join("\n") == kernel_news(emergency).join("\n")
-  expect incident.fire.outcome() == :put_out
+  expect ending.fire.outcome() == :put_out
 
   // The control loop hears of each death, and the panel shows it.
   has_died = news.any(line => line.starts_with("killed"))
-  expect (incident.kernel().memory.words[devices.errors_gauge] > 0) == has_died
+  expect (ending.kernel.memory.words[devices.errors_gauge] > 0) == has_died
 }
 
 // One pass sees the flow, the next shuts the line, and the story notices at the end of that tick.
@@ -101,22 +102,22 @@ test "skipping laps changes nothing, through every emergency, with drivers in th
 test "a fire may end while the machine is down" {
   plan = emergencies.plan([:pump_sensor], seed: 1)
     + [Planned { tick: 1720, happening: :emergency(:tank_sensor) }]
-  incident = play(10, Policy {}, plan, in_kernel: [:pump, :tank])
-  expect incident.story.text.contains("02:52.00  Kernel: panicked, because tank divided by zero.\n")
-  expect not incident.story.text.contains("rebooted") and incident.fire.outcome() == :building_lost
-  expect incident.kernel().ledger.clock == incident.ticks * cycles_per_tick
+  ending = play(10, Policy {}, plan, in_kernel: [:pump, :tank])
+  expect ending.story.text.contains("02:52.00  Kernel: panicked, because tank divided by zero.\n")
+  expect not ending.story.text.contains("rebooted") and ending.fire.outcome() == :building_lost
+  expect ending.kernel.ledger.clock == ending.ticks * cycles_per_tick
 }
 
 test "laps are skipped again soon after a reboot" {
   (rate, allows_handoff) = (each(1000, 10_000), each(true, false))
   plan = emergencies.plan([:valve_jam, :tank_sensor], seed: 1)
-  incident = play(rate, Policy { allows_handoff }, plan, in_kernel: Device.all)
-  passes = incident.kernel().round_trips / 4
-  expect incident.kernel().panics == 2 and incident.runner.laps_skipped > passes * 99 / 100
+  ending = play(rate, Policy { allows_handoff }, plan, in_kernel: Device.all)
+  passes = ending.kernel.round_trips / 4
+  expect ending.kernel.panics == 2 and ending.laps_skipped > passes * 99 / 100
 }
 
 // The story without its last line.
-fn Incident.news(self) -> Text {
+fn Ending.news(self) -> Text {
   lines = @story.text.lines()
   lines[..lines.size - 1].join("\n")
 }
@@ -133,11 +134,11 @@ test "up to the stop, a run tells what it would have" (
     stopped = play(7, Policy {}, plan, in_kernel, stop_after)
     if stop_after >= lasted {
       expect stopped.story.text == whole.story.text
-      kernel.expect_alike(stopped.kernel(), whole.kernel())
+      kernel.expect_alike(stopped.kernel, whole.kernel)
       continue
     }
 
-    expect stopped.kernel().ledger.clock == 10_000 * stop_after
+    expect stopped.kernel.ledger.clock == 10_000 * stop_after
     expect whole.story.text.starts_with(stopped.news())
 
     // The first line that it leaves out is no earlier than the stop.
@@ -200,7 +201,7 @@ test "a stopped story ends just before the first line that hadn't happened by th
       expect stopped.news() == whole[..told].join("\n")
       expect stopped.story.kills == stopped.story.text.count("killed")
       expect stopped.story.panics == stopped.story.text.count("panicked")
-      expect stopped.story.panics == stopped.kernel().panics
+      expect stopped.story.panics == stopped.kernel.panics
     }
   }
 }
@@ -216,18 +217,18 @@ test "a busy machine stops on time, with what it had charged by then" {
   var expected = copy plain.kernel()
   expected.stop_at(10_000 * stop_after)
 
-  expect stopped.kernel().ledger.clock == 10_000 * stop_after
-  kernel.expect_alike(stopped.kernel(), expected)
+  expect stopped.kernel.ledger.clock == 10_000 * stop_after
+  kernel.expect_alike(stopped.kernel, expected)
 }
 
 test "a fire that ends at the stop lets a busy machine finish its step" {
   plan = emergencies.plan([], seed: 1)
   whole = play(5000, Policy {}, plan)
-  expect whole.kernel().ledger.clock > whole.ticks * cycles_per_tick
+  expect whole.kernel.ledger.clock > whole.ticks * cycles_per_tick
 
   stopped = play(5000, Policy {}, plan, stop_after: 100 * whole.ticks)
   expect stopped.story.text == whole.story.text
-  kernel.expect_alike(stopped.kernel(), whole.kernel())
+  kernel.expect_alike(stopped.kernel, whole.kernel)
 }
 
 fn early(emergency: Emergency) -> List<Planned> {
@@ -239,17 +240,17 @@ test "a restart is told only once it's over" {
   (stop_after, restarts) = each((351, 0), (352, 0), (353, 1))
   stopped = play(10, Policy {}, early(:tank_sensor), stop_after: stop_after)
   expect stopped.story.kills == 1 and stopped.story.text.count("restarted") == restarts
-  expect stopped.kernel().ledger.times(Int(Device.tank), :restart) == restarts
-  expect stopped.kernel().ledger.clock == 10_000 * stop_after
+  expect stopped.kernel.ledger.times(Int(Device.tank), :restart) == restarts
+  expect stopped.kernel.ledger.clock == 10_000 * stop_after
 }
 
 test "a reboot is told only once it's over, and its restarts are charged in turn" {
   (stop_after, restarts) = each((10_100, 0), (10_103, 1), (10_110, 4), (10_111, 5))
   stopped = play(10, Policy {}, early(:tank_sensor), [:tank], stop_after)
   expect stopped.story.panics == 1 and stopped.story.text.contains("rebooted") == (restarts == 5)
-  expect stopped.kernel().ledger.clock == 10_000 * stop_after
+  expect stopped.kernel.ledger.clock == 10_000 * stop_after
   for process in 0..5 {
-    expect stopped.kernel().ledger.times(process, :restart) == Int(process < restarts)
+    expect stopped.kernel.ledger.times(process, :restart) == Int(process < restarts)
   }
 }
 
@@ -268,7 +269,7 @@ test "a tick is left out from the news of a step that's cut short, and the clock
   )
 
   expect play(10, policy, plan, [:tank]).story.text.starts_with(stopped.news())
-  expect stopped.kernel().ledger.clock == 10_000 * stop_after
+  expect stopped.kernel.ledger.clock == 10_000 * stop_after
 
   // The tick moves the fire all the same.
   expect stopped.fire == play(10, policy, plan, [:tank], stop_after: 399).fire
@@ -294,7 +295,7 @@ test "a fire that's lost at the stop still tells of the step that's under way" {
 
   stopped = play(10, policy, plan, [:pump, :tank], each(177_600, 177_601))
   expect stopped.story == whole.story
-  kernel.expect_alike(stopped.kernel(), whole.kernel())
+  kernel.expect_alike(stopped.kernel, whole.kernel)
 }
 
 test "a part of a tick doesn't move the water or the fire" {

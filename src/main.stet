@@ -4,8 +4,9 @@ import io
 import ./bench { RoundTrips }
 import ./devices { Device }
 import ./drivers { Rate }
+import ./early_stop { Milliseconds }
 import ./emergencies { Emergency }
-import ./incident { Incident, Milliseconds }
+import ./incident { Ending }
 import ./policy { Policy }
 import ./report
 
@@ -54,7 +55,7 @@ fn Scenario.chosen_emergencies(self) -> [Emergency] {
   if @calm or not @only.is_empty() { @only } else { Emergency.all }
 }
 
-fn Scenario.play(self, in_kernel: [Device]) -> Incident {
+fn Scenario.play(self, in_kernel: [Device]) -> Ending {
   policy = Policy { allows_handoff: not @no_handoff }
   plan = emergencies.plan(@chosen_emergencies(), @seed)
   incident.play(@rate, policy, plan, in_kernel, @stop_after)
@@ -74,10 +75,10 @@ fn output(command: Command) -> Text {
   match command {
     :run(scenario, placement) => {
       played = scenario.play(placement.in_kernel.flat_map(named => named.devices()))
-      "{played.story.text}\n{report.costs(played.kernel())}"
+      "{played.story.text}\n{report.costs(played.kernel)}"
     }
     :compare(scenario) => {
-      var plays: List<(Text, Incident)> = [("none", scenario.play([]))]
+      var plays: List<(Text, Ending)> = [("none", scenario.play([]))]
       for device in Device.all { plays.push((device.name, scenario.play([device]))) }
       plays.push(("all", scenario.play(Device.all)))
       report.comparison(plays)

@@ -1,6 +1,6 @@
 // Shows where a run's cycles went.
 import ./columns { Align }
-import ./incident { Incident }
+import ./incident { Ending }
 import ./kernel { Kernel }
 import ./ledger { Cost }
 
@@ -14,12 +14,12 @@ pub fn costs(kernel: Kernel) -> Text {
 }
 
 // Has a row for each way that the fire was played, under the name of what was in the kernel.
-pub fn comparison(plays: [(Text, Incident)]) -> Text {
+pub fn comparison(plays: [(Text, Ending)]) -> Text {
   var rows: List<List<Text>> = [
     ["in kernel", "busy", "crossings", "each round trip", "kills", "panics", "house saved"],
   ]
   for (name, played) in plays {
-    kernel = played.kernel()
+    kernel = played.kernel
     (work, crossings) = work_and_crossings(kernel)
     rows.push([
       name,
