@@ -8,7 +8,7 @@ import ./instructions { Instruction, Status, Syscall, no_reply, reply_object, st
 import ./ipc { Contexts, Exchange, Received, State, waits_for }
 import ./ledger { Bill, Cost, Cycles, Ledger, end_of_time }
 import ./memory { Address, DeviceAddress, Memory, is_device, may_read, may_write, stays_within }
-import ./policy { Policy }
+import ./policy { Policy, longest_span }
 import ./process { Priority, ProcessId, max_processes }
 import ./processor { Context, Fault, is_granted }
 import ./queue { Queue }
@@ -225,6 +225,7 @@ pub fn Kernel.run_a_while(edit self, deadline: Int) -> Event? {
 // same way however it's cut into pieces.
 inline fn Kernel.step(edit self, deadline: Int) -> Event? {
   proved require @ledger.clock < deadline <= end_of_time
+  claim never panics
 
   // Memory changes only where the running process may write.
   claim if @memory != old @memory {
@@ -289,13 +290,13 @@ inline fn Kernel.step(edit self, deadline: Int) -> Event? {
     return @kill_or_panic(process, :hung)
   }
 
-  if now >= @scheduler.turn_ends {
+  if now >= @scheduler.turn.ends {
     @ledger.charge(process, :timer)
     @scheduler.preempt(@ledger.clock)
     return none
   }
 
-  @execute(process, min(until, min(@scheduler.turn_ends, now + patience)))
+  @execute(process, min(until, min(@scheduler.turn.ends, now + patience)))
 }
 
 // Nobody can run, so the machine is idle until that time, or until it's due to reboot.
@@ -315,6 +316,9 @@ fn Kernel.wait(edit self, until: Int) -> Event? {
 // Wakes the first sleeper, or restarts it if it's dead. Its memory and its devices are as it left
 // them, so a pump keeps turning while its driver is down.
 fn Kernel.ring_alarm(edit self) -> Event? {
+  proved require @alarms.size > 0 and @has_room_on_clock()
+  claim never panics
+
   process = @alarms.pop() else panic("an alarm is due")
   @ledger.charge(process, :timer)
   if @exchange.states[process] is not :dead {
@@ -482,6 +486,8 @@ fn Kernel.sleep_until(edit self, process: ProcessId, time: Int) {
 fn Kernel.start(edit self, process: ProcessId) {
   proved require process < @images.size and @alarms.places(process) == 0
   proved require @exchange.states[process] is :dead and @reboots_at is none
+  proved require @ledger.clock <= end_of_time + longest_span
+  claim never panics
 
   @contexts[process] = Context {}
   @cycles_since_trap[process] = 0
@@ -491,6 +497,8 @@ fn Kernel.start(edit self, process: ProcessId) {
 
 fn Kernel.start_all(edit self) {
   proved require @reboots_at is none and @is_blank() and @booted_at == @ledger.clock
+  proved require @ledger.clock <= end_of_time + longest_span
+  claim never panics
   claim @has_just_booted()
 
   for process in 0..@images.size {
@@ -502,6 +510,7 @@ fn Kernel.start_all(edit self) {
 
 fn Kernel.kill_or_panic(edit self, process: ProcessId, fault: Fault) -> Event {
   proved require @scheduler.running == process and @has_room_on_clock()
+  claim never panics
   claim @has_spared_bystanders(old self) and @has_blamed(old self, result)
 
   if not @images[process].is_in_kernel { return @kill(process, fault) }

@@ -8,7 +8,10 @@ part of kernel
 // Recording is slow, and a process that goes this many cycles without a trap has probably hung.
 const longest_recorded_stretch = 1000
 
-// A landmark is only taken or visited between processes, when there's no time slice to allow for.
+// A landmark is only taken or visited between processes, so whoever runs next gets a new slice. The
+// waits in the ready queue do carry over, and can end a turn. So a visit also compares how soon
+// each ready process is due, unless it has no equal, and `clock` is what the landmark's are counted
+// from.
 pub type Landmark {
   pub readonly is_waking: Bool,
   clock: Cycles,

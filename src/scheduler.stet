@@ -1,24 +1,31 @@
 // Decides who has the processor: the most urgent ready process, and equals in turn. The process
 // that gets the processor pays for getting it.
+//
+// A turn ends at the earlier of two deadlines:
+// - The end of the time slice. Only the ready queue gives a new slice, and a handoff passes it on.
+// - The time when the next equal in line is due, after waiting as long as a slice. The slice alone
+//   wouldn't do, since a more urgent server may get a new one on every call, and hand it to its
+//   client.
 import ./ledger { Cost, Cycles, Ledger }
 import ./policy { Policy }
 import ./process { Priority, ProcessId, max_processes }
 import ./queue { Queue, by_urgency }
+
+// The earlier deadline can't change while a process runs, and the kernel needs it at every step. So
+// `ends` is worked out once, as the process gets the processor.
+pub data Turn { ends: Cycles = 0, slice_ends: Cycles = 0 }
 
 pub type Scheduler {
   pub readonly priorities: [Priority; max_processes],
   pub readonly is_in_kernel: [Bool; max_processes],
   pub readonly policy: Policy,
   pub readonly running: ProcessId? = none,
-  slice_ends: Cycles = 0,
-
-  // When the running process has to give way, which is as its slice ends at the latest.
-  pub readonly turn_ends: Int = 0,
+  pub readonly turn: Turn = Turn {},
   ready: Queue = Queue.new(),
 
-  // When each process that's first among its ready equals came to be so. That times the turn ahead
-  // of it. A slice can't, since a more urgent server may get a new one and hand it to its client.
-  first_since: [Cycles; max_processes] = [0; max_processes],
+  // When each ready process is due, which is a slice after it joined the queue. It's set again when
+  // the process moves up to be next in line among its equals, and ends no turn until then.
+  due_at: [Cycles; max_processes] = [0; max_processes],
 
   // The process whose grants the processor is enforcing. Being idle doesn't change it, and nor does
   // running a driver that's in the kernel.
@@ -58,13 +65,13 @@ pub fn Scheduler.new(
 
 pub fn Scheduler.is_idle(self) -> Bool { @running is none and @ready.size == 0 }
 
-// Whether this is now as the earlier one was then, apart from when the slice and the turn end.
+// Whether this is now as the earlier one was then, apart from when the turn and its slice end.
 pub inline fn Scheduler.is_like(self, now: Cycles, earlier: Scheduler, then: Cycles) -> Bool {
   @loaded == earlier.loaded
     and @running == earlier.running
     and @ready.is_like(earlier.ready)
     and @ready.entries[..@ready.size].all(entry => {
-      @waited(entry.process, now) == earlier.waited(entry.process, then)
+      @time_until_due(entry.process, now) == earlier.time_until_due(entry.process, then)
         or @has_no_equal(entry.process)
     })
 }
@@ -74,20 +81,20 @@ fn Scheduler.has_no_equal(self, process: ProcessId) -> Bool {
   @priorities.count(priority => priority == @priorities[process]) == 1
 }
 
-// Any wait that's longer than a slice has the same effect.
-fn Scheduler.waited(self, process: ProcessId, now: Cycles) -> Int {
-  min(now - @first_since[process], @policy.time_slice)
+// One that's overdue has the same effect, by however much.
+fn Scheduler.time_until_due(self, process: ProcessId, now: Cycles) -> Int {
+  max(@due_at[process] - now, 0)
 }
 
 // Moves the waits along with the clock, when laps are skipped.
 pub fn Scheduler.postpone(edit self, amount: Int) {
   claim @differs_only_in_waits(old self)
 
-  for entry in @ready.entries[..@ready.size] { @first_since[entry.process] += amount }
+  for entry in @ready.entries[..@ready.size] { @due_at[entry.process] += amount }
 }
 
 pub spec fn Scheduler.differs_only_in_waits(self, other: Scheduler) -> Bool {
-  self == Scheduler { ..other, first_since: @first_since }
+  self == Scheduler { ..other, due_at: @due_at }
 }
 
 // The running process can't go on.
@@ -98,13 +105,12 @@ pub fn Scheduler.block(edit self) {
 }
 
 // Makes a process ready. If it's more urgent than the running one, that one loses the processor.
-pub fn Scheduler.wake(edit self, process: ProcessId, now: Cycles) {
+pub inline fn Scheduler.wake(edit self, process: ProcessId, now: Cycles) {
   proved require @places(process) == 0
   claim @has_gained(old self, process)
 
   if @running is some(current) and @rank(process) < @rank(current) { @preempt(now) }
-  @ready.add(process, @rank(process))
-  @first_since[process] = now
+  @make_ready(process, now)
 }
 
 // Makes several ready, in order of their ids, while the processor is free.
@@ -125,8 +131,8 @@ pub fn Scheduler.wake_all(edit self, is_woken: [Bool; max_processes], now: Cycle
 }
 
 // Wakes a process that has just been given a message. Unless someone more urgent could run, it
-// skips the ready queue, and runs on what's left of the sender's time slice, or until an equal has
-// been first in line for as long as a slice.
+// skips the ready queue, and runs on what's left of the sender's time slice. It does so even if its
+// own turn is over, and the kernel's next step then makes it give way.
 pub inline fn Scheduler.wake_receiver(edit self, receiver: ProcessId, edit ledger: Ledger) {
   proved require @places(receiver) == 0
   claim @has_gained(old self, receiver)
@@ -153,10 +159,10 @@ pub inline fn Scheduler.wake_receiver(edit self, receiver: ProcessId, edit ledge
 
   @preempt(ledger.clock)
   @switch_to(receiver, :handoff, edit ledger)
-  @turn_ends = if @ready_equal(receiver) is some(equal) {
-    min(@slice_ends - @policy.time_slice, @first_since[equal]) + @policy.time_slice
+  @turn.ends = if @ready_equal(receiver) is some(equal) {
+    min(@turn.slice_ends, @due_at[equal])
   } else {
-    @slice_ends
+    @turn.slice_ends
   }
 }
 
@@ -172,9 +178,9 @@ pub inline fn Scheduler.dispatch(edit self, edit ledger: Ledger) {
   if @running is not none { return }
   next = @ready.pop() else return
   @switch_to(next, :schedule, edit ledger)
-  @slice_ends = ledger.clock + @policy.time_slice
-  @turn_ends = @slice_ends
-  if @ready_equal(next) is some(equal) { @first_since[equal] = ledger.clock }
+  slice_ends = ledger.clock + @policy.time_slice
+  @turn = Turn { ends: slice_ends, slice_ends }
+  if @ready_equal(next) is some(equal) { @due_at[equal] = slice_ends }
 }
 
 // Sends the running process to the back of those with its priority.
@@ -183,8 +189,15 @@ pub inline fn Scheduler.preempt(edit self, now: Cycles) {
 
   current = @running else return
   @running = none
-  @ready.add(current, @rank(current))
-  @first_since[current] = now
+  @make_ready(current, now)
+}
+
+inline fn Scheduler.make_ready(edit self, process: ProcessId, now: Cycles) {
+  proved require @places(process) == 0
+  proved require if @running is some(current) { @priorities[process] <= @priorities[current] }
+
+  @ready.add(process, @rank(process))
+  @due_at[process] = now + @policy.time_slice
 }
 
 inline fn Scheduler.switch_to(edit self, process: ProcessId, way: Cost, edit ledger: Ledger) {

@@ -18,15 +18,14 @@ pub fn is_ready(scheduler: Scheduler, process: ProcessId) -> Bool {
   scheduler.ready.entries[..scheduler.ready.size].any(entry => entry.process == process)
 }
 
-// A slice's end only counts while someone is running, and a wait only for one that has an equal.
+// A turn only counts while someone is running, and a wait only for one that has an equal.
 pub fn expect_alike(one: Scheduler, another: Scheduler, now: Int) {
   expect one.running == another.running and one.loaded == another.loaded
-  expect one.running is none
-    or (one.slice_ends, one.turn_ends) == (another.slice_ends, another.turn_ends)
+  expect one.running is none or one.turn == another.turn
   queue.expect_alike(one.ready, another.ready)
   for process in 0..max_processes {
     if is_ready(one, process) and not one.has_no_equal(process) {
-      expect one.waited(process, now) == another.waited(process, now)
+      expect one.time_until_due(process, now) == another.time_until_due(process, now)
     }
   }
 }
@@ -51,7 +50,7 @@ test "a receiver that's as urgent as anyone gets the rest of the slice" {
   var scheduler = started(edit ledger)
   receiver = each(also_middle, high)
   scheduler.wake_receiver(receiver, edit ledger)
-  expect scheduler.running == receiver and scheduler.slice_ends == 1200
+  expect scheduler.running == receiver and scheduler.turn == Turn { ends: 1200, slice_ends: 1200 }
   expect ledger.times(receiver, :handoff) == 1 and ledger.times(receiver, :schedule) == 0
 }
 
