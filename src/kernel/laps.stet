@@ -49,19 +49,9 @@ pub fn Kernel.landmark(self) -> Landmark {
   }
 }
 
-// Whether nobody is ready, and no alarm is due.
-pub fn Kernel.is_idle(self) -> Bool { @scheduler.is_idle() and @alarm_after(0) > @ledger.clock }
-
 // Whether an alarm is about to ring, with nobody ready.
 pub fn Kernel.is_waking(self) -> Bool {
   @alarms.first() is some(alarm) and alarm.rank == @uptime() and @scheduler.is_idle()
-}
-
-// Returns the time of the alarm that has this many ahead of it, by the ledger's clock. One that's
-// too late to fit in a word never rings, so it's as good as none.
-pub fn Kernel.alarm_after(self, ahead: Size) -> Int {
-  uptime = @alarms.rank_after(ahead) else return Int.max_value()
-  uptime.checked_add(@booted_at) else Int.max_value()
 }
 
 // If the machine is at the landmark, returns how many alarms have moved along with the clock.
