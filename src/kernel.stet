@@ -139,6 +139,9 @@ pub type Kernel {
 // The clock that programs read and sleep by. The ledger's covers the whole run.
 pub fn Kernel.uptime(self) -> Int { @ledger.clock - @booted_at }
 
+// This is what its image says. The scheduler's copy is proved the same, and is quicker to read.
+inline fn Kernel.is_in_kernel(self, process: ProcessId) -> Bool { @scheduler.is_in_kernel[process] }
+
 pub fn Kernel.is_between_processes(self) -> Bool { @scheduler.running is none }
 
 // Whether nobody is ready, and no alarm is due.

@@ -6,7 +6,7 @@ fn Kernel.kill_or_panic(edit self, process: ProcessId, fault: Fault) -> Event {
   claim never panics
   claim @has_spared_bystanders(old self) and @has_blamed(old self, result)
 
-  if not @images[process].is_in_kernel { return @kill(process, fault) }
+  if not @is_in_kernel(process) { return @kill(process, fault) }
   @go_down()
   :panicked(process, fault)
 }

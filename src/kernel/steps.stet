@@ -198,5 +198,5 @@ inline fn Kernel.enter(edit self, process: ProcessId) {
   proved require @scheduler.running == process
 
   @cycles_since_trap[process] = 0
-  if not @scheduler.is_in_kernel[process] { @ledger.charge(process, :trap) }
+  if not @is_in_kernel(process) { @ledger.charge(process, :trap) }
 }
