@@ -31,6 +31,8 @@ pub table Cost | cycles: Size | is_crossing: Bool | meaning: Str {
 const cost_count = Cost.all.size
 
 // Each of the kernel's steps makes its charges in this order, and those of one kind by process.
+// `charge_part` relies on that. Nothing proves it, but src/kernel_model.tests tries it at random
+// stops.
 const order_in_a_step: [Cost; cost_count] = [
   :instruction,
   :device,

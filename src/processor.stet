@@ -101,6 +101,7 @@ pub inline fn run(
     }
   }
 
+  // A stop charges an instruction before its device, by `order_in_a_step` in src/ledger.stet.
   ledger.charge(process, :instruction, executed)
   ledger.charge(process, :device, device_accesses)
   stop

@@ -206,6 +206,7 @@ inline fn Scheduler.switch_to(edit self, process: ProcessId, way: Cost, edit led
     @priorities[entry.process] <= @priorities[process]
   }
 
+  // These two have to be in the order of `order_in_a_step`, in src/ledger.stet.
   ledger.charge(process, way)
   if @loaded != process and not @is_in_kernel[process] {
     ledger.charge(process, :space_switch)

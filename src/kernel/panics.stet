@@ -1,4 +1,7 @@
 // Takes the whole machine down, when a driver in the kernel breaks a rule, and brings it back up.
+//
+// The teardowns and the restarts have to be charged in order of the processes' ids, as
+// `order_in_a_step` in src/ledger.stet says, or a stop among them would charge the wrong ones.
 part of kernel
 
 // Ends every process, and drops all that they had stored or were waiting for. Nobody is woken.

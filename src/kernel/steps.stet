@@ -1,5 +1,8 @@
 // Runs the machine. A step rings an alarm, gives out the processor, takes it back, waits, or runs
 // one process as far as its next trap.
+//
+// Each step has to make its charges in the order of `order_in_a_step`, in src/ledger.stet. A stop
+// in the middle of a step goes by that list to tell which of them had been made.
 part of kernel
 
 // Runs until there's an event, or else until the clock reaches the deadline or the end of time. The
@@ -107,6 +110,7 @@ inline fn Kernel.step(edit self, deadline: Int) -> Event? {
 
   patience = @policy.watchdog_limit - @cycles_since_trap[process]
   if patience <= 0 {
+    // `order_in_a_step` has the timer before the teardowns.
     @ledger.charge(process, :timer)
     return @kill_or_panic(process, :hung)
   }
@@ -147,7 +151,7 @@ fn Kernel.ring_alarm(edit self) -> Event? {
     return none
   }
 
-  @ledger.charge(process, :restart)
+  @ledger.charge(process, :restart)  // `order_in_a_step` has this after the timer.
   @start(process)
   :restarted(process)
 }
@@ -176,6 +180,7 @@ inline fn Kernel.execute(edit self, process: ProcessId, deadline: Int) -> Event?
     @booted_at,
   )
 
+  // `order_in_a_step` has the trap after the process's own work, and before all that it leads to.
   match stop {
     :deadline => {
       @cycles_since_trap[process] += @ledger.clock - started

@@ -1,4 +1,8 @@
 // Carries out what the running process asks for in a trap.
+//
+// The charges here have to come in the order of `order_in_a_step`, in src/ledger.stet: the call,
+// send or reply, then the receive, and last whatever the scheduler charges the process that's
+// woken.
 part of kernel
 
 inline fn Kernel.handle(edit self, process: ProcessId, syscall: Syscall) -> Event? {
@@ -83,7 +87,7 @@ inline fn Kernel.reply(edit self, server: ProcessId, then_receive: Endpoint?) ->
     @has_answered(old self, server, (old @contexts)[server].get(reply_object))
   }
 
-  @ledger.charge(server, :reply)
+  @ledger.charge(server, :reply)  // `order_in_a_step` has this before the receive.
   answered = @exchange.reply(server, edit @contexts)
   if then_receive is some(endpoint) {
     @ledger.charge(server, :receive)
