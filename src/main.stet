@@ -29,6 +29,8 @@ data Placement {
   in_kernel: List<Drivers>,  // move this driver into the kernel
 }
 
+// A Device by its name, or all of them. This can't just hold a Device, since std/cli doesn't allow
+// values in the cases of a choice.
 type Drivers = pump | valves | tank | panel | all
 
 data Bench {
@@ -62,13 +64,8 @@ fn Scenario.play(self, in_kernel: [Device]) -> Ending {
 }
 
 fn Drivers.devices(self) -> List<Device> {
-  match self {
-    :pump => [:pump]
-    :valves => [:valves]
-    :tank => [:tank]
-    :panel => [:panel]
-    :all => Device.all
-  }
+  if self is :all { return Device.all }
+  [Device.from_name(@name) else panic("each of the others is named for a device")]
 }
 
 fn output(command: Command) -> Text {
@@ -90,6 +87,12 @@ fn output(command: Command) -> Text {
   }
 }
 
+fn print(text: Str) -> u8 {
+  io.write_stdout(text) catch e { return io.report(3, "fire-engine: output was lost: {e}") }
+
+  0
+}
+
 fn main() -> u8 {
   // It prints only by a write that can tell of lost output, and succeeds only if that write did.
   claim never uses Console except [io.write_stdout]
@@ -97,12 +100,10 @@ fn main() -> u8 {
 
   // `cli.read` would print the help itself.
   words = Env.args()
-  text = output(cli.parse<Command>("fire-engine", words.map(word => word[..]))) catch e {
-    if e.reason is not :help { return io.report(2, "fire-engine: {e} (see --help)") }
-    e.help.map(line => "{line}\n").join("")
+  command = cli.parse<Command>("fire-engine", words.map(word => word[..])) catch e {
+    if e.reason is :help { return print(e.help.map(line => "{line}\n").join("")) }
+    return io.report(2, "fire-engine: {e} (see --help)")
   }
 
-  io.write_stdout(text) catch e { return io.report(3, "fire-engine: output was lost: {e}") }
-
-  0
+  print(output(command))
 }

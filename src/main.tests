@@ -44,6 +44,11 @@ test "a calm run can't have an emergency" with scenarios {
   )
 }
 
+test "--in-kernel has a name for each device's driver" {
+  device = each(Device.all)
+  expect Drivers.from_name(device.name).map(named => named.devices()) == [device]
+}
+
 test "a run can only move its drivers into the kernel" with scenarios {
   expect_refusal(
     "run --in-kernel {each("control", "server", "none")}",
