@@ -20,11 +20,11 @@ pub fn comparison(plays: [(Text, Ending)]) -> Text {
   ]
   for (name, played) in plays {
     kernel = played.kernel
-    (work, crossings) = work_and_crossings(kernel)
+    (busy, crossings) = (busy_cycles(kernel), total(kernel, kinds_of_crossing))
     rows.push([
       name,
-      percent(work + crossings, kernel.ledger.clock),
-      percent(crossings, work + crossings),
+      percent(busy, kernel.ledger.clock),
+      percent(crossings, busy),
       for_each_trip(crossings, kernel.round_trips),
       played.story.kills.with_commas(),
       played.story.panics.with_commas(),
@@ -49,13 +49,14 @@ fn row(kernel: Kernel, title: Str, kinds: [Cost]) -> List<Text> {
 
 fn by_kind(kernel: Kernel) -> Text {
   var rows: List<List<Text>> = [["kind", "times", "cycles each", "of busy time", "spent on"]]
+  busy = busy_cycles(kernel)
   for cost in Cost.all {
     cycles = total(kernel, [cost])
     rows.push([
       label(cost),
       (cycles / cost.cycles).with_commas(),
       cost.cycles.with_commas(),
-      percent(cycles, total(kernel, Cost.all)),
+      percent(cycles, busy),
       cost.meaning,
     ])
   }
@@ -64,7 +65,7 @@ fn by_kind(kernel: Kernel) -> Text {
 }
 
 fn summary(kernel: Kernel) -> Text {
-  busy = total(kernel, Cost.all)
+  busy = busy_cycles(kernel)
   (work, crossings) = work_and_crossings(kernel)
   (idle, clock) = (kernel.ledger.idle, kernel.ledger.clock)
   table = columns.format(
@@ -85,6 +86,8 @@ fn summary(kernel: Kernel) -> Text {
 
   "{table}\nRound trips: {trips.with_commas()}\n{verdict}.\n"
 }
+
+fn busy_cycles(kernel: Kernel) -> Int { total(kernel, Cost.all) }
 
 fn work_and_crossings(kernel: Kernel) -> (Int, Int) {
   // The summary's rows add up to the clock.
