@@ -29,11 +29,13 @@ type Incident {
 // How things stood when the fire was over, or the run was stopped.
 pub data Ending {
   kernel: Kernel,
-  laps_skipped: Int,
-  ticks: Int,
-  engine: Engine,
   fire: Fire,
   story: Story,
+
+  // No report shows these, but tests check them.
+  ticks: Int,
+  engine: Engine,
+  laps_skipped: Int,
 }
 
 pub fn play(
@@ -160,10 +162,10 @@ fn Incident.stop_early(edit self) -> Ending {
 fn Incident.ending(self, take kernel: Kernel) -> Ending {
   Ending {
     kernel,
-    laps_skipped: @runner.laps_skipped,
-    ticks: @ticks,
-    engine: @engine,
     fire: @fire,
     story: @story,
+    ticks: @ticks,
+    engine: @engine,
+    laps_skipped: @runner.laps_skipped,
   }
 }
